@@ -1,0 +1,208 @@
+// A sheet of pockets under load, and how it gives way. It knows which pockets share a seam, but not
+// where they are, or what is pressing on them.
+import ./air { Pascals, Squeeze }
+import ./chambers { Chambers }
+import ./strain { Limit, Strain }
+
+// The weld between two pockets that are next to each other.
+pub data Seam { a: Int, b: Int, strength: Limit, is_open: Bool = false } where a != b
+
+pub type Part = top(pocket: Int) | seam(index: Int)
+
+// The top and the seam that are nearest their limits, in the whole sheet.
+pub data WeakSpots { pocket: Int, top: Strain, seam_index: Int, seam: Strain }
+
+pub data Break {
+  part: Part,
+  // The pocket that the air left.
+  pocket: Int,
+  // The pockets that went flat. There are none if the air only passed next door.
+  flattened: List<Int>,
+}
+
+pub type Sheet {
+  pub readonly films: List<Limit>,
+  pub readonly seams: List<Seam>,
+  pub readonly chambers: Chambers,
+  // This is kept by chamber, so joined pockets can't have different pressures.
+  squeezes: List<Squeeze>,
+}
+  claim @films.size == @chambers.size() and @squeezes.size == @films.size
+  claim @films.size > 0 and @seams.size > 0
+  claim every seam in @seams { 0 <= seam.a < @films.size and 0 <= seam.b < @films.size }
+  // An open seam never holds air back.
+  claim every seam in @seams {
+    if seam.is_open {
+      @chambers.of[seam.a] == @chambers.of[seam.b]
+        or not (@chambers.has_air(seam.a) or @chambers.has_air(seam.b))
+    }
+  }
+
+pub fn Sheet.new(take films: List<Limit>, take seams: List<Seam>) -> Sheet {
+  require films.size > 0 and seams.size > 0
+  require seams.all(seam => 0 <= seam.a < films.size and 0 <= seam.b < films.size)
+  require seams.all(seam => not seam.is_open)
+
+  size = films.size
+  Sheet { films, seams, chambers: Chambers(size), squeezes: List.filled(size, 0) }
+}
+
+pub fn Sheet.size(self) -> Size { @films.size }
+
+pub fn Sheet.has_air(self, pocket: Int) -> Bool { @chambers.has_air(pocket) }
+
+pub fn Sheet.squeeze(self, pocket: Int) -> Squeeze {
+  if @has_air(pocket) { @squeezes[@chambers.of[pocket]] } else { 0 }
+}
+
+pub fn Sheet.pressure(self, pocket: Int) -> Pascals { air.pressure(@squeeze(pocket)) }
+
+pub fn Sheet.top_strain(self, pocket: Int) -> Strain {
+  Strain { stress: @pressure(pocket), limit: @films[pocket] }
+}
+
+// The air on each side of a seam holds it shut against the other's, so it feels the difference.
+pub fn Sheet.seam_strain(self, index: Int) -> Strain {
+  seam = @seams[index]
+  Strain { stress: (@pressure(seam.a) - @pressure(seam.b)).abs(), limit: seam.strength }
+}
+
+pub fn Sheet.weak_spots(self) -> WeakSpots {
+  claim 0 <= result.pocket < @size() and result.top == @top_strain(result.pocket)
+  claim 0 <= result.seam_index < @seams.size and result.seam == @seam_strain(result.seam_index)
+  claim every pocket in 0..@size() { not @top_strain(pocket).is_nearer_than(result.top) }
+  claim every index in 0..@seams.size { not @seam_strain(index).is_nearer_than(result.seam) }
+
+  tops = List.filled_by(@size(), pocket => @top_strain(pocket))
+  seams = List.filled_by(@seams.size, index => @seam_strain(index))
+  (pocket, seam_index) = (strain.nearest(tops), strain.nearest(seams))
+  WeakSpots { pocket, top: tops[pocket], seam_index, seam: seams[seam_index] }
+}
+
+// Squeezes or eases each chamber for one tick. Joined pockets hold up their loads together.
+pub fn Sheet.bear(edit self, loads: [Pascals]) {
+  require loads.size == @size()
+  claim identical(self, Sheet { ..old self, squeezes: @squeezes })
+
+  // A pocket has to be squeezed a little at a time, so it's always seen to strain before it pops.
+  claim every pocket in 0..@size() {
+    (@squeeze(pocket) - old @squeeze(pocket)).abs() <= air.largest_step
+  }
+
+  var totals: List<Pascals> = List.filled(@size(), 0)
+  var counts = List.filled(@size(), 0)
+  for pocket, chamber in @chambers.of {
+    totals[chamber] += loads[pocket]
+    counts[chamber] += 1
+  }
+
+  for chamber, count in counts {
+    if count > 0 {
+      @squeezes[chamber] = air.settle(@squeezes[chamber], totals[chamber] / count)
+    }
+  }
+}
+
+spec fn Sheet.strain_of(self, part: Part) -> Strain {
+  match part {
+    :top(pocket) => @top_strain(pocket)
+    :seam(index) => @seam_strain(index)
+  }
+}
+
+// Breaks the one part that's furthest past its limit, if any has reached it. A top wins a tie.
+pub fn Sheet.give_way(edit self) -> Break? {
+  spec before = old self
+  claim @films == before.films and @seams.size == before.seams.size
+
+  // Something gives way exactly when something is at its limit.
+  spec tops_hold = every pocket in 0..before.size() { not before.top_strain(pocket).is_at_limit() }
+  spec seams_hold = every index in 0..before.seams.size {
+    not before.seam_strain(index).is_at_limit()
+  }
+
+  claim (result is none) == (tops_hold and seams_hold)
+  claim if result is none { identical(self, before) }
+
+  // What gives way is at its limit, and no top or seam was nearer its own.
+  claim if result is some(broken) {
+    worst = before.strain_of(broken.part)
+    worst.is_at_limit()
+      and (every pocket in 0..@size() { not before.top_strain(pocket).is_nearer_than(worst) })
+      and (every index in 0..@seams.size { not before.seam_strain(index).is_nearer_than(worst) })
+  }
+
+  // No pocket pops twice. One that's flat stays flat, and a break lists just those that went flat
+  // now, once each.
+  claim every pocket in 0..@size() {
+    if @has_air(pocket) { before.has_air(pocket) }
+  }
+
+  claim if result is some(broken) {
+    every pocket: Int {
+      broken.flattened.has(pocket)
+        == (0 <= pocket < @size() and before.has_air(pocket) and not @has_air(pocket))
+    }
+  }
+
+  claim if result is some(broken) {
+    every i in 1..broken.flattened.size { broken.flattened[i - 1] < broken.flattened[i] }
+  }
+
+  // A top that bursts does go flat, and a seam that gives way is left open.
+  claim if result is some(broken) {
+    match broken.part {
+      :top(pocket) => broken.flattened.has(pocket)
+      :seam(index) => @seams[index].is_open and not before.seams[index].is_open
+    }
+  }
+
+  // Only the pockets that shared the escaping air go flat.
+  claim if result is some(broken) {
+    every pocket in broken.flattened {
+      before.chambers.of[pocket] == before.chambers.of[broken.pocket]
+    }
+  }
+
+  spots = @weak_spots()
+  if spots.seam.is_nearer_than(spots.top) {
+    if spots.seam.is_at_limit() { return @open_seam(spots.seam_index) }
+  } else if spots.top.is_at_limit() {
+    return Break {
+      part: :top(spots.pocket),
+      pocket: spots.pocket,
+      flattened: @flatten(spots.pocket),
+    }
+  }
+
+  none
+}
+
+// The air passes next door. If that pocket has already popped, it goes on out through the hole.
+fn Sheet.open_seam(edit self, index: Int) -> Break {
+  seam = @seams[index]
+  (from, to) = if @pressure(seam.a) > @pressure(seam.b) {
+    (seam.a, seam.b)
+  } else {
+    (seam.b, seam.a)
+  }
+
+  var flattened = List<Int>()
+  if @has_air(to) { @join(from, to) } else { flattened = @flatten(from) }
+  @seams[index].is_open = true
+  Break { part: :seam(index), pocket: from, flattened }
+}
+
+// The two chambers' air spreads evenly through both.
+fn Sheet.join(edit self, a: Int, b: Int) {
+  (a_count, b_count) = (@chambers.sharing(a).size, @chambers.sharing(b).size)
+  even = (@squeeze(a) * a_count + @squeeze(b) * b_count) / (a_count + b_count)
+  @squeezes[@chambers.of[a]] = even
+  @chambers.join(a, b)
+}
+
+fn Sheet.flatten(edit self, pocket: Int) -> List<Int> {
+  flattened = @chambers.sharing(pocket)
+  @chambers.flatten(pocket)
+  flattened
+}

@@ -1,0 +1,63 @@
+import ./chambers { Tally }
+
+// Pockets in a line, with limits in kilopascals. Seam n is between pocket n and the next.
+fn strip(films: [Int], seams: [Int]) -> Sheet {
+  Sheet(
+    List.filled_by(films.size, i => films[i] * 1000),
+    List.filled_by(seams.size, i => Seam { a: i, b: i + 1, strength: seams[i] * 1000 }),
+  )
+}
+
+// Holds loads, in kilopascals, until something gives way or a second's worth of ticks has passed.
+fn press(edit sheet: Sheet, loads: [Int]) -> Break? {
+  for _ in 0..200 {
+    sheet.bear(List.filled_by(loads.size, i => loads[i] * 1000))
+    if sheet.give_way() is some(broken) { return broken }
+  }
+
+  none
+}
+
+test "a pocket holds a load that's under its limit, and bursts under one that reaches it" {
+  var sheet = strip([100, 100], [300])
+  expect press(edit sheet, [99, 0]) is none
+  expect sheet.top_strain(0).percent() == 98
+  expect press(edit sheet, [100, 0]) == Break { part: :top(0), pocket: 0, flattened: [0] }
+  expect press(edit sheet, [900, 0]) is none
+}
+
+test "a seam that's weaker than the top passes the air next door" {
+  var sheet = strip([120, 120, 120], [100, 300])
+  expect press(edit sheet, [0, 150, 0]) == Break { part: :seam(0), pocket: 1, flattened: [] }
+  expect sheet.chambers.tally() == Tally { whole: 1, joined: 2, popped: 0 }
+
+  // The pressed pocket had lost half of its room, and now each has lost a quarter.
+  expect (sheet.squeeze(0), sheet.squeeze(1), sheet.squeeze(2)) == (250, 250, 0)
+}
+
+test "a joined pair takes twice the load, bursts at its weaker top and goes flat together" {
+  var sheet = strip([110, 160, 120], [60, 300])
+  _ = press(edit sheet, [0, 100, 0])
+  expect press(edit sheet, [0, 215, 0]) is none
+  expect press(edit sheet, [0, 225, 0]) == Break { part: :top(0), pocket: 0, flattened: [0, 1] }
+  expect sheet.chambers.fates == [:popped, :popped, :whole]
+}
+
+test "a weak seam holds when the pocket next door pushes back on it" {
+  var sheet = strip([120, 190], [60])
+  expect press(edit sheet, [150, 100])?.part == :top(0)
+}
+
+test "a seam that opens into a popped pocket lets the air out" {
+  var sheet = strip([50, 150], [80])
+  expect press(edit sheet, [70, 0])?.part == :top(0)
+  expect press(edit sheet, [0, 140]) == Break { part: :seam(0), pocket: 1, flattened: [1] }
+}
+
+// A heavy load takes the pressure from 90 to 100 kilopascals in one tick.
+test "when both pass their limits at once, the one that's further past gives way" {
+  for (film, seam, part) in [(96, 95, Part.seam(0)), (95, 96, Part.top(0)), (95, 95, Part.top(0))] {
+    var sheet = strip([film, 190], [seam])
+    expect press(edit sheet, [900, 0])?.part == part
+  }
+}

@@ -1,0 +1,41 @@
+// How near a piece of film is to giving way.
+import ./air
+
+const highest_pressure = air.pressure(air.tightest)
+
+// The pressure that a top or a seam is holding in, in pascals.
+pub type Stress = Int where 0 <= it <= highest_pressure
+
+// The stress at which a top bursts or a seam opens. It's one that squeezed air can reach.
+pub type Limit = Int where 0 < it <= highest_pressure
+
+pub data Strain { stress: Stress = 0, limit: Limit = 1 }
+
+pub fn Strain.is_at_limit(self) -> Bool { @stress >= @limit }
+
+// Compares the two fractions of a limit exactly, without dividing.
+pub fn Strain.is_nearer_than(self, other: Strain) -> Bool {
+  @stress * other.limit > other.stress * @limit
+}
+
+// This rounds down, so that only film that's about to give way reads 100.
+pub fn Strain.percent(self) -> Int {
+  claim 0 <= result <= 100
+  claim (result == 100) == @is_at_limit()
+
+  min(100, @stress * 100 / @limit)
+}
+
+// The position of the strain that's nearest its limit, or furthest past it. The first wins a tie.
+pub fn nearest(strains: [Strain]) -> Int {
+  require not strains.is_empty()
+  claim 0 <= result < strains.size
+  claim every other in strains { not other.is_nearer_than(strains[result]) }
+
+  var best = 0
+  for i, strain in strains {
+    if strain.is_nearer_than(strains[best]) { best = i }
+  }
+
+  best
+}
