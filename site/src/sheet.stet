@@ -18,6 +18,8 @@ pub data Break {
   pocket: Int,
   // The pockets that went flat. There are none if the air only passed next door.
   flattened: List<Int>,
+  // What those pockets were holding up between them.
+  load: Pascals,
 }
 
 pub type Sheet {
@@ -164,15 +166,15 @@ pub fn Sheet.give_way(edit self) -> Break? {
     }
   }
 
+  claim if result is some(broken) {
+    broken.load == before.pressure(broken.pocket) * broken.flattened.size
+  }
+
   spots = @weak_spots()
   if spots.seam.is_nearer_than(spots.top) {
     if spots.seam.is_at_limit() { return @open_seam(spots.seam_index) }
   } else if spots.top.is_at_limit() {
-    return Break {
-      part: :top(spots.pocket),
-      pocket: spots.pocket,
-      flattened: @flatten(spots.pocket),
-    }
+    return @let_out(spots.pocket, :top(spots.pocket))
   }
 
   none
@@ -187,10 +189,10 @@ fn Sheet.open_seam(edit self, index: Int) -> Break {
     (seam.b, seam.a)
   }
 
-  var flattened = List<Int>()
-  if @has_air(to) { @join(from, to) } else { flattened = @flatten(from) }
+  var broken = Break { part: :seam(index), pocket: from, flattened: [], load: 0 }
+  if @has_air(to) { @join(from, to) } else { broken = @let_out(from, :seam(index)) }
   @seams[index].is_open = true
-  Break { part: :seam(index), pocket: from, flattened }
+  broken
 }
 
 // The two chambers' air spreads evenly through both.
@@ -201,8 +203,9 @@ fn Sheet.join(edit self, a: Int, b: Int) {
   @chambers.join(a, b)
 }
 
-fn Sheet.flatten(edit self, pocket: Int) -> List<Int> {
+fn Sheet.let_out(edit self, pocket: Int, through: Part) -> Break {
   flattened = @chambers.sharing(pocket)
+  load = @pressure(pocket) * flattened.size
   @chambers.flatten(pocket)
-  flattened
+  Break { part: through, pocket, flattened, load }
 }

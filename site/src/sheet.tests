@@ -22,13 +22,15 @@ test "a pocket holds a load that's under its limit, and bursts under one that re
   var sheet = strip([100, 100], [300])
   expect press(edit sheet, [99, 0]) is none
   expect sheet.top_strain(0).percent() == 98
-  expect press(edit sheet, [100, 0]) == Break { part: :top(0), pocket: 0, flattened: [0] }
+  expect press(edit sheet, [100, 0])
+    == Break { part: :top(0), pocket: 0, flattened: [0], load: 100_000 }
   expect press(edit sheet, [900, 0]) is none
 }
 
 test "a seam that's weaker than the top passes the air next door" {
   var sheet = strip([120, 120, 120], [100, 300])
-  expect press(edit sheet, [0, 150, 0]) == Break { part: :seam(0), pocket: 1, flattened: [] }
+  expect press(edit sheet, [0, 150, 0])
+    == Break { part: :seam(0), pocket: 1, flattened: [], load: 0 }
   expect sheet.chambers.tally() == Tally { whole: 1, joined: 2, popped: 0 }
 
   // The pressed pocket had lost half of its room, and now each has lost a quarter.
@@ -39,7 +41,8 @@ test "a joined pair takes twice the load, bursts at its weaker top and goes flat
   var sheet = strip([110, 160, 120], [60, 300])
   _ = press(edit sheet, [0, 100, 0])
   expect press(edit sheet, [0, 215, 0]) is none
-  expect press(edit sheet, [0, 225, 0]) == Break { part: :top(0), pocket: 0, flattened: [0, 1] }
+  expect press(edit sheet, [0, 225, 0])
+    == Break { part: :top(0), pocket: 0, flattened: [0, 1], load: 224_628 }
   expect sheet.chambers.fates == [:popped, :popped, :whole]
 }
 
@@ -51,7 +54,8 @@ test "a weak seam holds when the pocket next door pushes back on it" {
 test "a seam that opens into a popped pocket lets the air out" {
   var sheet = strip([50, 150], [80])
   expect press(edit sheet, [70, 0])?.part == :top(0)
-  expect press(edit sheet, [0, 140]) == Break { part: :seam(0), pocket: 1, flattened: [1] }
+  expect press(edit sheet, [0, 140])
+    == Break { part: :seam(0), pocket: 1, flattened: [1], load: 81_818 }
 }
 
 // A heavy load takes the pressure from 90 to 100 kilopascals in one tick.
