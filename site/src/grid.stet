@@ -1,0 +1,41 @@
+// Where the pockets lie. They're in a honeycomb, numbered row by row. Lengths are in pitches, where
+// a pitch is the distance from one pocket to the next, and are measured from the sheet's middle.
+import ./vector { Vector }
+
+pub const columns = 16
+pub const rows = 10
+pub const size = columns * rows
+
+pub const pocket_radius = 0.45
+pub const row_height = 3.0.sqrt() / 2.0
+
+// The sheet's edges, which leave a rim of plain film.
+pub const half_width = 8.4
+pub const half_height = 4.55
+
+pub fn pocket_at(column: Int, row: Int) -> Int { row * columns + column }
+
+// Odd rows are half a pitch to the right.
+pub fn center(pocket: Int) -> Vector {
+  (column, row) = (pocket % columns, pocket / columns)
+  Vector {
+    x: F64(column) + F64(row % 2) / 2.0 - (F64(columns) - 0.5) / 2.0,
+    y: (F64(row) - F64(rows - 1) / 2.0) * row_height,
+  }
+}
+
+pub const centers: List<Vector> = List.filled_by(size, pocket => center(pocket))
+
+// Each two pockets that are next to each other, once.
+pub fn pairs() -> List<(Int, Int)> {
+  var found = List<(Int, Int)>()
+  for pocket in 0..size {
+    (column, row) = (pocket % columns, pocket / columns)
+    below_left = column - 1 + row % 2
+    for (across, down) in [(column + 1, row), (below_left, row + 1), (below_left + 1, row + 1)] {
+      if 0 <= across < columns and down < rows { found.push((pocket, pocket_at(across, down))) }
+    }
+  }
+
+  found
+}
