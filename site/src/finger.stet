@@ -1,4 +1,5 @@
 // A fingertip, which presses harder the longer that it's held.
+import ./curves { hump }
 import ./grip { Grip }
 import ./vector { Vector }
 
@@ -9,7 +10,6 @@ const pascals_a_second = 520_000.0
 const hardest_press = 900_000.0
 
 pub fn load_at(grip: Grip, place: Vector) -> F64 {
-  distance = grip.at.distance_to(place) / pad_radius
-  if distance >= 1.0 { return 0.0 }
-  min(grip.seconds * pascals_a_second, hardest_press) * (1.0 - distance * distance).powi(2)
+  force = min(grip.seconds * pascals_a_second, hardest_press)
+  force * hump(grip.at.distance_to(place), pad_radius)
 }

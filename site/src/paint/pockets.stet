@@ -1,0 +1,33 @@
+// Draws one pocket, in a frame whose unit is the pocket's radius.
+import browser
+import ../bench { Bench }
+import ../curves { ramp }
+import ./shading
+import ./sprites { Sprites }
+
+pub fn draw(pen: CanvasRenderingContext2D, sprites: Sprites, bench: Bench, pocket: Int) {
+  // The film's strength is as good as a random number, and stays with the pocket.
+  variant = bench.sheet.films[pocket] % sprites.slack.size
+  if not bench.sheet.has_air(pocket) {
+    stamp(pen, sprites.flat[variant], 1.0, 1.0)
+    return
+  }
+
+  // Squeezed air first pulls out the wrinkles. It then spreads the pocket sideways, and flattens
+  // its top if the load is its own and not that of a pocket that it's joined to.
+  squeeze = F64(bench.sheet.squeeze(pocket)) / 1000.0
+  own_share = min(1.0, F64(bench.loads[pocket]) / F64(bench.sheet.pressure(pocket) + 1))
+  tautness = ramp(squeeze, 0.0, 0.3)
+  flatness = ramp(squeeze * own_share, 0.15, 0.55)
+  size = 1.0 + 0.16 * squeeze + 0.16 * flatness
+  stamp(pen, sprites.slack[variant], size, 1.0 - tautness)
+  stamp(pen, sprites.taut, size, tautness * (1.0 - flatness))
+  stamp(pen, sprites.pressed, size, tautness * flatness)
+}
+
+fn stamp(pen: CanvasRenderingContext2D, picture: OffscreenCanvas, size: F64, opacity: F64) {
+  if opacity < 0.01 { return }
+  reach = shading.reach * size
+  pen.global_alpha = opacity
+  pen.draw_image(picture, -reach, -reach, 2.0 * reach, 2.0 * reach)
+}

@@ -1,0 +1,83 @@
+// Turns a relief into a picture of clear plastic, lit by a window at the top left.
+import ../curves { hump, ramp }
+import ../vector { Vector }
+import ./relief { Shape, Wrinkles }
+
+// A picture is this many pixels square.
+pub const side = 144
+
+// How far a picture reaches from its middle, in pocket radii. The margin is for the shadow.
+pub const reach = 1.3
+
+const pixel = 2.0 * reach / F64(side)
+
+fn place_of(index: Int) -> Vector {
+  Vector {
+    x: (F64(index % side) + 0.5) * pixel - reach,
+    y: (F64(index / side) + 0.5) * pixel - reach,
+  }
+}
+
+// Four bytes for each pixel, which are red, green, blue and alpha.
+pub fn pocket(shape: Shape, wrinkles: Wrinkles) -> List<u8> {
+  heights = List.filled_by(side * side, index => relief.height(shape, wrinkles, place_of(index)))
+  var pixels = List.filled(4 * side * side, u8(0))
+  for index in side..side * (side - 1) {
+    slope = Vector {
+      x: heights[index + 1] - heights[index - 1],
+      y: heights[index + side] - heights[index - side],
+    } / (2.0 * pixel)
+
+    at = place_of(index)
+    light = gleam(slope) + haze(shape) * ramp(at.length(), 1.01, 0.98)
+    blend(edit pixels, index, min(light, 1.0), shadow(shape, at, slope))
+  }
+
+  pixels
+}
+
+// Film goes milky as it's stretched.
+table haze(shape: Shape) -> F64 {
+  :slack   => 0.11
+  :taut    => 0.2
+  :pressed => 0.3
+  :flat    => 0.0
+}
+
+// How much of the room the film reflects where it has this slope.
+fn gleam(slope: Vector) -> F64 {
+  upright = 1.0 / (1.0 + slope.x * slope.x + slope.y * slope.y).sqrt()
+  tilt = slope * -upright
+
+  // The window shows once in the near wall, and again, more faintly, inside the far one.
+  window = pane(tilt, Vector { x: -0.36, y: -0.44 })
+  echo = pane(tilt, Vector { x: 0.52, y: 0.6 })
+  glow = hump(tilt.distance_to(Vector { x: -0.45, y: -0.5 }), 0.7)
+  0.85 * window + 0.4 * echo + 0.2 * glow + 0.55 * (1.0 - upright).powi(2)
+}
+
+fn pane(tilt: Vector, middle: Vector) -> F64 {
+  offset = tilt - middle
+  ramp((offset.x + offset.y).abs(), 0.22, 0.1) * ramp((offset.x - offset.y).abs(), 0.5, 0.2)
+}
+
+// Clear film casts a shadow only where it's steep, so a pocket's shadow is a ring.
+fn shadow(shape: Shape, at: Vector, slope: Vector) -> F64 {
+  turned_away = 0.3 * ramp(-slope.x - slope.y, 0.1, 1.2)
+  if shape == :flat { return turned_away }
+  cast = at.distance_to(Vector { x: 0.1, y: 0.14 })
+  min(0.6, turned_away * 0.5 + 0.3 * hump(cast - 0.9, 0.25) + 0.2 * hump(at.length() - 1.02, 0.06))
+}
+
+// Lays cool white light over a black shadow.
+fn blend(edit pixels: [u8], index: Int, light: F64, dark: F64) {
+  alpha = light + dark * (1.0 - light)
+  if alpha <= 0.0 { return }
+  white = light / alpha
+  pixels[4 * index] = byte(white * (0.86 + 0.14 * light))
+  pixels[4 * index + 1] = byte(white)
+  pixels[4 * index + 2] = byte(white)
+  pixels[4 * index + 3] = byte(alpha)
+}
+
+fn byte(part: F64) -> u8 { u8((part * 255.0).to_int_clamped(0, 255)) }

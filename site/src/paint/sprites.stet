@@ -1,0 +1,33 @@
+// The pictures of a pocket, which are shaded once and then stamped on every frame.
+import browser
+import ./relief { Shape, Wrinkles }
+import ./shading
+
+const variety = 7
+
+pub data Sprites {
+  slack: List<OffscreenCanvas>,
+  flat: List<OffscreenCanvas>,
+  taut: OffscreenCanvas,
+  pressed: OffscreenCanvas,
+}
+
+pub fn Sprites.new() -> Sprites {
+  Sprites {
+    slack: List.filled_by(variety, seed => picture_of(:slack, seed)),
+    flat: List.filled_by(variety, seed => picture_of(:flat, seed)),
+    taut: picture_of(:taut, 0),
+    pressed: picture_of(:pressed, 0),
+  }
+}
+
+fn picture_of(shape: Shape, seed: Int) -> OffscreenCanvas {
+  canvas_of(shading.pocket(shape, Wrinkles(seed)))
+}
+
+fn canvas_of(pixels: [u8]) -> OffscreenCanvas {
+  canvas = OffscreenCanvas(shading.side, shading.side)
+  pen = canvas.get_context("2d") else panic("a new canvas has a 2D context")
+  pen.put_image_data(ImageData(Uint8ClampedArray(pixels), shading.side, shading.side), 0, 0)
+  canvas
+}
