@@ -4,6 +4,8 @@
 
 /* The whole window is a green cutting mat, whose lines show through the film. */
 .bench {
+  --amber: #f5b942;
+  --quiet: #a9d3d1;
   --line: rgb(190 255 240 / 0.05);
   --rule: rgb(190 255 240 / 0.09);
   display: grid;
@@ -25,4 +27,64 @@ canvas {
   width: 100%;
   height: 100%;
   touch-action: none;
+}
+
+.bench > header {
+  display: flex;
+  align-items: center;
+  gap: 1rem 2rem;
+  justify-content: space-between;
+  width: min(100%, 72rem);
+  margin-inline: auto;
+  padding: 1rem 1.75rem 0;
+}
+
+h1 {
+  font: 600 1.5rem/1.2 ui-rounded, "Iowan Old Style", Georgia, serif;
+  letter-spacing: -0.01em;
+}
+
+hgroup p {
+  margin: 0.15rem 0 0;
+  color: var(--quiet);
+}
+
+.tally {
+  display: flex;
+  gap: 1.75rem;
+  margin: 0;
+}
+
+.tally div {
+  display: flex;
+  flex-direction: column-reverse;
+  min-width: 3.75rem;
+}
+
+.tally dt {
+  color: var(--quiet);
+  font-size: 0.8rem;
+}
+
+/* Each count has a little picture of its kind of pocket. */
+.tally dt::before {
+  content: "";
+  display: inline-block;
+  width: 0.7em;
+  height: 0.7em;
+  margin-right: 0.4em;
+  border: 1px solid;
+  border-radius: 1em;
+}
+
+.tally .whole dt::before { background: radial-gradient(at 30% 30%, #fff, #6cc3d0 70%) }
+.tally .joined dt::before { width: 1.3em; border-color: var(--amber); background: #f5b94280 }
+.tally .popped dt::before { border-style: dashed }
+
+.tally dd {
+  margin: 0;
+  font-size: 1.7rem;
+  font-weight: 600;
+  font-variant-numeric: tabular-nums;
+  line-height: 1.1;
 }

@@ -1,20 +1,16 @@
-import browser
-import ./bench { Bench }
-import ./camera { Camera }
-import ./paint/scene
-import ./paint/sprites { Sprites }
-
-fn paint(canvas: HTMLCanvasElement) {
-  pen = canvas.get_context("2d") else return
-  canvas.width = canvas.client_width
-  canvas.height = canvas.client_height
-  camera = Camera { width: F64(canvas.width), height: F64(canvas.height) }
-  scene.draw(pen, camera, Sprites(), Bench(1))
-}
+import ./panels
+import ./play
+import ./stage { Stage }
 
 view Page() {
   <main class="bench dark">
-    <header><h1>"A Sheet of Packing Bubbles"</h1></header>
-    <canvas role="img" aria-label="The sheet" on.mount={paint(element)}></canvas>
+    <header>
+      <hgroup>
+        <h1>"A Sheet of Packing Bubbles"</h1>
+        <p>"Sheet no. {play.bench.number}"</p>
+      </hgroup>
+      <panels.Tally/>
+    </header>
+    <Stage/>
   </main>
 }

@@ -1,10 +1,69 @@
-import test_tabs { css, open_tab }
+import test_tabs { css, open_tab, wait }
+import ./grid { centers }
+import ./helpers { color_at, counts, open_sheet, point_at, press, stand_back, touch }
+import ./vector { Vector }
 
 with test_tabs
 
-test "the page opens on a sheet of clear film" {
-  tab = open_tab("/")
-  box = tab.bounding_box(css("canvas"))
+test "the page opens on a whole sheet of clear film" {
+  tab = open_sheet(1)
+  expect tab.is_visible("Sheet no. 1") and counts(tab) == [160, 0, 0]
   expect tab.color_at(css("canvas"), 2.0, 2.0).a == 0
-  expect 0 < tab.color_at(css("canvas"), box.width / 2.0, box.height / 2.0).a < 255
+  expect 0 < color_at(tab, centers[71]).a < 128
+}
+
+test "a link that names no real sheet gets one all the same" {
+  for address in ["/", "/?sheet=0", "/?sheet=bubbles", "/?sheet=99999999999999999999"] {
+    tab = open_tab(address)
+    expect counts(tab) == [160, 0, 0] and not tab.is_visible("Sheet no. 0")
+    tab.close()
+  }
+}
+
+test "a pocket pops when it's held, not when it's tapped, and only once" {
+  tab = open_sheet(1)
+  press(tab, centers[71], 100ms)
+  wait(300ms)
+  expect counts(tab) == [160, 0, 0]
+  press(tab, centers[71], 500ms)
+  expect counts(tab) == [159, 0, 1]
+  press(tab, centers[71], 500ms)
+  expect counts(tab) == [159, 0, 1]
+}
+
+test "the pocket that was pressed is the one that's drawn flat" {
+  tab = open_sheet(1)
+  shoulder = Vector { x: -0.28, y: -0.28 }
+  (pressed, other) = (centers[71] + shoulder, centers[88] + shoulder)
+  (pressed_before, other_before) = (color_at(tab, pressed), color_at(tab, other))
+  press(tab, centers[71], 500ms)
+  stand_back(tab)
+  expect color_at(tab, pressed).a < pressed_before.a - 30
+  expect color_at(tab, other) == other_before
+}
+
+test "two fingers pop two pockets, on a phone that's held upright" {
+  tab = open_sheet(1)
+  tab.resize(390, 800)
+  touch(tab, centers[71], finger: 1)
+  touch(tab, centers[0], finger: 2)
+  wait(500ms)
+  expect counts(tab) == [158, 0, 2]
+}
+
+test "a touch that's interrupted stops pressing" {
+  tab = open_sheet(1)
+  touch(tab, centers[71])
+  wait(100ms)
+  tab.cancel_touch()
+  wait(1s)
+  expect counts(tab) == [160, 0, 0]
+}
+
+test "hovering and the right button press nothing" {
+  tab = open_sheet(1)
+  point_at(tab, centers[71])
+  tab.right_click(css("canvas"))
+  wait(1s)
+  expect counts(tab) == [160, 0, 0]
 }

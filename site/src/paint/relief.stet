@@ -46,7 +46,7 @@ fn Wrinkles.crumple(self, at: Vector) -> F64 {
 
 fn Wrinkles.pleat(self, at: Vector) -> F64 {
   angle = at.y.atan2(at.x)
-  @pleats.sum(pleat => (pleat.count * angle + pleat.phase).sin()) * ramp(at.length(), 0.5, 0.95)
+  @pleats.sum(pleat => (pleat.count * angle + pleat.phase).sin()) * ramp(at.length(), 0.6, 0.95)
 }
 
 pub fn height(shape: Shape, wrinkles: Wrinkles, at: Vector) -> F64 {
@@ -55,11 +55,11 @@ pub fn height(shape: Shape, wrinkles: Wrinkles, at: Vector) -> F64 {
   inside = ramp(radius, 1.0, 0.86)
   match shape {
     :slack =>
-      dome(radius, 3.2) * 0.62 + inside * (0.016 * wrinkles.pleat(at) + 0.07 * wrinkles.crumple(at))
+      dome(radius, 2.7) * 0.7 + inside * (0.011 * wrinkles.pleat(at) + 0.1 * wrinkles.crumple(at))
     :taut => dome(radius, 2.2) * 0.85
     :pressed => dome(radius, 9.0) * 0.3 + inside * 0.003 * wrinkles.pleat(at)
     :flat => dome(radius, 14.0) * 0.035
-      + inside * (0.3 * wrinkles.crumple(at) + 0.012 * wrinkles.pleat(at))
+      + inside * (0.21 * wrinkles.crumple(at) + 0.007 * wrinkles.pleat(at))
   }
 }
 

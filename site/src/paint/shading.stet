@@ -29,7 +29,7 @@ pub fn pocket(shape: Shape, wrinkles: Wrinkles) -> List<u8> {
     } / (2.0 * pixel)
 
     at = place_of(index)
-    light = gleam(slope) + haze(shape) * ramp(at.length(), 1.01, 0.98)
+    light = (gleam(slope) + haze(shape)) * ramp(at.length(), 1.03, 0.99)
     blend(edit pixels, index, min(light, 1.0), shadow(shape, at, slope))
   }
 
@@ -38,9 +38,9 @@ pub fn pocket(shape: Shape, wrinkles: Wrinkles) -> List<u8> {
 
 // Film goes milky as it's stretched.
 table haze(shape: Shape) -> F64 {
-  :slack   => 0.11
-  :taut    => 0.2
-  :pressed => 0.3
+  :slack   => 0.16
+  :taut    => 0.24
+  :pressed => 0.34
   :flat    => 0.0
 }
 
@@ -50,10 +50,10 @@ fn gleam(slope: Vector) -> F64 {
   tilt = slope * -upright
 
   // The window shows once in the near wall, and again, more faintly, inside the far one.
-  window = pane(tilt, Vector { x: -0.36, y: -0.44 })
+  window = pane(tilt, Vector { x: -0.33, y: -0.39 })
   echo = pane(tilt, Vector { x: 0.52, y: 0.6 })
-  glow = hump(tilt.distance_to(Vector { x: -0.45, y: -0.5 }), 0.7)
-  0.85 * window + 0.4 * echo + 0.2 * glow + 0.55 * (1.0 - upright).powi(2)
+  glow = hump(tilt.distance_to(Vector { x: -0.45, y: -0.5 }), 1.0)
+  0.7 * window + 0.35 * echo + 0.3 * glow + 0.7 * (1.0 - upright).powi(2)
 }
 
 fn pane(tilt: Vector, middle: Vector) -> F64 {
@@ -63,10 +63,10 @@ fn pane(tilt: Vector, middle: Vector) -> F64 {
 
 // Clear film casts a shadow only where it's steep, so a pocket's shadow is a ring.
 fn shadow(shape: Shape, at: Vector, slope: Vector) -> F64 {
-  turned_away = 0.3 * ramp(-slope.x - slope.y, 0.1, 1.2)
-  if shape == :flat { return turned_away }
+  if shape == :flat { return 0.3 * ramp(-slope.x - slope.y, 0.05, 1.0) }
   cast = at.distance_to(Vector { x: 0.1, y: 0.14 })
-  min(0.6, turned_away * 0.5 + 0.3 * hump(cast - 0.9, 0.25) + 0.2 * hump(at.length() - 1.02, 0.06))
+  outside = 0.4 + 0.6 * ramp(at.length(), 0.95, 1.0)
+  0.36 * outside * hump(cast - 0.9, 0.25) + 0.12 * hump(at.length() - 1.03, 0.06)
 }
 
 // Lays cool white light over a black shadow.
@@ -74,8 +74,8 @@ fn blend(edit pixels: [u8], index: Int, light: F64, dark: F64) {
   alpha = light + dark * (1.0 - light)
   if alpha <= 0.0 { return }
   white = light / alpha
-  pixels[4 * index] = byte(white * (0.86 + 0.14 * light))
-  pixels[4 * index + 1] = byte(white)
+  pixels[4 * index] = byte(white * (0.62 + 0.38 * light))
+  pixels[4 * index + 1] = byte(white * (0.94 + 0.06 * light))
   pixels[4 * index + 2] = byte(white)
   pixels[4 * index + 3] = byte(alpha)
 }

@@ -1,0 +1,54 @@
+// Steps and readings that the page tests share.
+import test_tabs { BrowserTab, TestColor, css, open_tab, wait }
+import ./vector { Vector }
+
+pub fn open_sheet(number: Int) -> BrowserTab {
+  tab = open_tab("/?sheet={number}")
+  tab.set_frame_rate(20)
+  wait(200ms)
+  tab
+}
+
+// The counts of whole, joined and popped pockets, as the page shows them.
+pub fn counts(tab: BrowserTab) -> List<Int> {
+  tab.texts(css(".tally dd")).map(text => text.to_int() else panic("a count isn't a number"))
+}
+
+// Where a place on the sheet is on the canvas. The sheet and its margin are 17.4 by 9.7 pitches.
+pub fn pixel_of(tab: BrowserTab, place: Vector) -> Vector {
+  box = tab.bounding_box(css("canvas"))
+  middle = Vector { x: box.width / 2.0, y: box.height / 2.0 }
+  if box.width >= box.height {
+    return middle + place * min(box.width / 17.4, box.height / 9.7)
+  }
+
+  middle + Vector { x: place.y, y: place.x } * min(box.height / 17.4, box.width / 9.7)
+}
+
+pub fn point_at(tab: BrowserTab, place: Vector) {
+  pixel = pixel_of(tab, place)
+  tab.point_at(css("canvas"), pixel.x, pixel.y)
+}
+
+pub fn touch(tab: BrowserTab, place: Vector, finger: Int = 1) {
+  pixel = pixel_of(tab, place)
+  tab.finger_down(css("canvas"), pixel.x, pixel.y, finger: finger)
+}
+
+pub fn press(tab: BrowserTab, place: Vector, time: Duration) {
+  point_at(tab, place)
+  tab.pointer_down()
+  wait(time)
+  tab.pointer_up()
+}
+
+// Takes the pointer off the canvas, and waits for the sheet to come to rest.
+pub fn stand_back(tab: BrowserTab) {
+  tab.hover(css("h1"))
+  wait(1s)
+}
+
+pub fn color_at(tab: BrowserTab, place: Vector) -> TestColor {
+  pixel = pixel_of(tab, place)
+  tab.color_at(css("canvas"), pixel.x, pixel.y)
+}

@@ -1,0 +1,41 @@
+// What's on the bench just now, and everything that a player can do to it.
+import router
+import ./bench { Bench }
+import ./roll { SheetNumber }
+import ./vector { Vector }
+
+pub var bench = Bench(first_number())
+
+// Where a mouse is hovering, on the sheet or near it.
+pub var aim: Vector? = none
+
+pub live tally = @bench.sheet.chambers.tally()
+
+// A link can name a sheet, as in /?sheet=42.
+fn first_number() -> SheetNumber {
+  asked = router.query("sheet")?.to_int() else 0
+  SheetNumber.of(asked) else (1 + Random.below(9000))
+}
+
+pub fn aim_at(place: Vector?) { @aim = place }
+
+pub fn hold(id: Int, at: Vector) { @bench.hold(id, at) }
+
+pub fn move(id: Int, to: Vector) { @bench.move(id, to) }
+
+pub fn release(id: Int) { @bench.release(id) }
+
+// A button or a key that's let go in another window is never reported.
+task release_on_leaving {
+  loop {
+    await Window.wait_for(["blur"])
+    @bench.release_all()
+  }
+}
+
+// Lets time pass, and returns whether anything may have moved.
+pub fn advance(seconds: F64) -> Bool {
+  if @bench.is_still() { return false }
+  _ = @bench.advance(seconds)
+  true
+}
