@@ -1,6 +1,6 @@
 import test_tabs { css, open_tab, wait }
 import ./grid { centers }
-import ./helpers { color_at, counts, open_sheet, point_at, press, stand_back, touch }
+import ./helpers { color_at, counts, is_amber, open_sheet, point_at, press, stand_back, touch }
 import ./vector { Vector }
 
 with test_tabs
@@ -66,4 +66,32 @@ test "hovering and the right button press nothing" {
   tab.right_click(css("canvas"))
   wait(1s)
   expect counts(tab) == [160, 0, 0]
+}
+
+// On sheet 1, the seam between pockets 52 and 53 opens at 74 kilopascals, and their tops hold 181.
+test "a weak seam joins two pockets, which are drawn in amber and then go flat together" {
+  tab = open_sheet(1)
+  press(tab, centers[53], 300ms)
+  stand_back(tab)
+  expect counts(tab) == [158, 2, 0]
+  expect [51, 52, 53, 54].filter(pocket => is_amber(color_at(tab, centers[pocket]))) == [52, 53]
+  expect is_amber(color_at(tab, (centers[52] + centers[53]) / 2.0))
+
+  press(tab, centers[52], 800ms)
+  stand_back(tab)
+  expect counts(tab) == [158, 0, 2]
+  expect not is_amber(color_at(tab, centers[52])) and not is_amber(color_at(tab, centers[53]))
+}
+
+test "a pocket spreads as it's pressed, and springs back" {
+  tab = open_sheet(1)
+  just_outside = centers[71] + Vector { x: -0.43, y: -0.25 }
+  before = color_at(tab, just_outside)
+  point_at(tab, centers[71])
+  tab.pointer_down()
+  wait(250ms)
+  expect color_at(tab, just_outside).a > before.a + 80
+  tab.pointer_up()
+  stand_back(tab)
+  expect color_at(tab, just_outside) == before
 }

@@ -48,6 +48,8 @@ pub fn stand_back(tab: BrowserTab) {
   wait(1s)
 }
 
+pub fn is_amber(color: TestColor) -> Bool { color.r > color.b + 60 }
+
 pub fn color_at(tab: BrowserTab, place: Vector) -> TestColor {
   pixel = pixel_of(tab, place)
   tab.color_at(css("canvas"), pixel.x, pixel.y)

@@ -1,10 +1,12 @@
 // What's on the bench just now, and everything that a player can do to it.
 import router
 import ./bench { Bench }
+import ./puffs { Puff }
 import ./roll { SheetNumber }
 import ./vector { Vector }
 
 pub var bench = Bench(first_number())
+pub var recent_puffs: List<Puff> = []
 
 // Where a mouse is hovering, on the sheet or near it.
 pub var aim: Vector? = none
@@ -35,7 +37,8 @@ task release_on_leaving {
 
 // Lets time pass, and returns whether anything may have moved.
 pub fn advance(seconds: F64) -> Bool {
-  if @bench.is_still() { return false }
-  _ = @bench.advance(seconds)
+  if @bench.is_still() and @recent_puffs.is_empty() { return false }
+  puffs.grow_older(edit @recent_puffs, seconds)
+  for broken in @bench.advance(seconds) { @recent_puffs.append(puffs.of(broken)) }
   true
 }

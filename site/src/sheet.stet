@@ -22,6 +22,13 @@ pub data Break {
   load: Pascals,
 }
 
+// A seam passes the air next door, or leaks it away if the pocket there has already popped.
+pub type Outcome = burst | passed | leaked
+
+pub fn Break.outcome(self) -> Outcome {
+  if @part is :top(_) { :burst } else if @flattened.is_empty() { :passed } else { :leaked }
+}
+
 pub type Sheet {
   pub readonly films: List<Limit>,
   pub readonly seams: List<Seam>,

@@ -1,7 +1,7 @@
 // The canvas, with its frames and its pointer.
 import browser
 import ./camera { Camera }
-import ./paint/scene
+import ./paint/scene { Scene }
 import ./paint/sprites { Sprites }
 import ./play
 import ./vector { Vector }
@@ -25,7 +25,9 @@ fn animate(canvas: HTMLCanvasElement) {
     // A sheet that's left alone isn't painted again, which spares a battery.
     camera = fit(canvas)
     if has_moved or painted != (camera, play.aim) {
-      scene.draw(pen, camera, sprites, play.bench, play.aim)
+      Scene { bench: play.bench, puffs: play.recent_puffs, aim: play.aim }.draw(
+        pen, camera, sprites,
+      )
       painted = (camera, play.aim)
     }
   }

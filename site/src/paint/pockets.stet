@@ -1,5 +1,6 @@
 // Draws one pocket, in a frame whose unit is the pocket's radius.
 import browser
+import math { tau }
 import ../bench { Bench }
 import ../curves { ramp }
 import ./shading
@@ -20,9 +21,24 @@ pub fn draw(pen: CanvasRenderingContext2D, sprites: Sprites, bench: Bench, pocke
   tautness = ramp(squeeze, 0.0, 0.3)
   flatness = ramp(squeeze * own_share, 0.15, 0.55)
   size = 1.0 + 0.16 * squeeze + 0.16 * flatness
+  if bench.sheet.chambers.fates[pocket] == :joined { tint(pen, size, "255 165 40", 0.8) }
   stamp(pen, sprites.slack[variant], size, 1.0 - tautness)
   stamp(pen, sprites.taut, size, tautness * (1.0 - flatness))
   stamp(pen, sprites.pressed, size, tautness * flatness)
+
+  strain = F64(bench.sheet.top_strain(pocket).percent())
+  stamp(pen, sprites.fringes, size, ramp(strain, 35.0, 95.0))
+}
+
+// Like tinted glass, the color is deepest at the rim.
+fn tint(pen: CanvasRenderingContext2D, size: F64, color: Str, depth: F64) {
+  wash = pen.create_radial_gradient(0, 0, 0, 0, 0, size)
+  wash.add_color_stop(0.3, "rgb({color} / {0.65 * depth})")
+  wash.add_color_stop(1, "rgb({color} / {depth})")
+  pen.fill_style = wash
+  pen.begin_path()
+  pen.arc(0, 0, size, 0, tau)
+  pen.fill()
 }
 
 fn stamp(pen: CanvasRenderingContext2D, picture: OffscreenCanvas, size: F64, opacity: F64) {

@@ -1,4 +1,5 @@
 // Turns a relief into a picture of clear plastic, lit by a window at the top left.
+import math { tau }
 import ../curves { hump, ramp }
 import ../vector { Vector }
 import ./relief { Shape, Wrinkles }
@@ -31,6 +32,25 @@ pub fn pocket(shape: Shape, wrinkles: Wrinkles) -> List<u8> {
     at = place_of(index)
     light = (gleam(slope) + haze(shape)) * ramp(at.length(), 1.03, 0.99)
     blend(edit pixels, index, min(light, 1.0), shadow(shape, at, slope))
+  }
+
+  pixels
+}
+
+// The rainbow bands and stretch marks of film that's near its limit.
+pub fn fringes() -> List<u8> {
+  var pixels = List<u8>()
+  for index in 0..side * side {
+    at = place_of(index)
+    (radius, angle) = (at.length(), at.y.atan2(at.x))
+    band = 2.2 * radius * radius + 0.1 * (4.0 * angle).sin()
+    marks =
+      ramp((23.0 * angle).sin() * (9.0 * angle + 1.0).sin(), 0.4, 0.9) * ramp(radius, 0.6, 0.95)
+    for channel in 0..3 {
+      pixels.push(byte(0.74 + 0.3 * (tau * (band - F64(channel) / 3.0)).cos() + marks))
+    }
+
+    pixels.push(byte((0.75 + 0.25 * marks) * ramp(radius, 0.2, 0.8) * ramp(radius, 1.0, 0.95)))
   }
 
   pixels

@@ -10,6 +10,7 @@ pub data Sprites {
   flat: List<OffscreenCanvas>,
   taut: OffscreenCanvas,
   pressed: OffscreenCanvas,
+  fringes: OffscreenCanvas,
 }
 
 pub fn Sprites.new() -> Sprites {
@@ -18,6 +19,7 @@ pub fn Sprites.new() -> Sprites {
     flat: List.filled_by(variety, seed => picture_of(:flat, seed)),
     taut: picture_of(:taut, 0),
     pressed: picture_of(:pressed, 0),
+    fringes: canvas_of(shading.fringes()),
   }
 }
 
