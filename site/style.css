@@ -88,3 +88,40 @@ hgroup p {
   font-variant-numeric: tabular-nums;
   line-height: 1.1;
 }
+
+.bench > footer {
+  display: grid;
+  grid-template: "advice advice advice" auto "gauge tools actions" auto / 1fr auto 1fr;
+  align-items: center;
+  gap: 0.5rem 1.5rem;
+  width: min(100%, 72rem);
+  margin-inline: auto;
+  padding: 0 1.75rem 1rem;
+}
+
+.advice {
+  grid-area: advice;
+  margin: 0;
+  text-align: center;
+}
+
+.tools {
+  grid-area: tools;
+  height: auto;
+  padding: 0.25rem;
+  border-radius: 2rem;
+  background: rgb(0 20 24 / 0.55);
+}
+
+.tools button {
+  height: 2.75rem;
+  padding-inline: 1.1rem;
+  border-radius: 2rem;
+  color: inherit;
+  font-size: 1rem;
+}
+
+.tools button[aria-pressed="true"] {
+  background: #eefaf7;
+  color: #08353b;
+}

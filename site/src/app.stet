@@ -12,5 +12,9 @@ view Page() {
       <panels.Tally/>
     </header>
     <Stage/>
+    <footer>
+      <p class="advice">{play.bench.tool.advice}</p>
+      <panels.Tools/>
+    </footer>
   </main>
 }

@@ -95,3 +95,20 @@ test "a pocket spreads as it's pressed, and springs back" {
   stand_back(tab)
   expect color_at(tab, just_outside) == before
 }
+
+test "the rolling pin is drawn where it's driven, and pops only what it has rolled over" {
+  tab = open_sheet(1)
+  tab.click("Rolling pin")
+  expect tab.attribute("Rolling pin", "aria-pressed") == "true"
+  point_at(tab, Vector { x: -7.0 })
+  wait(500ms)
+  expect counts(tab) == [160, 0, 0] and color_at(tab, Vector { x: -7.0 }).a == 255
+
+  tab.pointer_down()
+  point_at(tab, Vector { x: -3.0 })
+  wait(1500ms)
+  expect color_at(tab, Vector { x: -3.0 }).a == 255 and color_at(tab, Vector { x: -7.0 }).a < 255
+
+  // Its lane is six rows wide, and reaches six columns or so.
+  expect 15 <= counts(tab)[2] <= 36 and counts(tab).sum() == 160
+}

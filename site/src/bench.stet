@@ -4,8 +4,10 @@ import ./finger
 import ./grid
 import ./grip { Grip }
 import ./landing { Landed }
+import ./pin { Pin }
 import ./roll { SheetNumber }
 import ./sheet { Break, Sheet }
+import ./tool { Tool }
 import ./vector { Vector }
 
 // Time passes in ticks of one length, so a sheet behaves alike at any frame rate.
@@ -14,7 +16,9 @@ const tick_seconds = 0.005
 pub type Bench {
   pub readonly number: SheetNumber,
   pub readonly sheet: Sheet,
+  pub readonly tool: Tool = :finger,
   pub readonly grips: List<Grip> = [],
+  pub readonly pin: Pin = Pin {},
   // The load on each pocket in the last tick, from tools and from neighbors.
   pub readonly loads: List<Pascals> = List.filled(grid.size, 0),
   landed: Landed = Landed(grid.size),
@@ -23,8 +27,17 @@ pub type Bench {
 
 pub fn Bench.new(number: SheetNumber) -> Bench { Bench { number, sheet: roll.tear_off(number) } }
 
+// Changing tools lets go of the old one.
+pub fn Bench.choose(edit self, tool: Tool) {
+  if tool == @tool { return }
+  @tool = tool
+  @pin.lean = 0.0
+  @release_all()
+}
+
 pub fn Bench.hold(edit self, id: Int, at: Vector) {
   @release(id)
+  if @grips.is_empty() { @pin = Pin { at } }
   @grips.push(Grip { id, start: at, at })
 }
 
@@ -41,6 +54,7 @@ pub fn Bench.release_all(edit self) { @grips.clear() }
 // Whether nothing will change until somebody touches the sheet.
 pub fn Bench.is_still(self) -> Bool {
   @grips.is_empty()
+    and @pin.lean == 0.0
     and every pocket in 0..grid.size { @loads[pocket] == 0 and @sheet.squeeze(pocket) == 0 }
 }
 
@@ -58,6 +72,7 @@ pub fn Bench.advance(edit self, seconds: F64) -> List<Break> {
 
 fn Bench.tick(edit self) -> Break? {
   for edit grip in @grips { grip.seconds += tick_seconds }
+  @move_pin()
   @landed.fade()
   @loads = List.filled_by(grid.size, pocket => @load_on(pocket))
   @sheet.bear(@loads)
@@ -66,10 +81,29 @@ fn Bench.tick(edit self) -> Break? {
   broken
 }
 
+// Any number of fingers can press, but only the first to land steers another tool.
+fn Bench.grip_on(self, tool: Tool) -> Grip? {
+  if @tool == tool { @grips.first() } else { none }
+}
+
+fn Bench.move_pin(edit self) {
+  grip = @grip_on(:pin) else return @pin.lift(tick_seconds)
+  var push_back = 0.0
+  for pocket, place in grid.centers {
+    push_back += @pin.contact(place) * F64(@sheet.pressure(pocket))
+  }
+
+  @pin.drive(grip.at, push_back, tick_seconds)
+}
+
 fn Bench.load_on(self, pocket: Int) -> Pascals {
   // The table takes whatever presses on a flat pocket.
   if not @sheet.has_air(pocket) { return 0 }
   place = grid.centers[pocket]
-  pressed = @grips.sum(grip => finger.load_at(grip, place))
+  pressed = match @tool {
+    :finger => @grips.sum(grip => finger.load_at(grip, place))
+    :pin => @pin.load_at(place)
+  }
+
   pressed.to_int_clamped(low: 0) + @landed.loads[pocket]
 }

@@ -55,3 +55,43 @@ test "a fingertip alone can finish a sheet, and pops each pocket once" {
     expect flattened.sorted() == List.filled_by(grid.size, pocket => pocket)
   }
 }
+
+// Drives the pin along the middle of sheet 1 from left to right, with a hand that takes this long.
+fn rolled(seconds: F64) -> Bench {
+  var bench = Bench(1)
+  bench.choose(:pin)
+  bench.hold(1, Vector { x: -9.0 })
+  for step in 1..=100 {
+    bench.move(1, Vector { x: -9.0 + 0.18 * F64(step) })
+    _ = bench.advance(seconds / 100.0)
+  }
+
+  _ = bench.advance(2.5)
+  bench
+}
+
+fn popped_in_row(bench: Bench, row: Int) -> Int {
+  bench.sheet.chambers.fates[grid.pocket_at(0, row)..grid.pocket_at(0, row + 1)].count(
+    fate => fate == :popped
+  )
+}
+
+test "the pin flattens the lane under it, however quickly the hand goes" {
+  bench = rolled(each(0.1, 5.0))
+  for row in 3..=6 { expect popped_in_row(bench, row) == 16 }
+  for row in [0, 9] { expect popped_in_row(bench, row) == 0 }
+}
+
+test "whole pockets hold the pin back, where the bare table doesn't" {
+  var distances = List<F64>()
+  for y in [0.0, 20.0] {
+    var bench = Bench(1)
+    bench.choose(:pin)
+    bench.hold(1, Vector { x: -7.0, y })
+    bench.move(1, Vector { x: 9.0, y })
+    _ = bench.advance(0.6)
+    distances.push(bench.pin.at.x + 7.0)
+  }
+
+  expect distances[0] < 0.7 * distances[1]
+}

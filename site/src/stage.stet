@@ -16,19 +16,19 @@ fn animate(canvas: HTMLCanvasElement) {
   pen = canvas.get_context("2d") else return
   sprites = Sprites()
   var last_frame = await Window.next_frame()
-  var painted: (Camera, Vector?)? = none
+  var painted: (Camera, Int)? = none
   loop {
     now = await Window.next_frame()
-    has_moved = play.advance(min(now - last_frame, longest_frame_ms) / 1000.0)
+    play.advance(min(now - last_frame, longest_frame_ms) / 1000.0)
     last_frame = now
 
     // A sheet that's left alone isn't painted again, which spares a battery.
     camera = fit(canvas)
-    if has_moved or painted != (camera, play.aim) {
+    if painted != (camera, play.revision) {
       Scene { bench: play.bench, puffs: play.recent_puffs, aim: play.aim }.draw(
         pen, camera, sprites,
       )
-      painted = (camera, play.aim)
+      painted = (camera, play.revision)
     }
   }
 }

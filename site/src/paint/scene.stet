@@ -4,11 +4,13 @@ import ../bench { Bench }
 import ../camera { Camera }
 import ../curves { ramp }
 import ../grid
+import ../pin { Pin }
 import ../puffs { Puff }
 import ../vector { Vector }
 import ./escapes
 import ./fingertip
 import ./pockets
+import ./rolling_pin
 import ./seams
 import ./sprites { Sprites }
 
@@ -31,7 +33,10 @@ pub fn Scene.draw(self, pen: CanvasRenderingContext2D, camera: Camera, sprites: 
     @in_frame_of(pen, puff.pocket, () => escapes.draw(pen, puff))
   }
 
-  @draw_fingers(pen)
+  match @bench.tool {
+    :finger => @draw_fingers(pen)
+    :pin => @draw_pin(pen)
+  }
 }
 
 fn look_through(pen: CanvasRenderingContext2D, camera: Camera) {
@@ -62,4 +67,10 @@ fn Scene.draw_channels(self, pen: CanvasRenderingContext2D) {
 fn Scene.draw_fingers(self, pen: CanvasRenderingContext2D) {
   for grip in @bench.grips { fingertip.draw(pen, grip.at, ramp(grip.seconds, 0.0, 0.2)) }
   if @bench.grips.is_empty() and @aim is some(at) { fingertip.draw(pen, at, 0.0) }
+}
+
+// A lifted pin hovers at the mouse, or else waits where it was left.
+fn Scene.draw_pin(self, pen: CanvasRenderingContext2D) {
+  is_lifted = @bench.grips.is_empty() and @bench.pin.lean == 0.0
+  rolling_pin.draw(pen, if is_lifted and @aim is some(at) { Pin { at } } else { @bench.pin })
 }

@@ -1,0 +1,4 @@
+pub table Tool | label: Str    | advice: Str {
+  finger       | "Fingertip"   | "Press a pocket, and hold it until it gives."
+  pin          | "Rolling pin" | "Hold the pin down, and drive it along the sheet."
+}
