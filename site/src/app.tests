@@ -112,3 +112,21 @@ test "the rolling pin is drawn where it's driven, and pops only what it has roll
   // Its lane is six rows wide, and reaches six columns or so.
   expect 15 <= counts(tab)[2] <= 36 and counts(tab).sum() == 160
 }
+
+test "a drag wrings the sheet into a rope, which lies flat again when it's let go" {
+  tab = open_sheet(1)
+  top_middle = Vector { y: -4.0 }
+  before = color_at(tab, top_middle)
+  tab.click("Wring")
+  point_at(tab, Vector { x: -2.0, y: 3.0 })
+  tab.pointer_down()
+  point_at(tab, Vector { x: 1.5, y: 3.0 })
+  wait(2s)
+  expect color_at(tab, top_middle).a == 0 and color_at(tab, Vector {}).a > 200
+  expect counts(tab)[2] > 10 and counts(tab).sum() == 160
+
+  tab.pointer_up()
+  stand_back(tab)
+  expect color_at(tab, top_middle).a > before.a / 3
+    and color_at(tab, Vector { x: 7.9, y: 4.4 }).a > 0
+}

@@ -9,6 +9,7 @@ import ./roll { SheetNumber }
 import ./sheet { Break, Sheet }
 import ./tool { Tool }
 import ./vector { Vector }
+import ./wring { Wring }
 
 // Time passes in ticks of one length, so a sheet behaves alike at any frame rate.
 const tick_seconds = 0.005
@@ -19,6 +20,7 @@ pub type Bench {
   pub readonly tool: Tool = :finger,
   pub readonly grips: List<Grip> = [],
   pub readonly pin: Pin = Pin {},
+  pub readonly wring: Wring = Wring {},
   // The load on each pocket in the last tick, from tools and from neighbors.
   pub readonly loads: List<Pascals> = List.filled(grid.size, 0),
   landed: Landed = Landed(grid.size),
@@ -55,6 +57,7 @@ pub fn Bench.release_all(edit self) { @grips.clear() }
 pub fn Bench.is_still(self) -> Bool {
   @grips.is_empty()
     and @pin.lean == 0.0
+    and @wring.twist == 0.0
     and every pocket in 0..grid.size { @loads[pocket] == 0 and @sheet.squeeze(pocket) == 0 }
 }
 
@@ -73,8 +76,10 @@ pub fn Bench.advance(edit self, seconds: F64) -> List<Break> {
 fn Bench.tick(edit self) -> Break? {
   for edit grip in @grips { grip.seconds += tick_seconds }
   @move_pin()
+  @turn_rope()
   @landed.fade()
-  @loads = List.filled_by(grid.size, pocket => @load_on(pocket))
+  flat_share = F64(@sheet.chambers.tally().popped) / F64(grid.size)
+  @loads = List.filled_by(grid.size, pocket => @load_on(pocket, flat_share))
   @sheet.bear(@loads)
   broken = try @sheet.give_way()
   @landed.receive(@sheet, broken)
@@ -96,13 +101,21 @@ fn Bench.move_pin(edit self) {
   @pin.drive(grip.at, push_back, tick_seconds)
 }
 
-fn Bench.load_on(self, pocket: Int) -> Pascals {
+fn Bench.turn_rope(edit self) {
+  wanted = @grip_on(:wring).map(grip => wring.wanted_by(grip)) else 0.0
+  var push_back = 0.0
+  for pocket in 0..grid.size { push_back += F64(@sheet.pressure(pocket)) }
+  @wring.turn_toward(wanted, push_back, tick_seconds)
+}
+
+fn Bench.load_on(self, pocket: Int, flat_share: F64) -> Pascals {
   // The table takes whatever presses on a flat pocket.
   if not @sheet.has_air(pocket) { return 0 }
   place = grid.centers[pocket]
   pressed = match @tool {
     :finger => @grips.sum(grip => finger.load_at(grip, place))
     :pin => @pin.load_at(place)
+    :wring => @wring.load_at(place, flat_share)
   }
 
   pressed.to_int_clamped(low: 0) + @landed.loads[pocket]

@@ -95,3 +95,30 @@ test "whole pockets hold the pin back, where the bare table doesn't" {
 
   expect distances[0] < 0.7 * distances[1]
 }
+
+fn wrung(drag: F64, seconds: F64) -> Bench {
+  var bench = Bench(1)
+  bench.choose(:wring)
+  bench.hold(1, Vector { x: 1.0 })
+  bench.move(1, Vector { x: 1.0, y: drag })
+  _ = bench.advance(seconds)
+  bench
+}
+
+test "a loose twist pops nothing, and a tighter one pops more, from the middle outward" {
+  expect popped(wrung(2.0, 5.0)) == 0
+  expect 10 < popped(wrung(3.5, 5.0)) < popped(wrung(5.0, 5.0)) < popped(wrung(7.0, 5.0))
+
+  part_way = wrung(3.5, 5.0)
+  expect every pocket in 0..grid.size {
+    part_way.sheet.has_air(pocket) or grid.centers[pocket].x.abs() < 5.0
+  }
+}
+
+test "a rope unwinds when it's let go, or when another tool is taken up" {
+  var bench = wrung(2.0, 1.0)
+  expect bench.wring.twist > 0.3
+  if each(true, false) { bench.release(1) } else { bench.choose(:finger) }
+  _ = bench.advance(1.0)
+  expect bench.is_still()
+}

@@ -14,6 +14,7 @@ pub view Tally() {
 table icon_of(tool: Tool) -> icons.Drawing {
   :finger => icons.pointer
   :pin    => icons.cylinder
+  :wring  => icons.candy
 }
 
 pub view Tools() {

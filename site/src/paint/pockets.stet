@@ -3,8 +3,25 @@ import browser
 import math { tau }
 import ../bench { Bench }
 import ../curves { ramp }
+import ../grid
+import ../rope { Pose }
 import ./shading
 import ./sprites { Sprites }
+
+// Puts the origin at a pocket's middle and makes its radius the unit. A pocket that's seen from the
+// side is foreshortened, but one with air still stands out from the film.
+pub fn enter_frame(pen: CanvasRenderingContext2D, pose: Pose, twist: F64, has_air: Bool) {
+  (height, thinnest) = if has_air { (0.16, 0.62) } else { (0.0, 0.1) }
+  lean = pose.facing.from_above()
+  at = pose.at.from_above() + lean * height
+  radius = grid.pocket_radius * (1.0 - 0.18 * rope.gathered(twist))
+  pen.transform(radius, 0, 0, radius, at.x, at.y)
+
+  // This shrinks lengths along `lean` without turning the picture, so its light stays put.
+  shrink = (1.0 - thinnest) / (1.0 + pose.facing.z.abs())
+  skew = -shrink * lean.x * lean.y
+  pen.transform(1.0 - shrink * lean.x * lean.x, skew, skew, 1.0 - shrink * lean.y * lean.y, 0, 0)
+}
 
 pub fn draw(pen: CanvasRenderingContext2D, sprites: Sprites, bench: Bench, pocket: Int) {
   // The film's strength is as good as a random number, and stays with the pocket.
@@ -23,8 +40,8 @@ pub fn draw(pen: CanvasRenderingContext2D, sprites: Sprites, bench: Bench, pocke
   size = 1.0 + 0.16 * squeeze + 0.16 * flatness
   if bench.sheet.chambers.fates[pocket] == :joined { tint(pen, size, "255 165 40", 0.8) }
   stamp(pen, sprites.slack[variant], size, 1.0 - tautness)
-  stamp(pen, sprites.taut, size, tautness * (1.0 - flatness))
-  stamp(pen, sprites.pressed, size, tautness * flatness)
+  stamp(pen, sprites.taut, size, tautness * (1.0 - 0.6 * flatness))
+  stamp(pen, sprites.pressed, size, tautness * 0.7 * flatness)
 
   strain = F64(bench.sheet.top_strain(pocket).percent())
   stamp(pen, sprites.fringes, size, ramp(strain, 35.0, 95.0))

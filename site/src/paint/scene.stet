@@ -6,10 +6,13 @@ import ../curves { ramp }
 import ../grid
 import ../pin { Pin }
 import ../puffs { Puff }
+import ../rope { Pose }
 import ../vector { Vector }
 import ./escapes
+import ./film
 import ./fingertip
 import ./pockets
+import ./pull
 import ./rolling_pin
 import ./seams
 import ./sprites { Sprites }
@@ -22,20 +25,11 @@ pub fn Scene.draw(self, pen: CanvasRenderingContext2D, camera: Camera, sprites: 
   pen.clear_rect(0, 0, camera.width, camera.height)
   look_through(pen, camera)
 
-  pen.fill_style = "rgb(170 235 250 / 0.14)"
-  pen.fill_rect(-grid.half_width, -grid.half_height, 2.0 * grid.half_width, 2.0 * grid.half_height)
-  @draw_channels(pen)
-  for pocket in 0..grid.size {
-    @in_frame_of(pen, pocket, () => pockets.draw(pen, sprites, @bench, pocket))
-  }
-
-  for puff in @puffs {
-    @in_frame_of(pen, puff.pocket, () => escapes.draw(pen, puff))
-  }
-
+  @draw_sheet(pen, sprites)
   match @bench.tool {
     :finger => @draw_fingers(pen)
     :pin => @draw_pin(pen)
+    :wring => @draw_pull(pen)
   }
 }
 
@@ -44,23 +38,50 @@ fn look_through(pen: CanvasRenderingContext2D, camera: Camera) {
   pen.set_transform(across.x, across.y, across.y, across.x, camera.width / 2.0, camera.height / 2.0)
 }
 
-fn Scene.place_of(self, pocket: Int) -> Vector {
-  grid.centers[pocket] + puffs.shudder(@puffs, grid.centers[pocket])
+// The sheet is painted from the table upward, so the film veils the pockets on a rope's far side.
+fn Scene.draw_sheet(self, pen: CanvasRenderingContext2D, sprites: Sprites) {
+  twist = @bench.wring.twist
+  poses = grid.centers.map(place => rope.pose(place + puffs.shudder(@puffs, place), twist))
+  upward = List.filled_by(grid.size, pocket => pocket).sorted_by(pocket => poses[pocket].at.z)
+
+  for pocket in upward {
+    if poses[pocket].facing.z < 0.0 { @draw_pocket(pen, sprites, pocket, poses[pocket]) }
+  }
+
+  film.draw(pen, twist)
+  @draw_channels(pen, poses)
+  for pocket in upward {
+    if poses[pocket].facing.z >= 0.0 { @draw_pocket(pen, sprites, pocket, poses[pocket]) }
+  }
+
+  for puff in @puffs {
+    pen.save()
+    at = poses[puff.pocket].at
+    pen.transform(grid.pocket_radius, 0, 0, grid.pocket_radius, at.x, at.y)
+    escapes.draw(pen, puff)
+    pen.restore()
+  }
 }
 
-// Paints with the origin at a pocket's middle, and its radius as the unit.
-fn Scene.in_frame_of(self, pen: CanvasRenderingContext2D, pocket: Int, paint: fn()) {
-  at = @place_of(pocket)
+fn Scene.draw_pocket(
+  self,
+  pen: CanvasRenderingContext2D,
+  sprites: Sprites,
+  pocket: Int,
+  pose: Pose,
+) {
   pen.save()
-  pen.transform(grid.pocket_radius, 0, 0, grid.pocket_radius, at.x, at.y)
-  paint()
+  pockets.enter_frame(pen, pose, @bench.wring.twist, @bench.sheet.has_air(pocket))
+  pockets.draw(pen, sprites, @bench, pocket)
   pen.restore()
 }
 
-fn Scene.draw_channels(self, pen: CanvasRenderingContext2D) {
+fn Scene.draw_channels(self, pen: CanvasRenderingContext2D, poses: [Pose]) {
   for seam in @bench.sheet.seams {
-    if not seam.is_open { continue }
-    seams.draw_channel(pen, @place_of(seam.a), @place_of(seam.b), @bench.sheet.has_air(seam.a))
+    (a, b) = (poses[seam.a], poses[seam.b])
+    if seam.is_open and min(a.facing.z, b.facing.z) > 0.6 {
+      seams.draw_channel(pen, a.at.from_above(), b.at.from_above(), @bench.sheet.has_air(seam.a))
+    }
   }
 }
 
@@ -73,4 +94,12 @@ fn Scene.draw_fingers(self, pen: CanvasRenderingContext2D) {
 fn Scene.draw_pin(self, pen: CanvasRenderingContext2D) {
   is_lifted = @bench.grips.is_empty() and @bench.pin.lean == 0.0
   rolling_pin.draw(pen, if is_lifted and @aim is some(at) { Pin { at } } else { @bench.pin })
+}
+
+fn Scene.draw_pull(self, pen: CanvasRenderingContext2D) {
+  if @bench.grips.first() is some(grip) {
+    pull.draw(pen, grip.start, grip.at, @bench.wring.twist)
+  } else if @aim is some(at) {
+    pull.draw(pen, at, at, @bench.wring.twist)
+  }
 }
