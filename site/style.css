@@ -125,3 +125,38 @@ hgroup p {
   background: #eefaf7;
   color: #08353b;
 }
+
+.gauge {
+  grid-area: gauge;
+  max-width: 17rem;
+  font-size: 0.8rem;
+}
+
+.gauge label {
+  --fill: #bfeff5;
+  display: grid;
+  grid-template-columns: 2.4rem 1fr 2.4rem;
+  align-items: center;
+  gap: 0.4rem;
+  margin: 0;
+  font-size: inherit;
+}
+
+.gauge .seam { --fill: var(--amber) }
+.gauge .number { text-align: end }
+
+.gauge progress {
+  width: 100%;
+  height: 0.4rem;
+  background: rgb(0 20 24 / 0.55);
+}
+
+.gauge progress::-webkit-progress-bar { background: none }
+.gauge progress::-webkit-progress-value { background: var(--fill); transition: none }
+.gauge progress::-moz-progress-bar { background: var(--fill) }
+
+.gauge p {
+  margin: 0.1rem 0 0;
+  color: var(--quiet);
+  white-space: nowrap;
+}

@@ -14,6 +14,7 @@ view Page() {
     <Stage/>
     <footer>
       <p class="advice">{play.bench.tool.advice}</p>
+      <panels.Gauge/>
       <panels.Tools/>
     </footer>
   </main>

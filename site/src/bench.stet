@@ -5,6 +5,7 @@ import ./grid
 import ./grip { Grip }
 import ./landing { Landed }
 import ./pin { Pin }
+import ./report { Report }
 import ./roll { SheetNumber }
 import ./sheet { Break, Sheet }
 import ./tool { Tool }
@@ -23,6 +24,7 @@ pub type Bench {
   pub readonly wring: Wring = Wring {},
   // The load on each pocket in the last tick, from tools and from neighbors.
   pub readonly loads: List<Pascals> = List.filled(grid.size, 0),
+  pub readonly last_report: Report? = none,
   landed: Landed = Landed(grid.size),
   spare_seconds: F64 = 0.0,
 }
@@ -81,7 +83,9 @@ fn Bench.tick(edit self) -> Break? {
   flat_share = F64(@sheet.chambers.tally().popped) / F64(grid.size)
   @loads = List.filled_by(grid.size, pocket => @load_on(pocket, flat_share))
   @sheet.bear(@loads)
+  spots = @sheet.weak_spots()
   broken = try @sheet.give_way()
+  @last_report = Report { broken, spots }
   @landed.receive(@sheet, broken)
   broken
 }

@@ -27,3 +27,26 @@ pub view Tools() {
     }
   </div>
 }
+
+// The race between the top and the seam that are nearest their limits. It's live during a press,
+// and afterward shows how the last race ended.
+pub view Gauge() {
+  live spots = match play.bench.last_report {
+    some(report) if play.bench.grips.is_empty() => report.spots
+    else => play.bench.sheet.weak_spots()
+  }
+
+  <div class="gauge" role="group" aria-label="How near to giving way">
+    <Bar name="Top" percent={@spots.top.percent()}/>
+    <Bar name="Seam" percent={@spots.seam.percent()} class="seam"/>
+    <p>{play.bench.last_report?.sentence() else "Whichever fills first gives way."}</p>
+  </div>
+}
+
+view Bar(name: Str, percent: Int, ...label) {
+  <label ...>
+    <span>{name}</span>
+    <progress max="100" value={percent}></progress>
+    <span class="number">"{percent}%"</span>
+  </label>
+}
