@@ -49,6 +49,8 @@ hgroup p {
   color: var(--quiet);
 }
 
+hgroup span + span::before { content: " · " }
+
 .tally {
   display: flex;
   gap: 1.75rem;
@@ -160,3 +162,23 @@ hgroup p {
   color: var(--quiet);
   white-space: nowrap;
 }
+
+.actions {
+  grid-area: actions;
+  display: flex;
+  justify-content: end;
+  gap: 0.4rem;
+}
+
+.actions button {
+  min-width: 2.5rem;
+  height: 2.5rem;
+  border-color: transparent;
+  border-radius: 2rem;
+  background: rgb(0 20 24 / 0.55);
+  color: inherit;
+}
+
+.actions button:hover { background: rgb(0 20 24 / 0.85) }
+
+.toasts { --toasts-inset: auto 1rem 7.5rem auto }

@@ -1,3 +1,4 @@
+import widgets/toasts
 import ./panels
 import ./play
 import ./stage { Stage }
@@ -7,7 +8,12 @@ view Page() {
     <header>
       <hgroup>
         <h1>"A Sheet of Packing Bubbles"</h1>
-        <p>"Sheet no. {play.bench.number}"</p>
+        <p>
+          <span>"Sheet no. {play.bench.number}"</span>
+          if play.popped_in_all > 0 {
+            <span>"{play.popped_in_all.with_commas()} popped in all"</span>
+          }
+        </p>
       </hgroup>
       <panels.Tally/>
     </header>
@@ -16,6 +22,8 @@ view Page() {
       <p class="advice">{play.bench.tool.advice}</p>
       <panels.Gauge/>
       <panels.Tools/>
+      <panels.Actions/>
     </footer>
+    <toasts.ToastList/>
   </main>
 }

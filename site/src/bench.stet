@@ -31,6 +31,8 @@ pub type Bench {
 
 pub fn Bench.new(number: SheetNumber) -> Bench { Bench { number, sheet: roll.tear_off(number) } }
 
+pub fn Bench.with_next_sheet(self) -> Bench { Bench { ..Bench(roll.after(@number)), tool: @tool } }
+
 // Changing tools lets go of the old one.
 pub fn Bench.choose(edit self, tool: Tool) {
   if tool == @tool { return }

@@ -19,6 +19,11 @@ pub fn Camera.scale(self) -> F64 {
   max(1.0, min(along, across))
 }
 
+// How far a sheet has to slide from the middle to be out of sight, in pitches.
+pub fn Camera.way_out(self) -> F64 {
+  max(@width, @height) / 2.0 / @scale() + grid.half_width + margin
+}
+
 // Turns a direction on the screen into one on the sheet, or back again.
 pub fn Camera.turn(self, direction: Vector) -> Vector {
   if @is_upright() { Vector { x: direction.y, y: direction.x } } else { direction }

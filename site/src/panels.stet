@@ -50,3 +50,9 @@ view Bar(name: Str, percent: Int, ...label) {
     <span class="number">"{percent}%"</span>
   </label>
 }
+
+pub view Actions() {
+  <div class="actions">
+    <button on.click={play.next_sheet()}><Icon name={icons.scissors}/>"New sheet"</button>
+  </div>
+}

@@ -1,13 +1,18 @@
 // What's on the bench just now, and everything that a player can do to it.
 import router
+import storage
+import widgets/toasts
 import ./bench { Bench }
+import ./feed { Feed }
 import ./puffs { Puff }
 import ./roll { SheetNumber }
+import ./sheet { Break }
 import ./tool { Tool }
 import ./vector { Vector }
 
 pub var bench = Bench(first_number())
 pub var recent_puffs: List<Puff> = []
+pub var feeding: Feed? = none
 
 // Where a mouse is hovering, on the sheet or near it.
 pub var aim: Vector? = none
@@ -15,12 +20,22 @@ pub var aim: Vector? = none
 // This goes up whenever the picture may have changed.
 pub var revision = 0
 
+// A count that can't be saved isn't worth interrupting anyone for.
+live saved_total = storage.slot("popped", u32(0), shows_notice: false)
+
 pub live tally = @bench.sheet.chambers.tally()
+pub live popped_in_all = Int(@saved_total.value)
 
 // A link can name a sheet, as in /?sheet=42.
 fn first_number() -> SheetNumber {
   asked = router.query("sheet")?.to_int() else 0
   SheetNumber.of(asked) else (1 + Random.below(9000))
+}
+
+task keep_address {
+  restart on @bench.number
+
+  router.replace("?sheet={@bench.number}")
 }
 
 pub fn aim_at(place: Vector?) {
@@ -51,9 +66,42 @@ task release_on_leaving {
   }
 }
 
-pub fn advance(seconds: F64) {
-  if @bench.is_still() and @recent_puffs.is_empty() { return }
-  puffs.grow_older(edit @recent_puffs, seconds)
-  for broken in @bench.advance(seconds) { @recent_puffs.append(puffs.of(broken)) }
+// A second request while a sheet is still arriving would throw that one away unseen.
+pub fn next_sheet() {
+  if @feeding is not none { return }
+  if not Window.matches_media("(prefers-reduced-motion: reduce)") {
+    @feeding = Feed { used: @bench }
+  }
+
+  @bench = @bench.with_next_sheet()
+  @recent_puffs = []
   @revision += 1
+}
+
+pub fn advance(seconds: F64) {
+  if edit @feeding is some(arriving) {
+    arriving.seconds += seconds
+    if arriving.is_over() { @feeding = none }
+  } else if @bench.is_still() and @recent_puffs.is_empty() {
+    if @tally.whole + @tally.joined == 0 { finish_sheet() }
+    return
+  } else {
+    puffs.grow_older(edit @recent_puffs, seconds)
+    take_note_of(@bench.advance(seconds))
+  }
+
+  @revision += 1
+}
+
+fn take_note_of(breaks: [Break]) {
+  for broken in breaks { @recent_puffs.append(puffs.of(broken)) }
+  popped = u32(breaks.sum(broken => broken.flattened.size))
+  if popped > 0 {
+    @saved_total.change(total => total = total.saturating_add(popped))
+  }
+}
+
+fn finish_sheet() {
+  toasts.show("Sheet no. {@bench.number} is flat. Here's another.", kind: :success, duration: 3s)
+  next_sheet()
 }

@@ -1,0 +1,80 @@
+import test_tabs { BrowserTab, css, wait }
+import ./grid { centers }
+import ./helpers { color_at, counts, open_sheet, point_at, press }
+
+with test_tabs
+
+fn subtitle(tab: BrowserTab) -> List<Text> { tab.texts(css("hgroup span")) }
+
+test "a new sheet is whole, keeps the tool, and has an address of its own" {
+  tab = open_sheet(1)
+  press(tab, centers[71], 500ms)
+  tab.click("Wring")
+  tab.click("New sheet")
+  wait(1s)
+  expect counts(tab) == [160, 0, 0] and subtitle(tab) == ["Sheet no. 2", "1 popped in all"]
+  expect tab.attribute("Wring", "aria-pressed") == "true"
+  expect tab.address() == "/?sheet=2"
+}
+
+test "a double click on New sheet brings one sheet" {
+  tab = open_sheet(1)
+  tab.double_click("New sheet")
+  wait(1s)
+  expect subtitle(tab) == ["Sheet no. 2"]
+}
+
+test "a sheet doesn't slide for someone who has asked for less motion" {
+  tab = open_sheet(1)
+  tab.set_reduced_motion(true)
+  tab.click("New sheet")
+  wait(350ms)
+  expect color_at(tab, Vector {}).a > 0
+  tab.set_reduced_motion(false)
+  tab.click("New sheet")
+  wait(350ms)
+  expect color_at(tab, Vector {}).a == 0
+}
+
+test "the running total counts each pocket of a joined pair, and outlasts a reload" {
+  tab = open_sheet(1)
+  tab.store(:local, "popped", "999")
+  press(tab, centers[53], 800ms)
+  expect subtitle(tab) == ["Sheet no. 1", "1,001 popped in all"]
+  tab.reload()
+  expect subtitle(tab) == ["Sheet no. 1", "1,001 popped in all"] and counts(tab) == [160, 0, 0]
+}
+
+test "popping goes on when the total is damaged, and when it can't be saved" {
+  tab = open_sheet(1)
+  tab.store(:local, "popped", "-3 bubbles")
+  press(tab, centers[71], 500ms)
+  expect subtitle(tab) == ["Sheet no. 1", "1 popped in all"]
+  tab.set_storage_full(true)
+  press(tab, centers[0], 500ms)
+  press(tab, centers[3], 500ms)
+  expect counts(tab) == [157, 0, 3]
+}
+
+test "when the last pocket has popped and the hand has lifted, another sheet arrives" {
+  set_time_limit(2m)
+  tab = open_sheet(1)
+  tab.resize(600, 500)
+  tab.click("Rolling pin")
+  point_at(tab, Vector { x: -8.5, y: -3.0 })
+  tab.pointer_down()
+
+  // A steady pace leaves none, where a rush would skip a few strong pockets at the edges.
+  for (y, direction) in [(-3.0, 1.0), (0.0, -1.0), (3.0, 1.0)] {
+    for step in -6..=6 {
+      point_at(tab, Vector { x: 1.4 * direction * F64(step), y })
+      wait(300ms)
+    }
+  }
+
+  expect counts(tab) == [0, 0, 160] and subtitle(tab) == ["Sheet no. 1", "160 popped in all"]
+  tab.pointer_up()
+  wait(1500ms)
+  expect tab.is_visible("Sheet no. 1 is flat. Here's another.")
+  expect counts(tab) == [160, 0, 0] and subtitle(tab) == ["Sheet no. 2", "160 popped in all"]
+}
