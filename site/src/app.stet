@@ -1,7 +1,11 @@
 import widgets/toasts
+import widgets/tooltips
 import ./panels
 import ./play
+import ./speaker { BrowserSpeaker, Speaker }
 import ./stage { Stage }
+
+with Speaker = BrowserSpeaker {}
 
 view Page() {
   <main class="bench dark">
@@ -25,5 +29,6 @@ view Page() {
       <panels.Actions/>
     </footer>
     <toasts.ToastList/>
+    <tooltips.Tooltips/>
   </main>
 }

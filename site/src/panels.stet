@@ -53,6 +53,15 @@ view Bar(name: Str, percent: Int, ...label) {
 
 pub view Actions() {
   <div class="actions">
+    <button
+      class="icon"
+      aria-label="Sound"
+      data-tip="Sound"
+      aria-pressed={play.has_sound}
+      on.click={play.toggle_sound()}
+    >
+      <Icon name={if play.has_sound { icons.volume_2 } else { icons.volume_x }}/>
+    </button>
     <button on.click={play.next_sheet()}><Icon name={icons.scissors}/>"New sheet"</button>
   </div>
 }

@@ -7,8 +7,10 @@ import ./feed { Feed }
 import ./puffs { Puff }
 import ./roll { SheetNumber }
 import ./sheet { Break }
+import ./speaker { Speaker }
 import ./tool { Tool }
 import ./vector { Vector }
+import ./voices
 
 pub var bench = Bench(first_number())
 pub var recent_puffs: List<Puff> = []
@@ -22,8 +24,10 @@ pub var revision = 0
 
 // A count that can't be saved isn't worth interrupting anyone for.
 live saved_total = storage.slot("popped", u32(0), shows_notice: false)
+live sound_setting = storage.slot("sound", true)
 
 pub live tally = @bench.sheet.chambers.tally()
+pub live has_sound = @sound_setting.value
 pub live popped_in_all = Int(@saved_total.value)
 
 // A link can name a sheet, as in /?sheet=42.
@@ -48,11 +52,18 @@ pub fn choose(tool: Tool) {
   @revision += 1
 }
 
-pub fn hold(id: Int, at: Vector) { @bench.hold(id, at) }
+pub fn toggle_sound() { @sound_setting.set(not @has_sound) }
+
+pub fn hold(id: Int, at: Vector) {
+  Speaker.wake()
+  @bench.hold(id, at)
+}
 
 pub fn move(id: Int, to: Vector) { @bench.move(id, to) }
 
 pub fn release(id: Int) {
+  // A touch only counts as a press, for sound, when it ends.
+  Speaker.wake()
   @bench.release(id)
   @revision += 1
 }
@@ -94,7 +105,11 @@ pub fn advance(seconds: F64) {
 }
 
 fn take_note_of(breaks: [Break]) {
-  for broken in breaks { @recent_puffs.append(puffs.of(broken)) }
+  for broken in breaks {
+    @recent_puffs.append(puffs.of(broken))
+    if @has_sound { Speaker.play(voices.note_for(broken)) }
+  }
+
   popped = u32(breaks.sum(broken => broken.flattened.size))
   if popped > 0 {
     @saved_total.change(total => total = total.saturating_add(popped))

@@ -78,3 +78,22 @@ test "when the last pocket has popped and the hand has lifted, another sheet arr
   expect tab.is_visible("Sheet no. 1 is flat. Here's another.")
   expect counts(tab) == [160, 0, 0] and subtitle(tab) == ["Sheet no. 2", "160 popped in all"]
 }
+
+type Listener {}
+
+Listener is Speaker {
+  fn wake(self) {}
+  fn play(self, _note: voices.Note) {}
+}
+
+test "each break is heard once, unless the sound is off" with Speaker = Listener {} {
+  tab = open_sheet(1)
+  press(tab, centers[53], 800ms)
+  expect Speaker.play.calls.map(call => call.args.note.outcome) == [:passed, :burst]
+
+  tab.click("Sound")
+  tab.reload()
+  expect tab.attribute("Sound", "aria-pressed") == "false"
+  press(tab, centers[53], 800ms)
+  expect counts(tab)[2] == 2 and Speaker.play.calls.size == 2
+}
