@@ -23,6 +23,8 @@ var audio: Audio? = none
 action start_audio() {
   overlap if running
 
+  // Outside a press, a request for sound would never be answered.
+  if window.supports("UserActivation") and not navigator.user_activation.is_active { return }
   if @audio is none and window.supports("AudioContext") { @audio = new_audio() }
   context = @audio?.context else return
   if context.state != :running {
