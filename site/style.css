@@ -107,6 +107,26 @@ hgroup span + span::before { content: " · " }
   text-align: center;
 }
 
+/* These are the key to what the lamp shows. */
+.advice i {
+  display: inline-block;
+  height: 0.8em;
+  margin-inline: 0.5em;
+  vertical-align: -0.05em;
+}
+
+.films i {
+  width: 4rem;
+  border-radius: 1em;
+  background: linear-gradient(90deg, rgb(255 110 170), rgb(60 90 220));
+}
+
+.stitches i {
+  width: 1em;
+  margin-left: 1.5em;
+  background: repeating-linear-gradient(#ffcf5c 0 20%, transparent 0 40%);
+}
+
 .tools {
   grid-area: tools;
   height: auto;
@@ -136,8 +156,7 @@ hgroup span + span::before { content: " · " }
 
 .gauge label {
   --fill: #bfeff5;
-  display: grid;
-  grid-template-columns: 2.4rem 1fr 2.4rem;
+  display: flex;
   align-items: center;
   gap: 0.4rem;
   margin: 0;
@@ -145,10 +164,13 @@ hgroup span + span::before { content: " · " }
 }
 
 .gauge .seam { --fill: var(--amber) }
+.gauge span { flex: 0 0 2.4rem }
 .gauge .number { text-align: end }
 
 .gauge progress {
-  width: 100%;
+  flex: 1;
+  width: 0;
+  min-width: 0;
   height: 0.4rem;
   background: rgb(0 20 24 / 0.55);
 }
@@ -180,5 +202,7 @@ hgroup span + span::before { content: " · " }
 }
 
 .actions button:hover { background: rgb(0 20 24 / 0.85) }
+
+.actions button[aria-pressed="true"] { color: var(--amber) }
 
 .toasts { --toasts-inset: auto 1rem 7.5rem auto }

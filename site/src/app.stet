@@ -23,7 +23,7 @@ view Page() {
     </header>
     <Stage/>
     <footer>
-      <p class="advice">{play.bench.tool.advice}</p>
+      <panels.Advice/>
       <panels.Gauge/>
       <panels.Tools/>
       <panels.Actions/>

@@ -53,15 +53,33 @@ view Bar(name: Str, percent: Int, ...label) {
 
 pub view Actions() {
   <div class="actions">
-    <button
-      class="icon"
-      aria-label="Sound"
-      data-tip="Sound"
+    <IconButton
+      name="Lamp"
+      icon={icons.flashlight}
+      aria-pressed={play.is_lamp_on}
+      on.click={play.toggle_lamp()}
+    />
+    <IconButton
+      name="Sound"
+      icon={if play.has_sound { icons.volume_2 } else { icons.volume_x }}
       aria-pressed={play.has_sound}
       on.click={play.toggle_sound()}
-    >
-      <Icon name={if play.has_sound { icons.volume_2 } else { icons.volume_x }}/>
-    </button>
+    />
     <button on.click={play.next_sheet()}><Icon name={icons.scissors}/>"New sheet"</button>
   </div>
+}
+
+view IconButton(name: Str, icon: icons.Drawing, ...button) {
+  <button class="icon" aria-label={name} data-tip={name} ...><Icon name={icon}/></button>
+}
+
+pub view Advice() {
+  <p class="advice">
+    if play.is_lamp_on {
+      <span class="films">"Thin film" <i></i> "Thick film"</span>
+      <span class="stitches"><i></i> "Weak seam"</span>
+    } else {
+      {play.bench.tool.advice}
+    }
+  </p>
 }

@@ -1,6 +1,6 @@
 import test_tabs { BrowserTab, css, wait }
 import ./grid { centers }
-import ./helpers { open_sheet, point_at, press }
+import ./helpers { color_at, is_amber, open_sheet, point_at, press }
 
 with test_tabs
 
@@ -29,4 +29,21 @@ test "the gauge climbs during a press" {
   expect gauge(tab)[0] == "66%"
   wait(200ms)
   expect gauge(tab)[2] == "A top burst at 158 kPa."
+}
+
+// On sheet 1, the top of pocket 18 bursts at 104 kilopascals, and that of pocket 10 at 184.
+test "the lamp shows thin films, thick films and weak seams, until it's turned off" {
+  tab = open_sheet(1)
+  (weak_seam, sound_seam) = ((centers[52] + centers[53]) / 2.0, (centers[53] + centers[54]) / 2.0)
+  tab.click("Lamp")
+  wait(100ms)
+  (thin, thick) = (color_at(tab, centers[18]), color_at(tab, centers[10]))
+  expect thin.r > thin.g + 40 and thick.b > thick.r + 100
+  expect is_amber(color_at(tab, weak_seam)) and not is_amber(color_at(tab, sound_seam))
+  expect tab.has_text(css(".advice"), "Weak seam")
+
+  tab.click("Lamp")
+  wait(100ms)
+  expect color_at(tab, centers[18]).r < 200 and not is_amber(color_at(tab, weak_seam))
+  expect tab.is_visible("Press a pocket, and hold it until it gives.")
 }

@@ -16,6 +16,9 @@ pub var bench = Bench(first_number())
 pub var recent_puffs: List<Puff> = []
 pub var feeding: Feed? = none
 
+// The lamp shows how strong each film is, and which seams are weak.
+pub var is_lamp_on = false
+
 // Where a mouse is hovering, on the sheet or near it.
 pub var aim: Vector? = none
 
@@ -49,6 +52,11 @@ pub fn aim_at(place: Vector?) {
 
 pub fn choose(tool: Tool) {
   @bench.choose(tool)
+  @revision += 1
+}
+
+pub fn toggle_lamp() {
+  @is_lamp_on = not @is_lamp_on
   @revision += 1
 }
 

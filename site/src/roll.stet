@@ -9,8 +9,8 @@ const last_number = 999_999
 pub type SheetNumber = Int where 1 <= it <= last_number
 
 // These strengths are in pascals.
-pub const thinnest_film = 100_000
-pub const thickest_film = 190_000
+const thinnest_film = 100_000
+const thickest_film = 190_000
 
 // A weak seam overlaps the films, so either may be the first to go. A sound one outlasts any film.
 const weakest_seam = 55_000
@@ -32,6 +32,11 @@ fn seam_strength(edit rng: random.Rng) -> Int {
   } else {
     rng.between(weakest_sound_seam, strongest_seam)
   }
+}
+
+// From 0 for the thinnest film that the roll has, to 1 for the thickest.
+pub fn thickness(film: Limit) -> F64 {
+  F64(film - thinnest_film) / F64(thickest_film - thinnest_film)
 }
 
 pub fn is_weak(seam: Seam) -> Bool { seam.strength < weakest_sound_seam }

@@ -25,9 +25,14 @@ fn animate(canvas: HTMLCanvasElement) {
     // A sheet that's left alone isn't painted again, which spares a battery.
     camera = fit(canvas)
     if painted != (camera, play.revision) {
-      Scene { bench: play.bench, puffs: play.recent_puffs, aim: play.aim, feed: play.feeding }.draw(
-        pen, camera, sprites,
-      )
+      Scene {
+        bench: play.bench,
+        puffs: play.recent_puffs,
+        aim: play.aim,
+        feed: play.feeding,
+        is_lamp_on: play.is_lamp_on,
+      }.draw(pen, camera, sprites)
+
       painted = (camera, play.revision)
     }
   }

@@ -4,6 +4,7 @@ import math { tau }
 import ../bench { Bench }
 import ../curves { ramp }
 import ../grid
+import ../roll
 import ../rope { Pose }
 import ./shading
 import ./sprites { Sprites }
@@ -23,7 +24,13 @@ pub fn enter_frame(pen: CanvasRenderingContext2D, pose: Pose, twist: F64, has_ai
   pen.transform(1.0 - shrink * lean.x * lean.x, skew, skew, 1.0 - shrink * lean.y * lean.y, 0, 0)
 }
 
-pub fn draw(pen: CanvasRenderingContext2D, sprites: Sprites, bench: Bench, pocket: Int) {
+pub fn draw(
+  pen: CanvasRenderingContext2D,
+  sprites: Sprites,
+  bench: Bench,
+  pocket: Int,
+  is_lamp_on: Bool,
+) {
   // The film's strength is as good as a random number, and stays with the pocket.
   variant = bench.sheet.films[pocket] % sprites.slack.size
   if not bench.sheet.has_air(pocket) {
@@ -38,7 +45,17 @@ pub fn draw(pen: CanvasRenderingContext2D, sprites: Sprites, bench: Bench, pocke
   tautness = ramp(squeeze, 0.0, 0.3)
   flatness = ramp(squeeze * own_share, 0.15, 0.55)
   size = 1.0 + 0.16 * squeeze + 0.16 * flatness
-  if bench.sheet.chambers.fates[pocket] == :joined { tint(pen, size, "255 165 40", 0.8) }
+  if bench.sheet.chambers.fates[pocket] == :joined {
+    tint(pen, size, "255 165 40")
+  } else if is_lamp_on {
+    thickness = roll.thickness(bench.sheet.films[pocket])
+    tint(
+      pen,
+      size,
+      "{255.0 - 235.0 * thickness} {110.0 - 60.0 * thickness} {170.0 + 30.0 * thickness}",
+    )
+  }
+
   stamp(pen, sprites.slack[variant], size, 1.0 - tautness)
   stamp(pen, sprites.taut, size, tautness * (1.0 - 0.6 * flatness))
   stamp(pen, sprites.pressed, size, tautness * 0.7 * flatness)
@@ -48,10 +65,10 @@ pub fn draw(pen: CanvasRenderingContext2D, sprites: Sprites, bench: Bench, pocke
 }
 
 // Like tinted glass, the color is deepest at the rim.
-fn tint(pen: CanvasRenderingContext2D, size: F64, color: Str, depth: F64) {
+fn tint(pen: CanvasRenderingContext2D, size: F64, color: Str) {
   wash = pen.create_radial_gradient(0, 0, 0, 0, 0, size)
-  wash.add_color_stop(0.3, "rgb({color} / {0.65 * depth})")
-  wash.add_color_stop(1, "rgb({color} / {depth})")
+  wash.add_color_stop(0.3, "rgb({color} / 0.55)")
+  wash.add_color_stop(1, "rgb({color} / 0.85)")
   pen.fill_style = wash
   pen.begin_path()
   pen.arc(0, 0, size, 0, tau)

@@ -11,10 +11,16 @@ import ./fingertip
 import ./pull
 import ./rolling_pin
 import ./sprites { Sprites }
-import ./wrap
+import ./wrap { Wrap }
 
 // Everything that a frame shows.
-pub data Scene { bench: read Bench, puffs: [Puff], aim: Vector?, feed: read Feed? }
+pub data Scene {
+  bench: read Bench,
+  puffs: [Puff],
+  aim: Vector?,
+  feed: read Feed?,
+  is_lamp_on: Bool,
+}
 
 pub fn Scene.draw(self, pen: CanvasRenderingContext2D, camera: Camera, sprites: Sprites) {
   pen.reset_transform()
@@ -24,11 +30,11 @@ pub fn Scene.draw(self, pen: CanvasRenderingContext2D, camera: Camera, sprites: 
   pen.save()
   if @feed is some(arriving) {
     pen.translate(-arriving.progress() * camera.way_out(), 0)
-    wrap.draw(pen, sprites, arriving.used, [])
+    Wrap { bench: arriving.used, puffs: [], is_lamp_on: @is_lamp_on }.draw(pen, sprites)
     pen.translate(camera.way_out(), 0)
   }
 
-  wrap.draw(pen, sprites, @bench, @puffs)
+  Wrap { bench: @bench, puffs: @puffs, is_lamp_on: @is_lamp_on }.draw(pen, sprites)
   pen.restore()
 
   match @bench.tool {

@@ -3,31 +3,33 @@ import browser
 import ../bench { Bench }
 import ../grid
 import ../puffs { Puff }
+import ../roll
 import ../rope { Pose }
-import ../sheet { Sheet }
 import ./escapes
 import ./film
 import ./pockets
 import ./seams
 import ./sprites { Sprites }
 
+pub data Wrap { bench: read Bench, puffs: [Puff], is_lamp_on: Bool }
+
 // It's painted from the table upward, so the film veils the pockets on a rope's far side.
-pub fn draw(pen: CanvasRenderingContext2D, sprites: Sprites, bench: Bench, recent: [Puff]) {
-  twist = bench.wring.twist
-  poses = grid.centers.map(place => rope.pose(place + puffs.shudder(recent, place), twist))
+pub fn Wrap.draw(self, pen: CanvasRenderingContext2D, sprites: Sprites) {
+  twist = @bench.wring.twist
+  poses = grid.centers.map(place => rope.pose(place + puffs.shudder(@puffs, place), twist))
   upward = List.filled_by(grid.size, pocket => pocket).sorted_by(pocket => poses[pocket].at.z)
 
   for pocket in upward {
-    if poses[pocket].facing.z < 0.0 { draw_pocket(pen, sprites, bench, pocket, poses[pocket]) }
+    if poses[pocket].facing.z < 0.0 { @draw_pocket(pen, sprites, pocket, poses[pocket]) }
   }
 
   film.draw(pen, twist)
-  draw_channels(pen, bench.sheet, poses)
   for pocket in upward {
-    if poses[pocket].facing.z >= 0.0 { draw_pocket(pen, sprites, bench, pocket, poses[pocket]) }
+    if poses[pocket].facing.z >= 0.0 { @draw_pocket(pen, sprites, pocket, poses[pocket]) }
   }
 
-  for puff in recent {
+  @draw_seams(pen, poses)
+  for puff in @puffs {
     at = poses[puff.pocket].at
     pen.save()
     pen.transform(grid.pocket_radius, 0, 0, grid.pocket_radius, at.x, at.y)
@@ -36,24 +38,28 @@ pub fn draw(pen: CanvasRenderingContext2D, sprites: Sprites, bench: Bench, recen
   }
 }
 
-fn draw_pocket(
+fn Wrap.draw_pocket(
+  self,
   pen: CanvasRenderingContext2D,
   sprites: Sprites,
-  bench: Bench,
   pocket: Int,
   pose: Pose,
 ) {
   pen.save()
-  pockets.enter_frame(pen, pose, bench.wring.twist, bench.sheet.has_air(pocket))
-  pockets.draw(pen, sprites, bench, pocket)
+  pockets.enter_frame(pen, pose, @bench.wring.twist, @bench.sheet.has_air(pocket))
+  pockets.draw(pen, sprites, @bench, pocket, @is_lamp_on)
   pen.restore()
 }
 
-fn draw_channels(pen: CanvasRenderingContext2D, sheet: Sheet, poses: [Pose]) {
-  for seam in sheet.seams {
-    (a, b) = (poses[seam.a], poses[seam.b])
-    if seam.is_open and min(a.facing.z, b.facing.z) > 0.6 {
-      seams.draw_channel(pen, a.at.from_above(), b.at.from_above(), sheet.has_air(seam.a))
+fn Wrap.draw_seams(self, pen: CanvasRenderingContext2D, poses: [Pose]) {
+  for seam in @bench.sheet.seams {
+    if min(poses[seam.a].facing.z, poses[seam.b].facing.z) < 0.6 { continue }
+    (a, b) = (poses[seam.a].at.from_above(), poses[seam.b].at.from_above())
+    has_air = @bench.sheet.has_air(seam.a) or @bench.sheet.has_air(seam.b)
+    if seam.is_open {
+      seams.draw_channel(pen, a, b, has_air)
+    } else if @is_lamp_on and has_air and roll.is_weak(seam) {
+      seams.draw_weakness(pen, a, b)
     }
   }
 }
