@@ -27,7 +27,11 @@ canvas {
   width: 100%;
   height: 100%;
   touch-action: none;
+  cursor: crosshair;
+  -webkit-tap-highlight-color: transparent;
 }
+
+canvas:focus-visible { outline: 2px solid rgb(245 185 66 / 0.4); outline-offset: -4px; border-radius: 1rem }
 
 .bench > header {
   display: flex;
@@ -206,3 +210,13 @@ hgroup span + span::before { content: " · " }
 .actions button[aria-pressed="true"] { color: var(--amber) }
 
 .toasts { --toasts-inset: auto 1rem 7.5rem auto }
+
+.help {
+  width: min(34rem, 100vw - 2rem);
+  max-width: none;
+  background: #0a2f35;
+}
+
+.help h2 { outline: none }
+.help p { margin: 0.6rem 0; color: #cfe8e5 }
+.help .shortcuts { margin-block: 0.75rem 1.25rem }

@@ -1,5 +1,7 @@
 import widgets/toasts
 import widgets/tooltips
+import ./help { Help }
+import ./keys
 import ./panels
 import ./play
 import ./speaker { BrowserSpeaker, Speaker }
@@ -8,7 +10,7 @@ import ./stage { Stage }
 with Speaker = BrowserSpeaker {}
 
 view Page() {
-  <main class="bench dark">
+  <main class="bench dark" on.keydown={keys.pressed(event)}>
     <header>
       <hgroup>
         <h1>"A Sheet of Packing Bubbles"</h1>
@@ -28,6 +30,7 @@ view Page() {
       <panels.Tools/>
       <panels.Actions/>
     </footer>
+    if keys.is_help_open { <Help on.close={keys.show_help(false)}/> }
     <toasts.ToastList/>
     <tooltips.Tooltips/>
   </main>

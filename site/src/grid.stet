@@ -26,6 +26,19 @@ pub fn center(pocket: Int) -> Vector {
 
 pub const centers: List<Vector> = List.filled_by(size, pocket => center(pocket))
 
+// The middle of the pocket that's next to the one nearest a place, in a direction such as (1, 0).
+// It stays put at an edge.
+pub fn step(from: Vector, direction: Vector) -> Vector {
+  var nearest = 0
+  for pocket, at in centers {
+    if at.distance_to(from) < centers[nearest].distance_to(from) { nearest = pocket }
+  }
+
+  column = (F64(nearest % columns) + direction.x).to_int_clamped(0, columns - 1)
+  row = (F64(nearest / columns) + direction.y).to_int_clamped(0, rows - 1)
+  centers[pocket_at(column, row)]
+}
+
 // Each two pockets that are next to each other, once.
 pub fn pairs() -> List<(Int, Int)> {
   var found = List<(Int, Int)>()

@@ -16,3 +16,10 @@ test "every pocket is on the sheet, which is centered" {
 
   expect (centers[0] + centers[size - 1]).length() < 1e-9
 }
+
+test "a step goes to the next pocket, and never off the sheet" {
+  expect step(centers[17] + Vector { x: 0.2 }, Vector { x: 1.0 }) == centers[18]
+  expect step(centers[17], Vector { y: 1.0 }) == centers[33]
+  expect step(centers[15], Vector { x: 1.0 }) == centers[15]
+  expect step(Vector { x: -50.0, y: -50.0 }, Vector { y: -1.0 }) == centers[0]
+}

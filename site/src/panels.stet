@@ -1,5 +1,6 @@
 // The figures and the controls that surround the sheet.
 import icons { Icon }
+import ./keys
 import ./play
 import ./tool { Tool }
 
@@ -65,7 +66,10 @@ pub view Actions() {
       aria-pressed={play.has_sound}
       on.click={play.toggle_sound()}
     />
-    <button on.click={play.next_sheet()}><Icon name={icons.scissors}/>"New sheet"</button>
+    <IconButton name="Help" icon={icons.circle_question_mark} on.click={keys.show_help(true)}/>
+    <button aria-label="New sheet" on.click={play.next_sheet()}>
+      <Icon name={icons.scissors}/><span>"New sheet"</span>
+    </button>
   </div>
 }
 

@@ -76,12 +76,16 @@ pub fn release(id: Int) {
   @revision += 1
 }
 
+pub fn release_all() {
+  @bench.release_all()
+  @revision += 1
+}
+
 // A button or a key that's let go in another window is never reported.
 task release_on_leaving {
   loop {
     await Window.wait_for(["blur"])
-    @bench.release_all()
-    @revision += 1
+    release_all()
   }
 }
 

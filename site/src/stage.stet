@@ -1,6 +1,7 @@
-// The canvas, with its frames and its pointer.
+// The canvas, with its frames, its pointers and the Space key.
 import browser
 import ./camera { Camera }
+import ./grid
 import ./paint/scene { Scene }
 import ./paint/sprites { Sprites }
 import ./play
@@ -11,6 +12,12 @@ const longest_frame_ms = 50.0
 
 // A denser screen than this would cost more to paint, and look no better.
 const highest_pixel_ratio = 2.0
+
+// The keyboard holds the sheet as a pointer would, under an id that no pointer has.
+const keyboard = -2
+const first_aim = grid.centers[grid.pocket_at(grid.columns / 2, grid.rows / 2 - 1)]
+
+var camera = Camera { width: 1.0, height: 1.0 }
 
 fn animate(canvas: HTMLCanvasElement) {
   pen = canvas.get_context("2d") else return
@@ -23,17 +30,17 @@ fn animate(canvas: HTMLCanvasElement) {
     last_frame = now
 
     // A sheet that's left alone isn't painted again, which spares a battery.
-    camera = fit(canvas)
-    if painted != (camera, play.revision) {
+    @camera = fit(canvas)
+    if painted != (@camera, play.revision) {
       Scene {
         bench: play.bench,
         puffs: play.recent_puffs,
         aim: play.aim,
         feed: play.feeding,
         is_lamp_on: play.is_lamp_on,
-      }.draw(pen, camera, sprites)
+      }.draw(pen, @camera, sprites)
 
-      painted = (camera, play.revision)
+      painted = (@camera, play.revision)
     }
   }
 }
@@ -65,16 +72,36 @@ fn pointer_pressed(event: PointerEvent) {
   play.hold(event.id, place_of(event))
 }
 
+// Moves the aim by one pocket, in a direction on the screen.
+pub fn step_aim(direction: Vector) {
+  place = grid.step(play.aim else first_aim, @camera.turn(direction))
+  play.aim_at(place)
+  play.move(keyboard, place)
+  Window.focus("sheet")
+}
+
+fn space_pressed(event: KeyEvent) {
+  if event.repeat { return }
+  place = play.aim else first_aim
+  play.aim_at(place)
+  play.hold(keyboard, place)
+}
+
 pub view Stage() {
   <canvas
-    role="img"
-    aria-label="The sheet"
+    id="sheet"
+    role="application"
+    tabindex="0"
+    aria-label="The sheet. The arrow keys aim, and Space presses."
     on.mount={await animate(element)}
     on.pointerdown={pointer_pressed(event)}
     on.pointermove={pointer_moved(event)}
     on.pointerup={play.release(event.id)}
     on.pointercancel={play.release(event.id)}
     on.pointerleave={play.aim_at(none)}
+    on.keydown.space.prevent={space_pressed(event)}
+    on.keyup={if event.key == " " { play.release(keyboard) }}
+    on.blur={play.release(keyboard)}
     on.contextmenu.prevent={}
   ></canvas>
 }

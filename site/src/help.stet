@@ -1,0 +1,27 @@
+// The dialog that explains the sheet and lists the keys.
+import widgets/dialog
+import widgets/shortcuts
+import ./keys
+
+pub view Help(on.close) {
+  <dialog.Dialog class="help" aria-label="How it works" on.close={on.close()}>
+    <h2 tabindex="-1" autofocus>"How it works"</h2>
+    <p>
+      "Each pocket has a film of its own strength, and its air pushes back harder the more it's "
+      "squeezed. Film shows a rainbow as it nears its limit."
+    </p>
+    <p>
+      "The top and the seams race to their limits. If the top gets there first it bursts, and its "
+      "load lands on the neighbors. If a seam does, the air passes next door. The two pockets turn "
+      "amber, take twice the load, and go flat together. Beside a popped pocket, the air just leaks "
+      "away."
+    </p>
+    <p>
+      "A sheet's number sets all of its strengths, so a link to this page gives a friend the same one."
+    </p>
+    <h3>"Keys"</h3>
+    <p>"The arrow keys aim, and Space presses. To roll or wring, hold Space and use the arrows."</p>
+    <shortcuts.Sheet commands={keys.commands}/>
+    <button class="primary" on.click={on.close()}>"Back to the bubbles"</button>
+  </dialog.Dialog>
+}

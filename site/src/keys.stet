@@ -1,0 +1,54 @@
+// Playing from the keyboard.
+import widgets/shortcuts { Command }
+import ./play
+import ./stage
+import ./tool { Tool }
+import ./vector { Vector }
+
+pub type Shortcut = choose(Tool) | next_sheet | lamp | sound | help
+
+pub const commands: List<Command<Shortcut>> = [
+  Command { id: :choose(:finger), label: "Fingertip", keys: "1" },
+  Command { id: :choose(:pin), label: "Rolling pin", keys: "2" },
+  Command { id: :choose(:wring), label: "Wring", keys: "3" },
+  Command { id: :next_sheet, label: "New sheet", keys: "n" },
+  Command { id: :lamp, label: "Lamp", keys: "l" },
+  Command { id: :sound, label: "Sound", keys: "s" },
+  Command { id: :help, label: "Help", keys: "?" },
+]
+
+pub var is_help_open = false
+var listener = shortcuts.Listener()
+
+pub fn show_help(is_shown: Bool) {
+  @is_help_open = is_shown
+
+  // The dialog takes the keys, so the sheet wouldn't hear of one being let go.
+  play.release_all()
+}
+
+pub fn pressed(event: KeyEvent) {
+  if arrow(event.key) is some(direction) and not (event.alt or event.ctrl or event.meta) {
+    event.prevent_default()
+    stage.step_aim(direction)
+    return
+  }
+
+  if event.repeat { return }
+  shortcut = @listener.press(event, commands) else return
+  match shortcut {
+    :choose(tool) => play.choose(tool)
+    :next_sheet => play.next_sheet()
+    :lamp => play.toggle_lamp()
+    :sound => play.toggle_sound()
+    :help => show_help(true)
+  }
+}
+
+table arrow(key: Str) -> Vector? {
+  "ArrowLeft"  => Vector { x: -1.0 }
+  "ArrowRight" => Vector { x: 1.0 }
+  "ArrowUp"    => Vector { y: -1.0 }
+  "ArrowDown"  => Vector { y: 1.0 }
+  else         => none
+}

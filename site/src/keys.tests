@@ -1,0 +1,70 @@
+import test_tabs { css, wait }
+import ./grid { centers }
+import ./helpers { color_at, counts, is_amber, open_sheet }
+
+with test_tabs
+
+// The aim starts at pocket 72. On sheet 1, pocket 53 has a weak seam to pocket 52.
+test "the arrows aim at a pocket, and Space presses it for as long as it's held" {
+  tab = open_sheet(1)
+  for key in ["up", "left", "left", "left"] { tab.press(key) }
+  tab.key_down("space")
+  wait(150ms)
+
+  // A held key repeats, which mustn't start the press again.
+  tab.key_repeat("space")
+  wait(150ms)
+  tab.key_up("space")
+  wait(1s)
+  expect counts(tab) == [158, 2, 0] and is_amber(color_at(tab, centers[52]))
+}
+
+test "the arrows follow the screen when the sheet is upright" {
+  tab = open_sheet(1)
+  tab.resize(390, 800)
+  wait(100ms)
+  for key in ["left", "up", "up", "up"] { tab.press(key) }
+  tab.key_down("space")
+  wait(300ms)
+  expect counts(tab) == [158, 2, 0] and is_amber(color_at(tab, centers[52]))
+}
+
+test "a press ends when the focus leaves the sheet" {
+  tab = open_sheet(1)
+  tab.press("left")
+  tab.key_down("space")
+  wait(100ms)
+  tab.press(each("tab", "?"))
+  wait(1s)
+  expect counts(tab) == [160, 0, 0]
+}
+
+test "holding Space and using the arrows rolls and wrings" {
+  tab = open_sheet(1)
+  tab.resize(700, 500)
+  tab.press(each("2", "3"))
+  tab.press("left")
+  tab.key_down("space")
+  for _ in 0..4 { tab.press("right") }
+  wait(2s)
+  expect counts(tab)[2] > 15
+}
+
+test "each key does what the help says" {
+  tab = open_sheet(1)
+  tab.press("?")
+  expect tab.texts(css(".shortcuts dt")).size == 7
+  tab.click("Back to the bubbles")
+  for (key, label) in [("2", "Rolling pin"), ("3", "Wring"), ("1", "Fingertip"), ("l", "Lamp")] {
+    tab.press(key)
+    expect tab.attribute(label, "aria-pressed") == "true"
+  }
+
+  tab.press("s")
+  tab.press("n")
+  expect tab.attribute("Sound", "aria-pressed") == "false" and tab.is_visible("Sheet no. 2")
+  tab.click("Help")
+  expect tab.is_visible("How it works")
+  tab.press("escape")
+  expect not tab.is_visible("How it works")
+}
