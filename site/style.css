@@ -12,6 +12,8 @@
   grid-template: auto minmax(0, 1fr) auto / minmax(0, 1fr);
   height: 100dvh;
   min-height: 20rem;
+  user-select: none;
+  -webkit-user-select: none;
   color: #eefaf7;
   background:
     radial-gradient(120% 110% at 35% 30%, transparent 35%, rgb(0 12 16 / 0.6)),
@@ -28,10 +30,13 @@ canvas {
   height: 100%;
   touch-action: none;
   cursor: crosshair;
+
+  /* A tool that hangs over the edge fades out. */
+  mask: linear-gradient(transparent, #000 0.5rem calc(100% - 0.5rem), transparent);
   -webkit-tap-highlight-color: transparent;
 }
 
-canvas:focus-visible { outline: 2px solid rgb(245 185 66 / 0.4); outline-offset: -4px; border-radius: 1rem }
+canvas:focus-visible { outline: 2px solid rgb(245 185 66 / 0.4); outline-offset: -0.5rem; border-radius: 1rem }
 
 .bench > header {
   display: flex;
@@ -53,7 +58,9 @@ hgroup p {
   color: var(--quiet);
 }
 
-hgroup span + span::before { content: " · " }
+/* If this wrapped as the total grew, the sheet would shift under the player's finger. */
+hgroup { min-width: 0; max-width: 100% }
+hgroup p { overflow: hidden; text-overflow: ellipsis; white-space: nowrap }
 
 .tally {
   display: flex;
@@ -147,6 +154,16 @@ hgroup span + span::before { content: " · " }
   font-size: 1rem;
 }
 
+.tools .pin {
+  width: 1.15em;
+  height: 1.15em;
+  fill: none;
+  stroke: currentColor;
+  stroke-width: 2;
+  stroke-linecap: round;
+  stroke-linejoin: round;
+}
+
 .tools button[aria-pressed="true"] {
   background: #eefaf7;
   color: #08353b;
@@ -179,7 +196,7 @@ hgroup span + span::before { content: " · " }
   background: rgb(0 20 24 / 0.55);
 }
 
-.gauge progress::-webkit-progress-bar { background: none }
+.gauge progress::-webkit-progress-bar { height: 100%; background: none }
 .gauge progress::-webkit-progress-value { background: var(--fill); transition: none }
 .gauge progress::-moz-progress-bar { background: var(--fill) }
 
@@ -212,6 +229,7 @@ hgroup span + span::before { content: " · " }
 .toasts { --toasts-inset: auto 1rem 7.5rem auto }
 
 .help {
+  --border: rgb(190 255 240 / 0.18);
   width: min(34rem, 100vw - 2rem);
   max-width: none;
   background: #0a2f35;
@@ -220,3 +238,55 @@ hgroup span + span::before { content: " · " }
 .help h2 { outline: none }
 .help p { margin: 0.6rem 0; color: #cfe8e5 }
 .help .shortcuts { margin-block: 0.75rem 1.25rem }
+
+/* A narrow window gives the tools a row of their own. */
+@media (width < 60rem) {
+  .bench > footer {
+    grid-template: "advice advice" auto "tools tools" auto "gauge actions" auto / minmax(0, 1fr) auto;
+  }
+
+  .tools { justify-self: center }
+  .actions button { padding: 0 }
+  .actions span { display: none }
+  .toasts { --toasts-inset: auto 1rem 10rem auto }
+}
+
+@media (width < 40rem) {
+  .bench > header { gap: 0.5rem; padding: 0.7rem 0.9rem 0 }
+  .bench > footer { gap: 0.4rem 0.6rem; padding: 0 0.9rem 0.6rem }
+  h1 { font-size: 0.95rem }
+  hgroup p { font-size: 0.72rem }
+  .tally { gap: 0.7rem }
+  .tally div { min-width: 2.3rem }
+  .tally dd { font-size: 1.25rem }
+  .tally dt { font-size: 0.72rem }
+  .tally dt::before { display: none }
+  .tally .joined dt { color: var(--amber) }
+  .advice { font-size: 0.75rem }
+  .tools button { padding-inline: 0.7rem; font-size: 0.875rem }
+  .gauge { font-size: 0.68rem }
+  .gauge span { flex-basis: 1.9rem }
+  .gauge p { overflow: hidden; text-overflow: ellipsis }
+  .actions { gap: 0.2rem }
+}
+
+/* A phone on its side has no height to spare, so everything else goes beside the sheet. */
+@media (height < 32rem) and (width >= 35rem) and (aspect-ratio > 3 / 2) {
+  .bench { grid-template: auto minmax(0, 1fr) / minmax(0, 1fr) 15.5rem; min-height: 0 }
+  canvas { grid-area: 1 / 1 / 3 / 2 }
+  .bench > header { flex-direction: column; align-items: start; gap: 0.3rem; padding: 0.6rem 0.6rem 0 }
+
+  .bench > footer {
+    grid-template: "gauge" auto "advice" 1fr "tools" auto "actions" auto / minmax(0, 1fr);
+    gap: 0.3rem;
+    padding: 0.4rem 0.6rem 0.5rem;
+  }
+
+  h1 { font-size: 1rem }
+  hgroup p, .advice { font-size: 0.75rem }
+  .tally { gap: 1rem }
+  .tally dd { font-size: 1.25rem }
+  .tools button { height: 2.25rem; padding-inline: 0.6rem; font-size: 0.8rem }
+  .tools svg { display: none }
+  .actions { justify-content: center }
+}

@@ -17,6 +17,8 @@ view Page() {
         <p>
           <span>"Sheet no. {play.bench.number}"</span>
           if play.popped_in_all > 0 {
+            " · "
+
             <span>"{play.popped_in_all.with_commas()} popped in all"</span>
           }
         </p>

@@ -130,3 +130,25 @@ test "a drag wrings the sheet into a rope, which lies flat again when it's let g
   expect color_at(tab, top_middle).a > before.a / 3
     and color_at(tab, Vector { x: 7.9, y: 4.4 }).a > 0
 }
+
+test "everything fits, and the sheet gets at least half of the window" {
+  tab = open_sheet(1)
+  press(tab, centers[53], 800ms)
+  for (width, height) in [(1280, 800), (800, 1100), (390, 750), (320, 568), (800, 360)] {
+    tab.resize(width, height)
+    expect not tab.overflows_horizontally(css("html"))
+    sheet = tab.bounding_box(css("canvas"))
+    expect sheet.width * sheet.height > F64(width * height) / 2.0
+    for box in tab.bounding_boxes(css("button, .gauge, .tally, h1")) {
+      expect not box.overlaps(sheet)
+      expect box.x >= 0.0 and box.x + box.width <= F64(width) and box.y + box.height <= F64(height)
+    }
+  }
+}
+
+test "random clicks and keys break nothing" {
+  set_time_limit(2m)
+  tab = open_sheet(1)
+  tab.resize(700, 500)
+  tab.run_random_steps(30)
+}

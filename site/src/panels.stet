@@ -12,17 +12,24 @@ pub view Tally() {
   </dl>
 }
 
-table icon_of(tool: Tool) -> icons.Drawing {
-  :finger => icons.pointer
-  :pin    => icons.cylinder
-  :wring  => icons.candy
+view ToolIcon(tool: Tool) {
+  match tool {
+    :finger => <Icon name={icons.pointer}/>
+    :wring => <Icon name={icons.candy}/>
+    // The icon set has no rolling pin.
+    :pin => {
+      <svg class="pin" viewBox="0 0 24 24" aria-hidden="true">
+        <path d="M4 15 15 4l5 5L9 20zM2 22l4.5-4.5M22 2l-4.5 4.5"/>
+      </svg>
+    }
+  }
 }
 
 pub view Tools() {
   <div class="segmented tools" role="group" aria-label="Tool">
     for tool in Tool.all {
       <button aria-pressed={play.bench.tool == tool} on.click={play.choose(tool)}>
-        <Icon name={icon_of(tool)}/>
+        <ToolIcon tool={tool}/>
         {tool.label}
       </button>
     }
