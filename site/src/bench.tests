@@ -122,3 +122,45 @@ test "a rope unwinds when it's let go, or when another tool is taken up" {
   _ = bench.advance(1.0)
   expect bench.is_still()
 }
+
+type Hand = Int where 1 <= it <= 2
+type Pitches = Int where -12 <= it <= 12
+type Tenths = Int where 1 <= it <= 6
+
+type Gesture =
+  | choose(Tool)
+  | hold(hand: Hand, x: Pitches, y: Pitches)
+  | move(hand: Hand, x: Pitches, y: Pitches)
+  | release(Hand)
+
+fn Bench.make(edit self, gesture: Gesture) {
+  match gesture {
+    :choose(tool) => @choose(tool)
+    :hold(hand, x, y) => @hold(hand, Vector { x: F64(x), y: F64(y) / 2.0 })
+    :move(hand, x, y) => @move(hand, Vector { x: F64(x), y: F64(y) / 2.0 })
+    :release(hand) => @release(hand)
+  }
+}
+
+test "whatever two hands do, the pops add up to the count, and the sheet comes to rest" (
+  number: SheetNumber,
+  gestures: [(Gesture, Tenths); 8],
+) {
+  set_time_limit(2m)
+  var bench = Bench(number), breaks = List<Break>()
+  for (gesture, tenths) in gestures {
+    bench.make(gesture)
+    breaks.append(bench.advance(F64(tenths) / 10.0))
+  }
+
+  bench.release_all()
+  while not bench.is_still() { breaks.append(bench.advance(0.1)) }
+  flattened = breaks.flat_map(broken => broken.flattened)
+  expect flattened.size == popped(bench) and Set.of(flattened).size == flattened.size
+  for seam in bench.sheet.seams {
+    fates = bench.sheet.chambers.fates
+    if seam.is_open {
+      expect fates[seam.a] == fates[seam.b] and fates[seam.a] != :whole
+    }
+  }
+}

@@ -98,6 +98,11 @@ pub fn Sheet.bear(edit self, loads: [Pascals]) {
     (@squeeze(pocket) - old @squeeze(pocket)).abs() <= air.largest_step
   }
 
+  // Air that nothing presses on never gets tighter.
+  claim if loads.all(load => load == 0) {
+    every pocket in 0..@size() { @squeeze(pocket) <= old @squeeze(pocket) }
+  }
+
   var totals: List<Pascals> = List.filled(@size(), 0)
   var counts = List.filled(@size(), 0)
   for pocket, chamber in @chambers.of {
@@ -158,11 +163,18 @@ pub fn Sheet.give_way(edit self) -> Break? {
     every i in 1..broken.flattened.size { broken.flattened[i - 1] < broken.flattened[i] }
   }
 
-  // A top that bursts does go flat, and a seam that gives way is left open.
+  // A top that bursts goes flat. A seam that gives way is left open, and flattens nothing unless
+  // the pocket on one side has already popped.
   claim if result is some(broken) {
     match broken.part {
-      :top(pocket) => broken.flattened.has(pocket)
-      :seam(index) => @seams[index].is_open and not before.seams[index].is_open
+      :top(pocket) => broken.pocket == pocket and broken.flattened.has(pocket)
+      :seam(index) => {
+        seam = before.seams[index]
+        @seams[index].is_open
+          and not seam.is_open
+          and (broken.pocket == seam.a or broken.pocket == seam.b)
+          and broken.flattened.is_empty() == (before.has_air(seam.a) and before.has_air(seam.b))
+      }
     }
   }
 

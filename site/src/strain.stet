@@ -26,6 +26,18 @@ pub fn Strain.percent(self) -> Int {
   min(100, @stress * 100 / @limit)
 }
 
+// The comparison agrees with the percentages that a player sees.
+pub proof fn nearer_reads_higher(a: Strain, b: Strain) {
+  claim if a.percent() > b.percent() { a.is_nearer_than(b) and not b.is_nearer_than(a) }
+
+  // The higher percentage lies between the two fractions.
+  between = a.percent()
+  if between <= b.percent() { return }
+  prove 100 * a.stress >= between * a.limit and 100 * b.stress < between * b.limit
+  prove 100 * a.stress * b.limit >= between * a.limit * b.limit
+  prove 100 * b.stress * a.limit < between * a.limit * b.limit
+}
+
 // The position of the strain that's nearest its limit, or furthest past it. The first wins a tie.
 pub fn nearest(strains: [Strain]) -> Int {
   require not strains.is_empty()
