@@ -21,28 +21,38 @@ var camera = Camera { width: 1.0, height: 1.0 }
 
 fn animate(canvas: HTMLCanvasElement) {
   pen = canvas.get_context("2d") else return
-  sprites = Sprites()
+  originals = Sprites()
+  var sprites = copy originals
+  var painted_revision: Int? = none
   var last_frame = await Window.next_frame()
-  var painted: (Camera, Int)? = none
   loop {
     now = await Window.next_frame()
     play.advance(min(now - last_frame, longest_frame_ms) / 1000.0)
     last_frame = now
 
-    // A sheet that's left alone isn't painted again, which spares a battery.
-    @camera = fit(canvas)
-    if painted != (@camera, play.revision) {
-      Scene {
-        bench: play.bench,
-        puffs: play.recent_puffs,
-        aim: play.aim,
-        feed: play.feeding,
-        is_lamp_on: play.is_lamp_on,
-      }.draw(pen, @camera, sprites)
-
-      painted = (@camera, play.revision)
+    fitted = fit(canvas)
+    if fitted != @camera {
+      @camera = fitted
+      sprites = originals.fitted_to(fitted)
+      painted_revision = none
     }
+
+    // A sheet that's left alone isn't painted again, which spares a battery.
+    if painted_revision != play.revision { paint(pen, sprites) }
+    painted_revision = play.revision
   }
+}
+
+fn paint(pen: CanvasRenderingContext2D, sprites: Sprites) {
+  frame = Scene {
+    bench: play.bench,
+    puffs: play.recent_puffs,
+    aim: play.aim,
+    feed: play.feeding,
+    is_lamp_on: play.is_lamp_on,
+  }
+
+  frame.draw(pen, @camera, sprites)
 }
 
 // Gives the canvas a pixel for each of the screen's.

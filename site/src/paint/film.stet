@@ -7,7 +7,7 @@ import ../vector { Vector }
 
 // A twisted sheet is drawn as a mesh of this many patches.
 const patches_along = 56
-const patches_across = 48
+const patches_across = 40
 
 // Patches are painted in batches of one shade, which is quick and leaves no cracks between them.
 const shade_count = 32

@@ -48,12 +48,7 @@ pub fn draw(
   if bench.sheet.chambers.fates[pocket] == :joined {
     tint(pen, size, "255 165 40")
   } else if is_lamp_on {
-    thickness = roll.thickness(bench.sheet.films[pocket])
-    tint(
-      pen,
-      size,
-      "{255.0 - 235.0 * thickness} {110.0 - 60.0 * thickness} {170.0 + 30.0 * thickness}",
-    )
+    tint(pen, size, lamp_color(roll.thickness(bench.sheet.films[pocket])))
   }
 
   stamp(pen, sprites.slack[variant], size, 1.0 - tautness)
@@ -62,6 +57,11 @@ pub fn draw(
 
   strain = F64(bench.sheet.top_strain(pocket).percent())
   stamp(pen, sprites.fringes, size, ramp(strain, 35.0, 95.0))
+}
+
+// From pink for thin film to blue for thick.
+fn lamp_color(thickness: F64) -> Text {
+  "{255.0 - 235.0 * thickness} {110.0 - 60.0 * thickness} {170.0 + 30.0 * thickness}"
 }
 
 // Like tinted glass, the color is deepest at the rim.

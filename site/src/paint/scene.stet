@@ -25,7 +25,6 @@ pub data Scene {
 pub fn Scene.draw(self, pen: CanvasRenderingContext2D, camera: Camera, sprites: Sprites) {
   pen.reset_transform()
   pen.clear_rect(0, 0, camera.width, camera.height)
-  pen.image_smoothing_quality = :medium
   look_through(pen, camera)
 
   pen.save()
