@@ -12,6 +12,7 @@
   grid-template: auto minmax(0, 1fr) auto / minmax(0, 1fr);
   height: 100dvh;
   min-height: 20rem;
+  overflow: clip;
   user-select: none;
   -webkit-user-select: none;
   color: #eefaf7;
@@ -24,19 +25,30 @@
     #0d4f57;
 }
 
-canvas {
-  display: block;
-  width: 100%;
-  height: 100%;
+#sheet {
+  position: relative;
   touch-action: none;
   cursor: crosshair;
-
-  /* A tool that hangs over the edge fades out. */
-  mask: linear-gradient(transparent, #000 0.5rem calc(100% - 0.5rem), transparent);
   -webkit-tap-highlight-color: transparent;
 }
 
-canvas:focus-visible { outline: 2px solid rgb(245 185 66 / 0.4); outline-offset: -0.5rem; border-radius: 1rem }
+#sheet:focus-visible { outline: 2px solid rgb(245 185 66 / 0.4); outline-offset: -4px; border-radius: 1rem }
+
+/* The canvas runs on under the header and the footer. */
+canvas {
+  position: absolute;
+  inset: -10rem 0;
+  width: 100%;
+  height: calc(100% + 20rem);
+  pointer-events: none;
+}
+
+.bench > header, .bench > footer {
+  z-index: 1;
+  text-shadow: 0 1px 3px #06282d;
+}
+
+.bench button { text-shadow: none }
 
 .bench > header {
   display: flex;
@@ -273,7 +285,7 @@ hgroup p { overflow: hidden; text-overflow: ellipsis; white-space: nowrap }
 /* A phone on its side has no height to spare, so everything else goes beside the sheet. */
 @media (height < 32rem) and (width >= 35rem) and (aspect-ratio > 3 / 2) {
   .bench { grid-template: auto minmax(0, 1fr) / minmax(0, 1fr) 15.5rem; min-height: 0 }
-  canvas { grid-area: 1 / 1 / 3 / 2 }
+  #sheet { grid-area: 1 / 1 / 3 / 2 }
   .bench > header { flex-direction: column; align-items: start; gap: 0.3rem; padding: 0.6rem 0.6rem 0 }
 
   .bench > footer {

@@ -8,7 +8,7 @@ with test_tabs
 test "the page opens on a whole sheet of clear film" {
   tab = open_sheet(1)
   expect tab.is_visible("Sheet no. 1") and counts(tab) == [160, 0, 0]
-  expect tab.color_at(css("canvas"), 2.0, 2.0).a == 0
+  expect color_at(tab, Vector { x: 8.6 }).a == 0
   expect 0 < color_at(tab, centers[71]).a < 128
 }
 
@@ -63,7 +63,7 @@ test "a touch that's interrupted stops pressing" {
 test "hovering and the right button press nothing" {
   tab = open_sheet(1)
   point_at(tab, centers[71])
-  tab.right_click(css("canvas"))
+  tab.right_click(css("#sheet"))
   wait(1s)
   expect counts(tab) == [160, 0, 0]
 }
@@ -137,7 +137,7 @@ test "everything fits, and the sheet gets at least half of the window" {
   for (width, height) in [(1280, 800), (800, 1100), (390, 750), (320, 568), (800, 360)] {
     tab.resize(width, height)
     expect not tab.overflows_horizontally(css("html"))
-    sheet = tab.bounding_box(css("canvas"))
+    sheet = tab.bounding_box(css("#sheet"))
     expect sheet.width * sheet.height > F64(width * height) / 2.0
     for box in tab.bounding_boxes(css("button, .gauge, .tally, h1")) {
       expect not box.overlaps(sheet)

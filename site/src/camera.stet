@@ -1,14 +1,14 @@
-// Fits the sheet to the canvas.
+// Fits the sheet to the stage, which is the part of the window that has no controls.
 import ./grid
 import ./vector { Vector }
 
 // The least room that's left round the sheet, in pitches.
 const margin = 0.3
 
-// The canvas's size, in pixels.
+// The stage's size, in pixels.
 pub data Camera { width: F64, height: F64 }
 
-// On a tall canvas x and y trade places. Unlike a quarter turn, that keeps the light at the top
+// On a tall stage x and y trade places. Unlike a quarter turn, that keeps the light at the top
 // left.
 pub fn Camera.is_upright(self) -> Bool { @height > @width }
 
@@ -20,8 +20,8 @@ pub fn Camera.scale(self) -> F64 {
 }
 
 // How far a sheet has to slide from the middle to be out of sight, in pitches.
-pub fn Camera.way_out(self) -> F64 {
-  max(@width, @height) / 2.0 / @scale() + grid.half_width + margin
+pub fn Camera.way_out(self, canvas: Vector) -> F64 {
+  @turn(canvas).x / 2.0 / @scale() + grid.half_width + margin
 }
 
 // Turns a direction on the screen into one on the sheet, or back again.
@@ -33,7 +33,7 @@ pub fn Camera.to_sheet(self, pixel: Vector) -> Vector {
   @turn(pixel - Vector { x: @width, y: @height } / 2.0) / @scale()
 }
 
-test "the sheet's long side lies along the canvas's" {
+test "the sheet's long side lies along the stage's" {
   wide = Camera { width: 1740.0, height: 1200.0 }
   expect wide.to_sheet(Vector { x: 1070.0, y: 500.0 }).distance_to(Vector { x: 2.0, y: -1.0 })
     < 1e-9

@@ -14,9 +14,9 @@ pub fn counts(tab: BrowserTab) -> List<Int> {
   tab.texts(css(".tally dd")).map(text => text.to_int() else panic("a count isn't a number"))
 }
 
-// Where a place on the sheet is on the canvas. The sheet and its margin are 17.4 by 9.7 pitches.
+// Where a place on the sheet is on the stage. The sheet and its margin are 17.4 by 9.7 pitches.
 pub fn pixel_of(tab: BrowserTab, place: Vector) -> Vector {
-  box = tab.bounding_box(css("canvas"))
+  box = tab.bounding_box(css("#sheet"))
   middle = Vector { x: box.width / 2.0, y: box.height / 2.0 }
   if box.width >= box.height {
     return middle + place * min(box.width / 17.4, box.height / 9.7)
@@ -27,12 +27,12 @@ pub fn pixel_of(tab: BrowserTab, place: Vector) -> Vector {
 
 pub fn point_at(tab: BrowserTab, place: Vector) {
   pixel = pixel_of(tab, place)
-  tab.point_at(css("canvas"), pixel.x, pixel.y)
+  tab.point_at(css("#sheet"), pixel.x, pixel.y)
 }
 
 pub fn touch(tab: BrowserTab, place: Vector, finger: Int = 1) {
   pixel = pixel_of(tab, place)
-  tab.finger_down(css("canvas"), pixel.x, pixel.y, finger: finger)
+  tab.finger_down(css("#sheet"), pixel.x, pixel.y, finger: finger)
 }
 
 pub fn press(tab: BrowserTab, place: Vector, time: Duration) {
@@ -42,7 +42,7 @@ pub fn press(tab: BrowserTab, place: Vector, time: Duration) {
   tab.pointer_up()
 }
 
-// Takes the pointer off the canvas, and waits for the sheet to come to rest.
+// Takes the pointer off the stage, and waits for the sheet to come to rest.
 pub fn stand_back(tab: BrowserTab) {
   tab.hover(css("h1"))
   wait(1s)
@@ -52,5 +52,6 @@ pub fn is_amber(color: TestColor) -> Bool { color.r > color.b + 60 }
 
 pub fn color_at(tab: BrowserTab, place: Vector) -> TestColor {
   pixel = pixel_of(tab, place)
-  tab.color_at(css("canvas"), pixel.x, pixel.y)
+  overhang = tab.bounding_box(css("#sheet")).y - tab.bounding_box(css("canvas")).y
+  tab.color_at(css("canvas"), pixel.x, pixel.y + overhang)
 }

@@ -55,16 +55,21 @@ fn paint(pen: CanvasRenderingContext2D, sprites: Sprites) {
   frame.draw(pen, @camera, sprites)
 }
 
-// Gives the canvas a pixel for each of the screen's.
+// Gives the canvas a pixel for each of the screen's. The sheet is fitted to the stage, and the
+// canvas goes on above and below that, so that a tool isn't cut off at the sheet's edge.
 fn fit(canvas: HTMLCanvasElement) -> Camera {
-  ratio = min(window.device_pixel_ratio, highest_pixel_ratio)
-  width = (F64(canvas.client_width) * ratio).to_int_clamped(low: 1)
-  height = (F64(canvas.client_height) * ratio).to_int_clamped(low: 1)
+  width = pixels(canvas.client_width)
+  height = pixels(canvas.client_height)
 
   // Setting a size wipes the canvas, even if it's the same size.
   if canvas.width != width { canvas.width = width }
   if canvas.height != height { canvas.height = height }
-  Camera { width: F64(width), height: F64(height) }
+  stage = canvas.parent_element else panic("the canvas is in the stage")
+  Camera { width: F64(width), height: F64(pixels(stage.client_height)) }
+}
+
+fn pixels(length: Int) -> Int {
+  (F64(length) * min(window.device_pixel_ratio, highest_pixel_ratio)).to_int_clamped(low: 1)
 }
 
 fn place_of(event: PointerEvent) -> Vector {
@@ -98,12 +103,11 @@ fn space_pressed(event: KeyEvent) {
 }
 
 pub view Stage() {
-  <canvas
+  <div
     id="sheet"
     role="application"
     tabindex="0"
     aria-label="The sheet. The arrow keys aim, and Space presses."
-    on.mount={await animate(element)}
     on.pointerdown={pointer_pressed(event)}
     on.pointermove={pointer_moved(event)}
     on.pointerup={play.release(event.id)}
@@ -113,5 +117,7 @@ pub view Stage() {
     on.keyup={if event.key == " " { play.release(keyboard) }}
     on.blur={play.release(keyboard)}
     on.contextmenu.prevent={}
-  ></canvas>
+  >
+    <canvas on.mount={await animate(element)}></canvas>
+  </div>
 }

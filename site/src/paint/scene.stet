@@ -23,15 +23,16 @@ pub data Scene {
 }
 
 pub fn Scene.draw(self, pen: CanvasRenderingContext2D, camera: Camera, sprites: Sprites) {
+  size = Vector { x: F64(pen.canvas.width), y: F64(pen.canvas.height) }
   pen.reset_transform()
-  pen.clear_rect(0, 0, camera.width, camera.height)
-  look_through(pen, camera)
+  pen.clear_rect(0, 0, size.x, size.y)
+  look_through(pen, camera, size / 2.0)
 
   pen.save()
   if @feed is some(arriving) {
-    pen.translate(-arriving.progress() * camera.way_out(), 0)
+    pen.translate(-arriving.progress() * camera.way_out(size), 0)
     Wrap { bench: arriving.used, puffs: [], is_lamp_on: @is_lamp_on }.draw(pen, sprites)
-    pen.translate(camera.way_out(), 0)
+    pen.translate(camera.way_out(size), 0)
   }
 
   Wrap { bench: @bench, puffs: @puffs, is_lamp_on: @is_lamp_on }.draw(pen, sprites)
@@ -44,9 +45,9 @@ pub fn Scene.draw(self, pen: CanvasRenderingContext2D, camera: Camera, sprites: 
   }
 }
 
-fn look_through(pen: CanvasRenderingContext2D, camera: Camera) {
+fn look_through(pen: CanvasRenderingContext2D, camera: Camera, middle: Vector) {
   across = camera.turn(Vector { x: camera.scale() })
-  pen.set_transform(across.x, across.y, across.y, across.x, camera.width / 2.0, camera.height / 2.0)
+  pen.set_transform(across.x, across.y, across.y, across.x, middle.x, middle.y)
 }
 
 fn Scene.draw_fingers(self, pen: CanvasRenderingContext2D) {
