@@ -5,6 +5,7 @@
 /* The whole window is a green cutting mat, whose lines show through the film. */
 .bench {
   --amber: #f5b942;
+  --well: #07282d;
   --quiet: #a9d3d1;
   --line: rgb(190 255 240 / 0.05);
   --rule: rgb(190 255 240 / 0.09);
@@ -155,7 +156,7 @@ hgroup p { overflow: hidden; text-overflow: ellipsis; white-space: nowrap }
   height: auto;
   padding: 0.25rem;
   border-radius: 2rem;
-  background: rgb(0 20 24 / 0.55);
+  background: var(--well);
 }
 
 .tools button {
@@ -205,7 +206,7 @@ hgroup p { overflow: hidden; text-overflow: ellipsis; white-space: nowrap }
   width: 0;
   min-width: 0;
   height: 0.4rem;
-  background: rgb(0 20 24 / 0.55);
+  background: var(--well);
 }
 
 .gauge progress::-webkit-progress-bar { height: 100%; background: none }
@@ -230,15 +231,21 @@ hgroup p { overflow: hidden; text-overflow: ellipsis; white-space: nowrap }
   height: 2.5rem;
   border-color: transparent;
   border-radius: 2rem;
-  background: rgb(0 20 24 / 0.55);
+  background: var(--well);
   color: inherit;
 }
 
-.actions button:hover { background: rgb(0 20 24 / 0.85) }
+.actions button:hover { background: #041a1e }
 
 .actions button[aria-pressed="true"] { color: var(--amber) }
 
-.toasts { --toasts-inset: auto 1rem 7.5rem auto }
+/* A toast goes over the header, where it covers no pockets. */
+.toasts {
+  --toasts-inset: 0.6rem 50% auto auto;
+  translate: 50%;
+}
+
+.toast { background: var(--well) }
 
 .help {
   --border: rgb(190 255 240 / 0.18);
@@ -260,7 +267,6 @@ hgroup p { overflow: hidden; text-overflow: ellipsis; white-space: nowrap }
   .tools { justify-self: center }
   .actions button { padding: 0 }
   .actions span { display: none }
-  .toasts { --toasts-inset: auto 1rem 10rem auto }
 }
 
 @media (width < 40rem) {

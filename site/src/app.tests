@@ -152,3 +152,27 @@ test "random clicks and keys break nothing" {
   tab.resize(700, 500)
   tab.run_random_steps(30)
 }
+
+// The film itself is blue-green, so only a rainbow has a band with more red in it than green.
+test "film shows a rainbow as it nears its limit, and not before" {
+  tab = open_sheet(1)
+  band = List.filled_by(8, i => centers[71] + Vector { x: -0.42 - 0.015 * F64(i) })
+  point_at(tab, centers[71])
+  tab.pointer_down()
+  wait(100ms)
+  expect band.map(place => color_at(tab, place)).all(color => color.r <= color.g)
+  wait(150ms)
+  expect band.map(place => color_at(tab, place)).any(color => color.r > color.g + 20)
+}
+
+test "a press doesn't go on after the player has left the tab" {
+  tab = open_sheet(1)
+  point_at(tab, centers[71])
+  tab.pointer_down()
+  wait(100ms)
+  tab.hide()
+  wait(5s)
+  tab.show()
+  wait(1s)
+  expect counts(tab) == [160, 0, 0]
+}

@@ -97,3 +97,13 @@ test "each break is heard once, unless the sound is off" with Speaker = Listener
   press(tab, centers[53], 800ms)
   expect counts(tab)[2] == 2 and Speaker.play.calls.size == 2
 }
+
+test "two tabs that are popping at once add to one total" {
+  (first, second) = (open_sheet(1), open_sheet(1))
+  point_at(first, centers[71])
+  first.pointer_down()
+  press(second, centers[53], 800ms)
+  first.pointer_up()
+  expect (counts(first)[2], counts(second)[2]) == (1, 2)
+  expect subtitle(first)[1] == "3 popped in all" and subtitle(second)[1] == "3 popped in all"
+}
