@@ -83,9 +83,9 @@ test "a weak seam joins two pockets, which are drawn in amber and then go flat t
   expect not is_amber(color_at(tab, centers[52])) and not is_amber(color_at(tab, centers[53]))
 }
 
-test "a pocket spreads as it's pressed, and springs back" {
+test "a pocket flattens and spreads as it's pressed, and springs back" {
   tab = open_sheet(1)
-  just_outside = centers[71] + Vector { x: -0.43, y: -0.25 }
+  just_outside = centers[71] + Vector { x: -0.46, y: -0.265 }
   before = color_at(tab, just_outside)
   point_at(tab, centers[71])
   tab.pointer_down()

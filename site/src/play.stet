@@ -4,6 +4,7 @@ import storage
 import widgets/toasts
 import ./bench { Bench }
 import ./feed { Feed }
+import ./grid
 import ./puffs { Puff }
 import ./roll { SheetNumber }
 import ./sheet { Break }
@@ -106,7 +107,7 @@ pub fn advance(seconds: F64) {
     arriving.seconds += seconds
     if arriving.is_over() { @feeding = none }
   } else if @bench.is_still() and @recent_puffs.is_empty() {
-    if @tally.whole + @tally.joined == 0 { finish_sheet() }
+    if @tally.popped == grid.size { finish_sheet() }
     return
   } else {
     puffs.grow_older(edit @recent_puffs, seconds)
