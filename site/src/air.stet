@@ -18,6 +18,10 @@ pub const largest_step = 25
 pub fn pressure(squeeze: Squeeze) -> Pascals {
   claim (result == 0) == (squeeze == 0)
 
+  // Pressure times room stays as it was at rest, to within a pascal.
+  spec room = 1000 - squeeze
+  claim (atmosphere + result) * room <= atmosphere * 1000 < (atmosphere + result + 1) * room
+
   atmosphere * squeeze / (1000 - squeeze)
 }
 
@@ -31,15 +35,32 @@ pub proof fn pushes_back_harder(looser: Squeeze, tighter: Squeeze) {
 // The squeeze at which the air holds up a load.
 fn balance(load: Pascals) -> Squeeze {
   claim pressure(result) <= load
+  claim result == tightest or load <= pressure(result + 1)
 
   held = min(load, pressure(tightest))
   1000 * held / (atmosphere + held)
 }
 
+// In a tick, air moves toward the squeeze at which it holds up its load, and never past it. It goes
+// a fortieth of its room, unless it gets there sooner.
+pub spec fn settles(from: Squeeze, to: Squeeze, load: Int) -> Bool {
+  is_too_tight = pressure(to) > load
+  is_too_loose = to < tightest and pressure(to + 1) < load
+  40 * (to - from).abs() <= 1000
+    and (if is_too_tight { 40 * (from - to) == 1000 })
+    and (if is_too_loose { 40 * (to - from) == 1000 })
+}
+
 // The squeeze after one more tick under a load.
 pub fn settle(squeeze: Squeeze, load: Pascals) -> Squeeze {
+  claim settles(squeeze, result, load)
   claim (result - squeeze).abs() <= largest_step
   claim if result > squeeze { pressure(result) <= load }
+
+  // Air gives under a load that it can't hold up, and springs back from one that it can lift.
+  claim if squeeze < tightest and pressure(squeeze + 1) < load { result > squeeze }
+  claim if pressure(squeeze) > load { result < squeeze }
+  claim if load == 0 { result == max(squeeze - largest_step, 0) }
 
   balance(load).clamp(squeeze - largest_step, squeeze + largest_step)
 }

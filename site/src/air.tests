@@ -17,3 +17,8 @@ test "air gives until it holds up its load, and springs back without one" (start
 }
 
 test "no load squeezes the air to nothing" { expect settled(0, Int.max_value()) == tightest }
+
+test "air moves a fortieth of its room in a tick, and stops where it holds up its load" {
+  expect settle(0, 100_000) == 25 and settle(490, 100_000) == 500 and settle(500, 100_000) == 500
+  expect settle(900, 100_000) == 875 and settle(510, 100_000) == 500
+}

@@ -88,10 +88,31 @@ pub fn Sheet.weak_spots(self) -> WeakSpots {
   WeakSpots { pocket, top: tops[pocket], seam_index, seam: seams[seam_index] }
 }
 
+// How many pockets share this one's air, including itself.
+pub spec fn Sheet.sharers(self, pocket: Int) -> Int {
+  @chambers.of.count(chamber => chamber == @chambers.of[pocket])
+}
+
+// The sum of the loads on a chamber's pockets.
+spec fn load_on_chamber(of: [Int], loads: [Pascals], chamber: Int) -> Int {
+  range_list(0, of.size).sum(pocket => if of[pocket] == chamber { loads[pocket] } else { 0 })
+}
+
+// However many pockets share their air, it has settled for a tick under the mean of their loads.
+pub spec fn Sheet.has_borne(self, before: Sheet, loads: [Pascals]) -> Bool {
+  every pocket in 0..before.size() {
+    if before.has_air(pocket) {
+      total = load_on_chamber(before.chambers.of, loads, before.chambers.of[pocket])
+      air.settles(before.squeeze(pocket), @squeeze(pocket), total / before.sharers(pocket))
+    }
+  }
+}
+
 // Squeezes or eases each chamber for one tick. Joined pockets hold up their loads together.
 pub fn Sheet.bear(edit self, loads: [Pascals]) {
   require loads.size == @size()
   claim identical(self, Sheet { ..old self, squeezes: @squeezes })
+  claim @has_borne(old self, loads)
 
   // A pocket has to be squeezed a little at a time, so it's always seen to strain before it pops.
   claim every pocket in 0..@size() {
@@ -106,11 +127,24 @@ pub fn Sheet.bear(edit self, loads: [Pascals]) {
   var totals: List<Pascals> = List.filled(@size(), 0)
   var counts = List.filled(@size(), 0)
   for pocket, chamber in @chambers.of {
+    invariant every other in 0..@size() {
+      totals[other] == load_on_chamber(@chambers.of[..pocket], loads, other)
+        and counts[other] == @chambers.of[..pocket].count(each_one => each_one == other)
+    }
+
     totals[chamber] += loads[pocket]
     counts[chamber] += 1
   }
 
   for chamber, count in counts {
+    invariant every other in 0..@size() {
+      if other < chamber and counts[other] > 0 {
+        air.settles(old @squeezes[other], @squeezes[other], totals[other] / counts[other])
+      } else {
+        @squeezes[other] == old @squeezes[other]
+      }
+    }
+
     if count > 0 {
       @squeezes[chamber] = air.settle(@squeezes[chamber], totals[chamber] / count)
     }

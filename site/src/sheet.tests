@@ -46,6 +46,20 @@ test "a joined pair takes twice the load, bursts at its weaker top and goes flat
   expect sheet.chambers.fates == [:popped, :popped, :whole]
 }
 
+test "three or more joined pockets hold up their loads together" {
+  count = each(3, 4, 5)
+  var sheet = strip(List.filled(count, 100), List.filled(count - 1, 10))
+  on_first = List.filled_by(count, pocket => if pocket == 0 { 1 } else { 0 })
+  for _ in 1..count { _ = press(edit sheet, on_first.map(share => share * 90)) }
+  expect sheet.chambers.tally().joined == count
+
+  // 25 kilopascals each takes a fifth of their room.
+  expect press(edit sheet, on_first.map(share => share * 25 * count)) is none
+  for pocket in 0..count { expect sheet.squeeze(pocket) == 200 }
+  expect press(edit sheet, on_first.map(share => share * 99 * count)) is none
+  expect press(edit sheet, on_first.map(share => share * 100 * count))?.load == 100_000 * count
+}
+
 test "a weak seam holds when the pocket next door pushes back on it" {
   var sheet = strip([120, 190], [60])
   expect press(edit sheet, [150, 100])?.part == :top(0)
