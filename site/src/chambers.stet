@@ -40,6 +40,7 @@ pub fn Chambers.sharing(self, pocket: Int) -> List<Int> {
   }
 
   claim every i in 1..result.size { result[i - 1] < result[i] }
+  claim result.size == @of.count(chamber => chamber == @of[pocket])
 
   var found = List<Int>()
   for other in 0..@size() {

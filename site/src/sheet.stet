@@ -46,11 +46,32 @@ pub type Sheet {
         or not (@chambers.has_air(seam.a) or @chambers.has_air(seam.b))
     }
   }
+  claim every method { @has_only_worn(old self) }
+
+// Nothing mends a sheet. A flat pocket stays flat, an open seam stays open, pockets that share
+// their air go on sharing it, and no strength changes.
+pub spec fn Sheet.has_only_worn(self, before: Sheet) -> Bool {
+  @films == before.films
+    and @seams.size == before.seams.size
+    and (every pocket in 0..before.size() { before.has_air(pocket) or not @has_air(pocket) })
+    and (every index, seam in before.seams {
+      @seams[index] == seam or @seams[index] == Seam { ..seam, is_open: true }
+    })
+    and every a in 0..before.size() {
+      every b in 0..before.size() {
+        if before.share_air(a, b) { @share_air(a, b) }
+      }
+    }
+}
 
 pub fn Sheet.new(take films: List<Limit>, take seams: List<Seam>) -> Sheet {
   require films.size > 0 and seams.size > 0
   require seams.all(seam => 0 <= seam.a < films.size and 0 <= seam.b < films.size)
   require seams.all(seam => not seam.is_open)
+  claim result.films == films and result.seams == seams
+  claim every pocket in 0..result.size() {
+    result.chambers.fates[pocket] == :whole and result.squeeze(pocket) == 0
+  }
 
   size = films.size
   Sheet { films, seams, chambers: Chambers(size), squeezes: List.filled(size, 0) }
@@ -67,11 +88,22 @@ pub fn Sheet.squeeze(self, pocket: Int) -> Squeeze {
 pub fn Sheet.pressure(self, pocket: Int) -> Pascals { air.pressure(@squeeze(pocket)) }
 
 pub fn Sheet.top_strain(self, pocket: Int) -> Strain {
+  claim result.stress == air.pressure(@squeeze(pocket)) and result.limit == @films[pocket]
+  claim if @chambers.fates[pocket] == :popped { result.stress == 0 }
+
   Strain { stress: @pressure(pocket), limit: @films[pocket] }
 }
 
 // The air on each side of a seam holds it shut against the other's, so it feels the difference.
 pub fn Sheet.seam_strain(self, index: Int) -> Strain {
+  spec one_side = air.pressure(@squeeze(@seams[index].a))
+  spec other_side = air.pressure(@squeeze(@seams[index].b))
+  claim result.stress == max(one_side, other_side) - min(one_side, other_side)
+  claim result.limit == @seams[index].strength
+
+  // So a seam can't give way twice.
+  claim if @seams[index].is_open { result.stress == 0 }
+
   seam = @seams[index]
   Strain { stress: (@pressure(seam.a) - @pressure(seam.b)).abs(), limit: seam.strength }
 }
@@ -158,6 +190,42 @@ spec fn Sheet.strain_of(self, part: Part) -> Strain {
   }
 }
 
+spec fn Sheet.share_air(self, a: Int, b: Int) -> Bool { @chambers.of[a] == @chambers.of[b] }
+
+spec fn Sheet.is_untouched(self, before: Sheet, pocket: Int) -> Bool {
+  @chambers.fates[pocket] == before.chambers.fates[pocket]
+    and @squeeze(pocket) == before.squeeze(pocket)
+}
+
+// The chambers of two pockets have become one, and nothing has happened to any other pocket. The
+// two have lost as much room between them as they had before, to within a thousandth each.
+spec fn Sheet.has_joined(self, before: Sheet, a: Int, b: Int) -> Bool {
+  count = before.sharers(a) + before.sharers(b)
+  lost_room = before.squeeze(a) * before.sharers(a) + before.squeeze(b) * before.sharers(b)
+  every pocket in 0..before.size() {
+    if before.share_air(pocket, a) or before.share_air(pocket, b) {
+      @chambers.fates[pocket] == :joined
+        and @share_air(pocket, a)
+        and @squeeze(pocket) == lost_room / count
+    } else {
+      @is_untouched(before, pocket) and every other in 0..before.size() {
+        @share_air(pocket, other) == before.share_air(pocket, other)
+      }
+    }
+  }
+}
+
+// One pocket's chamber has gone flat, and nothing has happened to any other pocket.
+spec fn Sheet.has_let_out(self, before: Sheet, from: Int) -> Bool {
+  @chambers.of == before.chambers.of and every pocket in 0..before.size() {
+    if before.share_air(pocket, from) {
+      @chambers.fates[pocket] == :popped and @squeeze(pocket) == 0
+    } else {
+      @is_untouched(before, pocket)
+    }
+  }
+}
+
 // Breaks the one part that's furthest past its limit, if any has reached it. A top wins a tie.
 pub fn Sheet.give_way(edit self) -> Break? {
   spec before = old self
@@ -221,6 +289,30 @@ pub fn Sheet.give_way(edit self) -> Break? {
 
   claim if result is some(broken) {
     broken.load == before.pressure(broken.pocket) * broken.flattened.size
+  }
+
+  // A top wins a tie, and air goes through a seam from its tighter side.
+  claim if result is some(broken) and broken.part is :seam(index) {
+    seam = before.seams[index]
+    (every pocket in 0..@size() {
+      before.seam_strain(index).is_nearer_than(before.top_strain(pocket))
+    }) and before.squeeze(broken.pocket) == max(before.squeeze(seam.a), before.squeeze(seam.b))
+  }
+
+  // No other seam opens or closes, and every seam keeps its place and its strength.
+  claim if result is some(broken) {
+    every index, seam in before.seams {
+      @seams[index] == Seam { ..seam, is_open: seam.is_open or broken.part == :seam(index) }
+    }
+  }
+
+  // Air that passes next door makes one chamber of two. Otherwise it escapes.
+  claim if result is some(broken) {
+    if broken.part is :seam(index) and broken.flattened.is_empty() {
+      @has_joined(before, before.seams[index].a, before.seams[index].b)
+    } else {
+      @has_let_out(before, broken.pocket)
+    }
   }
 
   spots = @weak_spots()

@@ -60,6 +60,24 @@ test "three or more joined pockets hold up their loads together" {
   expect press(edit sheet, on_first.map(share => share * 100 * count))?.load == 100_000 * count
 }
 
+test "when a pocket joins a pair, the air evens out over all three, and both seams stay open" {
+  var sheet = strip([190, 190, 190, 190], [25, 100, 300])
+  expect press(edit sheet, [30, 0, 0, 0])?.part == :seam(0)
+
+  // The pair has lost half of its room, and the pocket beyond the third a fifth.
+  expect press(edit sheet, [200, 0, 0, 25])?.part == :seam(1)
+  expect List.filled_by(4, pocket => sheet.squeeze(pocket)) == [333, 333, 333, 200]
+  expect sheet.seams.map(seam => seam.is_open) == [true, true, false]
+}
+
+test "when a pocket passes its air to a pair, that evens out over all three too" {
+  var sheet = strip([190, 190, 190], [25, 100])
+  _ = press(edit sheet, [30, 0, 0])
+  expect press(edit sheet, [0, 0, 0]) is none
+  expect press(edit sheet, [0, 0, 100])?.pocket == 2
+  expect List.filled_by(3, pocket => sheet.squeeze(pocket)) == [166, 166, 166]
+}
+
 test "a weak seam holds when the pocket next door pushes back on it" {
   var sheet = strip([120, 190], [60])
   expect press(edit sheet, [150, 100])?.part == :top(0)
