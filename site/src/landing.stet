@@ -11,8 +11,36 @@ pub type Landed { pub readonly loads: List<Pascals> }
 
 pub fn Landed.new(size: Size) -> Landed { Landed { loads: List.filled(size, 0) } }
 
+// The claims' own idea of a neighbor. It's kept apart from `is_neighbor`, so that one slip can't
+// change both the code and its claims.
+pub spec fn is_beside(sheet: Sheet, flattened: [Int], pocket: Int) -> Bool {
+  sheet.chambers.fates[pocket] != :popped and any flat in flattened {
+    any seam in sheet.seams {
+      (seam.a, seam.b) == (pocket, flat) or (seam.a, seam.b) == (flat, pocket)
+    }
+  }
+}
+
+// Each neighbor has gained an even share of a break's load, none of which is lost, and no other
+// pocket has gained any.
+pub spec fn is_shared_out(sheet: Sheet, broken: Break, before: [Int], after: [Int]) -> Bool {
+  neighbors =
+    range_list(0, sheet.size()).count(pocket => is_beside(sheet, broken.flattened, pocket))
+  (if neighbors > 0 { after.sum() == before.sum() + broken.load })
+    and every pocket in 0..sheet.size() {
+      gain = after[pocket] - before[pocket]
+      if is_beside(sheet, broken.flattened, pocket) {
+        broken.load / neighbors <= gain <= broken.load / neighbors + 1
+      } else {
+        gain == 0
+      }
+    }
+}
+
 // Whether a pocket still has air, and shares a seam with one that has just gone flat.
 fn is_neighbor(sheet: Sheet, flattened: [Int], pocket: Int) -> Bool {
+  claim result == is_beside(sheet, flattened, pocket)
+
   sheet.has_air(pocket) and sheet.seams.any(seam => {
     (seam.a == pocket and flattened.has(seam.b)) or (seam.b == pocket and flattened.has(seam.a))
   })
@@ -22,18 +50,8 @@ fn is_neighbor(sheet: Sheet, flattened: [Int], pocket: Int) -> Bool {
 // table takes it.
 pub fn Landed.receive(edit self, sheet: Sheet, broken: Break) {
   require @loads.size == sheet.size()
-  spec neighbors =
-    range_list(0, sheet.size()).count(pocket => is_neighbor(sheet, broken.flattened, pocket))
   claim @loads.size == old @loads.size
-  claim if neighbors > 0 { @loads.sum() == (old @loads).sum() + broken.load }
-  claim every pocket in 0..sheet.size() {
-    gain = @loads[pocket] - old @loads[pocket]
-    if is_neighbor(sheet, broken.flattened, pocket) {
-      broken.load / neighbors <= gain <= broken.load / neighbors + 1
-    } else {
-      gain == 0
-    }
-  }
+  claim is_shared_out(sheet, broken, old @loads, @loads)
 
   takers = List.filled_by(sheet.size(), pocket => is_neighbor(sheet, broken.flattened, pocket))
   count = takers.count(is_taker => is_taker)
@@ -59,6 +77,12 @@ pub fn Landed.receive(edit self, sheet: Sheet, broken: Break) {
   }
 }
 
+// A landed load loses a fiftieth in each tick, and at least a pascal, so it always comes to an end.
+pub spec fn faded(load: Int) -> Int { load - load.ceil_div(50) }
+
 pub fn Landed.fade(edit self) {
+  claim @loads.size == old @loads.size
+  claim every pocket, load in old @loads { @loads[pocket] == faded(load) }
+
   for edit load in @loads { load = load * lingering / 100 }
 }
