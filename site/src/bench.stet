@@ -27,11 +27,31 @@ pub type Bench {
   pub readonly last_report: Report? = none,
   landed: Landed = Landed(grid.size),
   spare_seconds: F64 = 0.0,
+  // Each pocket that has been reported as going flat, since this sheet was new.
+  reported: ProofOnly<List<Int>> = proof_only([]),
+}
+  claim @sheet.size() == grid.size and @loads.size == grid.size and @landed.loads.size == grid.size
+  // Over a whole play, each flat pocket has been reported once, and no other at all.
+  claim every pocket: Int {
+    @reported.count_of(pocket) == Int(0 <= pocket < grid.size and not @sheet.has_air(pocket))
+  }
+  claim every method { @number == old @number and @sheet.has_only_worn(old @sheet) }
+  // Only the passing of time changes the sheet, so no pop goes unreported.
+  claim every method except [advance, tick] {
+    identical(@sheet, old @sheet) and identical(@landed, old @landed) and @reported == old @reported
+  }
+
+pub fn Bench.new(number: SheetNumber) -> Bench {
+  claim result.number == number and result.sheet.is_new()
+
+  Bench { number, sheet: roll.tear_off(number) }
 }
 
-pub fn Bench.new(number: SheetNumber) -> Bench { Bench { number, sheet: roll.tear_off(number) } }
+pub fn Bench.with_next_sheet(self) -> Bench {
+  claim result.number != @number and result.sheet.is_new() and result.tool == @tool
 
-pub fn Bench.with_next_sheet(self) -> Bench { Bench { ..Bench(roll.after(@number)), tool: @tool } }
+  Bench { ..Bench(roll.after(@number)), tool: @tool }
+}
 
 // Changing tools lets go of the old one.
 pub fn Bench.choose(edit self, tool: Tool) {
@@ -67,6 +87,12 @@ pub fn Bench.is_still(self) -> Bool {
 
 // Lets time pass, and returns what gave way, in order.
 pub fn Bench.advance(edit self, seconds: F64) -> List<Break> {
+  claim @reported == old @reported + result.flat_map(broken => broken.flattened)
+
+  // The page adds this sum to its running total.
+  claim @sheet.chambers.flat_count()
+    == old @sheet.chambers.flat_count() + result.sum(broken => broken.flattened.size)
+
   var breaks = List<Break>()
   @spare_seconds += seconds
   while @spare_seconds >= tick_seconds {
@@ -78,6 +104,10 @@ pub fn Bench.advance(edit self, seconds: F64) -> List<Break> {
 }
 
 fn Bench.tick(edit self) -> Break? {
+  claim @reported == old @reported + (if result is some(broken) { broken.flattened } else { [] })
+  claim @sheet.chambers.flat_count()
+    == old @sheet.chambers.flat_count() + (result?.flattened.size else 0)
+
   for edit grip in @grips { grip.seconds += tick_seconds }
   @move_pin()
   @turn_rope()
@@ -87,9 +117,19 @@ fn Bench.tick(edit self) -> Break? {
   @sheet.bear(@loads)
   spots = @sheet.weak_spots()
   broken = try @sheet.give_way()
+  proof rising_has_no_repeats(broken.flattened)
+  @reported = proof_only(@reported + broken.flattened)
   @last_report = Report { broken, spots }
   @landed.receive(@sheet, broken)
   broken
+}
+
+proof fn rising_has_no_repeats(pockets: [Int]) {
+  require every i in 1..pockets.size { pockets[i - 1] < pockets[i] }
+  claim every pocket in pockets { pocket <= pockets[pockets.size - 1] }
+  claim every pocket: Int { pockets.count_of(pocket) == Int(pockets.has(pocket)) }
+
+  if pockets.size > 0 { rising_has_no_repeats(pockets[..pockets.size - 1]) }
 }
 
 // Any number of fingers can press, but only the first to land steers another tool.

@@ -32,6 +32,8 @@ pub fn Chambers.size(self) -> Size { @of.size }
 
 pub fn Chambers.has_air(self, pocket: Int) -> Bool { @fates[pocket] != :popped }
 
+pub spec fn Chambers.flat_count(self) -> Int { @fates.count(fate => fate == :popped) }
+
 // The pockets that share this one's air, including itself.
 pub fn Chambers.sharing(self, pocket: Int) -> List<Int> {
   require 0 <= pocket < @size()
@@ -72,7 +74,7 @@ pub fn Chambers.tally(self) -> Tally {
 pub fn Chambers.join(edit self, a: Int, b: Int) {
   require 0 <= a < @size() and 0 <= b < @size()
   require @has_air(a) and @has_air(b) and @of[a] != @of[b]
-  claim @size() == old @size()
+  claim @size() == old @size() and @flat_count() == old @flat_count()
   claim every pocket in 0..@size() {
     if old @of[pocket] == old @of[a] or old @of[pocket] == old @of[b] {
       @of[pocket] == old @of[a] and @fates[pocket] == :joined
@@ -92,6 +94,10 @@ pub fn Chambers.join(edit self, a: Int, b: Int) {
 pub fn Chambers.flatten(edit self, pocket: Int) {
   require 0 <= pocket < @size()
   claim @of == old @of
+  claim if old @has_air(pocket) {
+    @flat_count() == old @flat_count() + @of.count(chamber => chamber == @of[pocket])
+  }
+
   claim every other in 0..@size() {
     @fates[other] == (if @of[other] == @of[pocket] { Fate.popped } else { old @fates[other] })
   }

@@ -20,6 +20,8 @@ const strongest_seam = 400_000
 const weak_seam_chance = 0.05
 
 pub fn tear_off(number: SheetNumber) -> Sheet {
+  claim result.size() == grid.size and result.is_new()
+
   var rng = random.new(number)
   films: List<Limit> = List.filled_by(grid.size, _ => rng.between(thinnest_film, thickest_film))
   seams = grid.pairs().map(((a, b)) => Seam { a, b, strength: seam_strength(edit rng) })

@@ -64,14 +64,17 @@ pub spec fn Sheet.has_only_worn(self, before: Sheet) -> Bool {
     }
 }
 
+pub spec fn Sheet.is_new(self) -> Bool {
+  (every pocket in 0..@size() { @chambers.fates[pocket] == :whole and @squeeze(pocket) == 0 })
+    and every seam in @seams { not seam.is_open }
+}
+
 pub fn Sheet.new(take films: List<Limit>, take seams: List<Seam>) -> Sheet {
   require films.size > 0 and seams.size > 0
   require seams.all(seam => 0 <= seam.a < films.size and 0 <= seam.b < films.size)
   require seams.all(seam => not seam.is_open)
   claim result.films == films and result.seams == seams
-  claim every pocket in 0..result.size() {
-    result.chambers.fates[pocket] == :whole and result.squeeze(pocket) == 0
-  }
+  claim result.is_new()
 
   size = films.size
   Sheet { films, seams, chambers: Chambers(size), squeezes: List.filled(size, 0) }
@@ -263,6 +266,10 @@ pub fn Sheet.give_way(edit self) -> Break? {
 
   claim if result is some(broken) {
     every i in 1..broken.flattened.size { broken.flattened[i - 1] < broken.flattened[i] }
+  }
+
+  claim if result is some(broken) {
+    @chambers.flat_count() == before.chambers.flat_count() + broken.flattened.size
   }
 
   // A top that bursts goes flat. A seam that gives way is left open, and flattens nothing unless
