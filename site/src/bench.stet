@@ -108,11 +108,32 @@ fn Bench.tick(edit self) -> Break? {
   claim @sheet.chambers.flat_count()
     == old @sheet.chambers.flat_count() + (result?.flattened.size else 0)
 
+  // Under every tool, a pocket with air bears what the tool presses and what has landed on it.
+  spec lingering = (old @landed.loads).map(load => landing.faded(load))
+  claim every pocket in 0..grid.size {
+    if old @sheet.has_air(pocket) {
+      @loads[pocket] == @pressed_on(pocket, (old self).flat_share()) + lingering[pocket]
+    } else {
+      @loads[pocket] == 0
+    }
+  }
+
+  // The sheet bears just those loads, and then gives way if it has to.
+  claim (@sheet, result) == after_giving_way(after_bearing(old @sheet, @loads))
+
+  // What went flat drops its load on its neighbors, and the gauge gets the race as it ended.
+  claim if result is some(broken) {
+    landing.is_shared_out(@sheet, broken, lingering, @landed.loads)
+      and @last_report == Report { broken, spots: after_bearing(old @sheet, @loads).weak_spots() }
+  } else {
+    @landed.loads == lingering and @last_report == old @last_report
+  }
+
   for edit grip in @grips { grip.seconds += tick_seconds }
   @move_pin()
   @turn_rope()
   @landed.fade()
-  flat_share = F64(@sheet.chambers.tally().popped) / F64(grid.size)
+  flat_share = @flat_share()
   @loads = List.filled_by(grid.size, pocket => @load_on(pocket, flat_share))
   @sheet.bear(@loads)
   spots = @sheet.weak_spots()
@@ -122,6 +143,17 @@ fn Bench.tick(edit self) -> Break? {
   @last_report = Report { broken, spots }
   @landed.receive(@sheet, broken)
   broken
+}
+
+// A claim can't make a call that edits its argument, so these two make it on a copy.
+fn after_bearing(take sheet: Sheet, loads: [Pascals]) -> Sheet {
+  sheet.bear(loads)
+  sheet
+}
+
+fn after_giving_way(take sheet: Sheet) -> (Sheet, Break?) {
+  broken = sheet.give_way()
+  (sheet, broken)
 }
 
 proof fn rising_has_no_repeats(pockets: [Int]) {
@@ -154,9 +186,15 @@ fn Bench.turn_rope(edit self) {
   @wring.turn_toward(wanted, push_back, tick_seconds)
 }
 
+fn Bench.flat_share(self) -> F64 { F64(@sheet.chambers.tally().popped) / F64(grid.size) }
+
 fn Bench.load_on(self, pocket: Int, flat_share: F64) -> Pascals {
   // The table takes whatever presses on a flat pocket.
   if not @sheet.has_air(pocket) { return 0 }
+  @pressed_on(pocket, flat_share) + @landed.loads[pocket]
+}
+
+fn Bench.pressed_on(self, pocket: Int, flat_share: F64) -> Pascals {
   place = grid.centers[pocket]
   pressed = match @tool {
     :finger => @grips.sum(grip => finger.load_at(grip, place))
@@ -164,5 +202,5 @@ fn Bench.load_on(self, pocket: Int, flat_share: F64) -> Pascals {
     :wring => @wring.load_at(place, flat_share)
   }
 
-  pressed.to_int_clamped(low: 0) + @landed.loads[pocket]
+  pressed.to_int_clamped(low: 0)
 }

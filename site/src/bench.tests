@@ -23,6 +23,30 @@ test "when a pocket bursts, its six neighbors take the load although the finger 
   expect loaded == [54, 55, 70, 72, 86, 87]
 }
 
+test "under every tool, a burst pocket's load is added to what the tool presses on its neighbors" {
+  var bench = Bench(1)
+  bench.choose(each(Tool.finger, Tool.pin, Tool.wring))
+  bench.hold(1, grid.centers[middle])
+  if bench.tool == :wring { bench.move(1, grid.centers[0]) }
+  var broken: Break? = none
+  while broken?.outcome() != :burst { broken = bench.tick() }
+  burst = broken else panic("the loop ended on one")
+
+  after_burst = copy bench.sheet
+  var spared = copy bench
+  spared.landed = Landed(grid.size)
+  _ = bench.tick()
+  _ = spared.tick()
+  extra = List.filled_by(grid.size, pocket => bench.loads[pocket] - spared.loads[pocket])
+  for pocket, at in grid.centers {
+    is_beside = burst.flattened.any(flat => grid.centers[flat].distance_to(at) < 1.01)
+    expect (extra[pocket] > 0) == (is_beside and after_burst.has_air(pocket))
+  }
+
+  // A fiftieth has faded by now, and each neighbor may lose a pascal to rounding.
+  expect 0 <= burst.load * 49 / 50 - extra.sum() <= extra.count(load => load > 0)
+}
+
 test "two fingers press at once, and one can lift while the other stays" {
   var bench = Bench(1)
   bench.hold(1, grid.centers[0])
