@@ -79,10 +79,23 @@ pub fn Bench.release_all(edit self) { @grips.clear() }
 
 // Whether nothing will change until somebody touches the sheet.
 pub fn Bench.is_still(self) -> Bool {
+  // The page stops the clock for a still sheet, so that mustn't freeze a hand, a dent or a load.
+  claim if result {
+    @grips.is_empty() and every pocket in 0..grid.size {
+      if @sheet.has_air(pocket) { @sheet.pressure(pocket) == 0 and @landed.loads[pocket] == 0 }
+    }
+  }
+
   @grips.is_empty()
     and @pin.lean == 0.0
     and @wring.twist == 0.0
-    and every pocket in 0..grid.size { @loads[pocket] == 0 and @sheet.squeeze(pocket) == 0 }
+    and every pocket in 0..grid.size { @is_at_rest(pocket) }
+}
+
+// A load that landed in the last tick isn't felt until the next.
+fn Bench.is_at_rest(self, pocket: Int) -> Bool {
+  is_load_coming = @sheet.has_air(pocket) and @landed.loads[pocket] > 0
+  @loads[pocket] == 0 and @sheet.squeeze(pocket) == 0 and not is_load_coming
 }
 
 // Lets time pass, and returns what gave way, in order.

@@ -1,3 +1,6 @@
+import ./sheet { Seam }
+import ./strain { Limit }
+
 const middle = grid.pocket_at(7, 4)
 
 fn popped(bench: Bench) -> Int { bench.sheet.chambers.tally().popped }
@@ -145,6 +148,35 @@ test "a rope unwinds when it's let go, or when another tool is taken up" {
   if each(true, false) { bench.release(1) } else { bench.choose(:finger) }
   _ = bench.advance(1.0)
   expect bench.is_still()
+}
+
+// Three feeble pockets are past their limits at once, so the last bursts after the hands have gone.
+// It's the only one with a neighbor.
+test "a sheet isn't still while a load that has just landed is yet to be felt" {
+  var films: List<Limit> = List.filled(grid.size, 100_000)
+  for (pocket, film) in [(0, 1_000), (40, 1_100), (80, 1_200)] { films[pocket] = film }
+  var bench = Bench { number: 1, sheet: Sheet(films, [Seam { a: 80, b: 150, strength: 300_000 }]) }
+  for pocket in [0, 40, 80] { bench.hold(pocket, grid.centers[pocket]) }
+  expect bench.tick()?.pocket == 0 and bench.tick()?.pocket == 40
+  bench.release_all()
+  expect bench.tick()?.pocket == 80
+
+  expect not bench.is_still()
+  _ = bench.tick()
+  expect bench.sheet.squeeze(150) > 0
+}
+
+test "a load that has landed on a pocket that's now flat doesn't keep the sheet from being still" {
+  var bench = Bench {
+    number: 1,
+    sheet: Sheet(List.filled(grid.size, 100_000), [Seam { a: 0, b: 1, strength: 300_000 }]),
+  }
+
+  bench.hold(1, (grid.centers[0] + grid.centers[1]) / 2.0)
+  while popped(bench) < 2 { _ = bench.tick() }
+  bench.release(1)
+  _ = bench.advance(0.1)
+  expect bench.landed.loads[1] > 0 and bench.is_still()
 }
 
 type Hand = Int where 1 <= it <= 2
