@@ -98,6 +98,13 @@ fn Bench.is_at_rest(self, pocket: Int) -> Bool {
   @loads[pocket] == 0 and @sheet.squeeze(pocket) == 0 and not is_load_coming
 }
 
+// Whether it's time for a new sheet. Joined pockets hold air, so they have to be flat too.
+pub fn Bench.is_used_up(self) -> Bool {
+  claim result == (@is_still() and every fate in @sheet.chambers.fates { fate == :popped })
+
+  @is_still() and @sheet.chambers.tally().popped == grid.size
+}
+
 // Lets time pass, and returns what gave way, in order.
 pub fn Bench.advance(edit self, seconds: F64) -> List<Break> {
   claim @reported == old @reported + result.flat_map(broken => broken.flattened)

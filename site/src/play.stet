@@ -4,7 +4,6 @@ import storage
 import widgets/toasts
 import ./bench { Bench }
 import ./feed { Feed }
-import ./grid
 import ./puffs { Puff }
 import ./roll { SheetNumber }
 import ./sheet { Break }
@@ -107,7 +106,7 @@ pub fn advance(seconds: F64) {
     arriving.seconds += seconds
     if arriving.is_over() { @feeding = none }
   } else if @bench.is_still() and @recent_puffs.is_empty() {
-    if @tally.popped == grid.size { finish_sheet() }
+    if @bench.is_used_up() { finish_sheet(@bench) }
     return
   } else {
     puffs.grow_older(edit @recent_puffs, seconds)
@@ -129,7 +128,10 @@ fn take_note_of(breaks: [Break]) {
   }
 }
 
-fn finish_sheet() {
-  toasts.show("Sheet no. {@bench.number} is flat. Here's another.", kind: :success, duration: 3s)
+fn finish_sheet(used: Bench) {
+  // A sheet that has any air in it, or a hand on it, only goes when the player asks.
+  proved require used.grips.is_empty() and used.sheet.chambers.fates.all(fate => fate == :popped)
+
+  toasts.show("Sheet no. {used.number} is flat. Here's another.", kind: :success, duration: 3s)
   next_sheet()
 }

@@ -79,6 +79,37 @@ test "when the last pocket has popped and the hand has lifted, another sheet arr
   expect counts(tab) == [160, 0, 0] and subtitle(tab) == ["Sheet no. 2", "160 popped in all"]
 }
 
+// Lowers the pin at one place, drives it to another and lifts it.
+fn roll_pin(tab: BrowserTab, from: Vector, to: Vector) {
+  point_at(tab, from)
+  tab.pointer_down()
+  for step in 1..=12 {
+    point_at(tab, from + (to - from) * (F64(step) / 12.0))
+    wait(300ms)
+  }
+
+  tab.pointer_up()
+}
+
+// On sheet 61, pockets 0 and 1 have a weak seam between them, and sound ones to the rest.
+test "a sheet stays while a joined pair holds air, although no pocket is whole" {
+  set_time_limit(2m)
+  tab = open_sheet(61)
+  tab.resize(600, 500)
+  press(tab, centers[0], 300ms)
+  tab.click("Rolling pin")
+  roll_pin(tab, Vector { x: -8.5, y: 2.4 }, Vector { x: 8.5, y: 2.4 })
+  roll_pin(tab, Vector { x: 8.5, y: -1.2 }, Vector { x: -8.5, y: -1.2 })
+  roll_pin(tab, Vector { x: 8.5, y: -4.0 }, centers[2])
+  wait(4s)
+  expect counts(tab) == [0, 2, 158] and subtitle(tab)[0] == "Sheet no. 61"
+
+  tab.click("Fingertip")
+  press(tab, centers[0], 1s)
+  wait(1500ms)
+  expect counts(tab) == [160, 0, 0] and subtitle(tab) == ["Sheet no. 62", "160 popped in all"]
+}
+
 type Listener {}
 
 Listener is Speaker {
