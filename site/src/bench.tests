@@ -60,6 +60,29 @@ test "two fingers press at once, and one can lift while the other stays" {
   expect bench.sheet.has_air(0) and not bench.sheet.has_air(middle)
 }
 
+test "two fingers on one pocket press twice as hard as one" {
+  var bench = Bench(1)
+  bench.hold(1, grid.centers[middle])
+  bench.hold(2, grid.centers[middle])
+  _ = bench.tick()
+  expect bench.loads[middle] == 2 * 2_600
+}
+
+test "a fingertip presses no harder after a minute than after two seconds" {
+  for seconds in [2.0, 60.0] {
+    grip = Grip { id: 1, start: Vector {}, at: Vector {}, seconds }
+    expect finger.load_at(grip, Vector {}) == 900_000.0
+  }
+}
+
+test "choosing the tool that's in hand doesn't let go of it" {
+  var bench = Bench(1)
+  bench.hold(1, grid.centers[middle])
+  bench.choose(:finger)
+  _ = bench.advance(0.45)
+  expect not bench.sheet.has_air(middle)
+}
+
 test "the frame rate doesn't change what happens" {
   var slow = Bench(5), fast = Bench(5)
   slow.hold(1, Vector { x: 0.1, y: 0.2 })
@@ -150,6 +173,67 @@ test "a rope unwinds when it's let go, or when another tool is taken up" {
   expect bench.is_still()
 }
 
+test "a drag wrings alike in any direction, and no tighter than a whole twist" {
+  for (x, y) in [(3.5, 0.0), (-3.5, 0.0), (0.0, 3.5), (0.0, -3.5), (-2.1, 2.8)] {
+    grip = Grip { id: 1, start: Vector { x: 1.0 }, at: Vector { x: 1.0 + x, y } }
+    expect wring.wanted_by(grip).is_near(0.56, 1e-9)
+  }
+
+  expect wrung(20.0, 5.0).wring.twist == 1.0
+}
+
+test "the pockets' air holds the rope back" {
+  var empty_rope = Wring {}
+  for _ in 0..140 { empty_rope.turn_toward(1.0, 0.0, tick_seconds) }
+  expect wrung(7.0, 0.7).wring.twist < 0.7 * empty_rope.twist
+}
+
+test "a second hand doesn't steer the pin or the rope until the first has lifted" {
+  var alone = Bench(1)
+  alone.choose(each(Tool.pin, Tool.wring))
+  alone.hold(1, Vector { x: -6.0 })
+  alone.move(1, Vector { x: -4.0 })
+  _ = alone.advance(0.1)
+
+  var both = copy alone
+  both.hold(2, Vector { x: 6.0 })
+  both.move(2, Vector { x: 2.0 })
+  _ = alone.advance(0.5)
+  _ = both.advance(0.5)
+  expect both.pin == alone.pin and both.wring == alone.wring and both.sheet == alone.sheet
+
+  both.release(1)
+  _ = alone.advance(0.5)
+  _ = both.advance(0.5)
+  expect both.pin.at.x > alone.pin.at.x + 1.0 or both.wring.twist > alone.wring.twist + 0.05
+}
+
+test "a tool that's let go isn't frozen part of the way up, although it's squeezing nothing" {
+  var bench = Bench(1)
+  bench.choose(each(Tool.pin, Tool.wring))
+  bench.hold(1, Vector { x: 20.0 })
+  _ = bench.advance(0.5)
+  bench.release(1)
+  expect not bench.is_still()
+  _ = bench.advance(0.5)
+  expect bench.is_still() and bench.pin.lean == 0.0 and bench.wring.twist == 0.0
+}
+
+test "nothing presses on a sheet that nobody is touching" {
+  var bench = Bench(1)
+  bench.choose(Tool.all[each(0..3)])
+  _ = bench.tick()
+  expect bench.loads.sum() == 0
+}
+
+test "the next sheet keeps the tool, and none of the hands, twist or loads of the last" {
+  used = wrung(7.0, 1.2)
+  expect used.landed.loads.sum() > 0 and used.last_report is not none
+  next = used.with_next_sheet()
+  expect next.tool == :wring and next.sheet == roll.tear_off(2)
+  expect next.is_still() and next.last_report is none
+}
+
 // Three feeble pockets are past their limits at once, so the last bursts after the hands have gone.
 // It's the only one with a neighbor.
 test "a sheet isn't still while a load that has just landed is yet to be felt" {
@@ -210,7 +294,16 @@ test "whatever two hands do, the pops add up to the count, and the sheet comes t
   }
 
   bench.release_all()
-  while not bench.is_still() { breaks.append(bench.advance(0.1)) }
+  for _ in 0..100 {
+    if bench.is_still() { break }
+    breaks.append(bench.advance(0.1))
+  }
+
+  // It's still within ten seconds, and then stays just as it is.
+  expect bench.is_still()
+  at_rest = copy bench.sheet
+  expect bench.advance(0.1).is_empty() and bench.sheet == at_rest and bench.is_still()
+
   flattened = breaks.flat_map(broken => broken.flattened)
   expect flattened.size == popped(bench) and Set.of(flattened).size == flattened.size
   for seam in bench.sheet.seams {
