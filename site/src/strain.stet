@@ -22,6 +22,7 @@ pub fn Strain.is_nearer_than(self, other: Strain) -> Bool {
 pub fn Strain.percent(self) -> Int {
   claim 0 <= result <= 100
   claim (result == 100) == @is_at_limit()
+  claim if result < 100 { result * @limit <= 100 * @stress < (result + 1) * @limit }
 
   min(100, @stress * 100 / @limit)
 }
@@ -36,6 +37,16 @@ pub proof fn nearer_reads_higher(a: Strain, b: Strain) {
   prove 100 * a.stress >= between * a.limit and 100 * b.stress < between * b.limit
   prove 100 * a.stress * b.limit >= between * a.limit * b.limit
   prove 100 * b.stress * a.limit < between * a.limit * b.limit
+}
+
+// The sheet's claims call `is_nearer_than`, as its code does, so this says what that has to mean.
+// Under one limit a single pascal decides, and doubling a stress and its limit changes nothing.
+pub proof fn nearer_is_exact(a: Strain, b: Strain, doubled: Strain) {
+  claim if a.limit == b.limit { a.is_nearer_than(b) == (a.stress > b.stress) }
+  claim if a.stress == b.stress and a.stress > 0 { a.is_nearer_than(b) == (a.limit < b.limit) }
+  claim if doubled.stress == 2 * a.stress and doubled.limit == 2 * a.limit {
+    doubled.is_nearer_than(b) == a.is_nearer_than(b)
+  }
 }
 
 // The position of the strain that's nearest its limit, or furthest past it. The first wins a tie.
