@@ -176,3 +176,12 @@ test "a press doesn't go on after the player has left the tab" {
   wait(1s)
   expect counts(tab) == [160, 0, 0]
 }
+
+test "a frame that comes late doesn't turn a touch into a long press" {
+  tab = open_sheet(1)
+  tab.set_frame_rate(1)
+  press(tab, centers[71], 2s)
+  expect counts(tab) == [160, 0, 0]
+  press(tab, centers[71], 10s)
+  expect counts(tab) == [159, 0, 1]
+}

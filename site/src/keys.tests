@@ -19,6 +19,14 @@ test "the arrows aim at a pocket, and Space presses it for as long as it's held"
   expect counts(tab) == [158, 2, 0] and is_amber(color_at(tab, centers[52]))
 }
 
+test "the down and right arrows undo the up and left ones" {
+  tab = open_sheet(1)
+  for key in ["up", "up", "down", "left", "left", "left", "left", "right"] { tab.press(key) }
+  tab.key_down("space")
+  wait(300ms)
+  expect counts(tab) == [158, 2, 0] and is_amber(color_at(tab, centers[52]))
+}
+
 test "the arrows follow the screen when the sheet is upright" {
   tab = open_sheet(1)
   tab.resize(390, 800)

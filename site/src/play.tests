@@ -45,6 +45,13 @@ test "the running total counts each pocket of a joined pair, and outlasts a relo
   expect subtitle(tab) == ["Sheet no. 1", "1,001 popped in all"] and counts(tab) == [160, 0, 0]
 }
 
+test "a total that can go no higher doesn't start again from nothing" {
+  tab = open_sheet(1)
+  tab.store(:local, "popped", "4294967294")
+  press(tab, centers[53], 800ms)
+  expect subtitle(tab) == ["Sheet no. 1", "4,294,967,295 popped in all"]
+}
+
 test "popping goes on when the total is damaged, and when it can't be saved" {
   tab = open_sheet(1)
   tab.store(:local, "popped", "-3 bubbles")
