@@ -68,6 +68,16 @@ test "hovering and the right button press nothing" {
   expect counts(tab) == [160, 0, 0]
 }
 
+// A click is too short to pop anything, but it would put the pin down.
+test "the right button doesn't move the pin from where it was left" {
+  tab = open_sheet(1)
+  tab.click("Rolling pin")
+  press(tab, Vector { x: -7.0 }, 50ms)
+  tab.right_click(css("#sheet"))
+  stand_back(tab)
+  expect color_at(tab, Vector { x: -7.0 }).a == 255 and color_at(tab, Vector {}).a < 255
+}
+
 // On sheet 1, the seam between pockets 52 and 53 opens at 74 kilopascals, and their tops hold 181.
 test "a weak seam joins two pockets, which are drawn in amber and then go flat together" {
   tab = open_sheet(1)

@@ -36,6 +36,19 @@ test "a sheet doesn't slide for someone who has asked for less motion" {
   expect color_at(tab, Vector {}).a == 0
 }
 
+test "a burst on the last sheet leaves no puff on the next" {
+  tab = open_sheet(1)
+  tab.set_reduced_motion(true)
+  press(tab, centers[71], 350ms)
+  expect counts(tab) == [159, 0, 1]
+  tab.click("New sheet")
+  wait(100ms)
+  line = List.filled_by(8, i => centers[71] + Vector { x: 0.15 * F64(i) })
+  at_first = line.map(place => color_at(tab, place))
+  wait(1s)
+  expect line.map(place => color_at(tab, place)) == at_first
+}
+
 test "the running total counts each pocket of a joined pair, and outlasts a reload" {
   tab = open_sheet(1)
   tab.store(:local, "popped", "999")
