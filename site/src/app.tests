@@ -73,6 +73,7 @@ test "the right button doesn't move the pin from where it was left" {
   tab = open_sheet(1)
   tab.click("Rolling pin")
   press(tab, Vector { x: -7.0 }, 50ms)
+  stand_back(tab)
   tab.right_click(css("#sheet"))
   stand_back(tab)
   expect color_at(tab, Vector { x: -7.0 }).a == 255 and color_at(tab, Vector {}).a < 255
