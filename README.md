@@ -32,26 +32,45 @@ From the keyboard, the arrows aim and Space presses. Hold Space and use the arro
 
 ## The rules
 
-These are proved, for any sheet and any loads. The proofs are about calls that return, and don't
-rule out a panic.
+These are proved, for any sheet and any loads.
 
 | Rule | Where |
 |-|-|
 | Every pocket is counted as whole, joined or popped, and the three counts add up to the sheet. | chambers.stet |
-| No pocket pops twice. One that's flat stays flat, and is reported once, when it goes flat. | sheet.stet |
+| A new sheet has 160 whole pockets, none of them squeezed, and no open seam. | roll.stet, bench.stet |
+| No pocket pops twice in a whole play, whatever the hands do. Each flat pocket has been reported exactly once, and no other at all. | bench.stet |
+| Nothing mends a sheet. A flat pocket stays flat, an open seam stays open, pockets that share their air go on sharing it, and no strength changes. | sheet.stet, bench.stet |
 | Pockets that share their air go flat together, and no others go with them. An open seam never holds air back. | chambers.stet, sheet.stet |
-| Something gives way exactly when a top or a seam is at its limit, and no other top or seam was nearer its own limit, or further past it. | sheet.stet, strain.stet |
-| A seam that opens between two pockets with air flattens neither. | sheet.stet |
-| Air pushes back harder the more it's squeezed, and twice the squeeze gives at least twice the push. | air.stet |
-| A load squeezes a pocket by at most a fortieth of its room in a tick, and a sheet that bears no load never gets tighter. | sheet.stet |
-| All the load of the pockets that go flat is shared evenly among the neighbors that were found, if there are any, and none goes elsewhere. | landing.stet |
+| A top feels the pressure inside it, and a seam feels the difference between its two sides. | sheet.stet |
+| Something gives way exactly when a top or a seam is at its limit, and no other top or seam was nearer its own limit, or further past it. A top wins a tie. | sheet.stet, strain.stet |
+| A seam that opens between two pockets with air flattens neither. The squeeze evens out over every pocket on both sides, however many each has. | sheet.stet |
+| A break opens no other seam, and leaves every other pocket's air, and who shares it, as it was. | sheet.stet |
+| Air follows Boyle's law. It pushes back harder the more it's squeezed, and twice the squeeze gives at least twice the push. | air.stet |
+| In each tick, air gives or springs back by a fortieth of its room, or by less if it then holds up its load or has only a tenth of its room left. Joined pockets bear the mean of their loads, however many they are. | air.stet, sheet.stet |
+| All the load of the pockets that go flat is shared evenly among their neighbors, if there are any, and none goes elsewhere. A neighbor has air, and shares a seam with any one of them. That load fades by a fiftieth in each tick. | landing.stet |
+| In each tick, under every tool, a pocket with air bears what the tool presses plus what has landed on it. Then the sheet gives way if it has to, and that load lands. | bench.stet |
+| A sheet never counts as still, which stops its clock, while it has a hand, a dent or a landed load on a pocket with air. | bench.stet |
+| A sheet is only declared flat, which brings another by itself, when every pocket has popped and no hand is on it. | bench.stet, play.stet |
+
+Where the proofs stop:
+
+- They're about calls that return, and don't rule out a panic. Most indexes, and the sums of loads,
+  are checked at run time. So is the layout of the seams that a new sheet is given.
+- They take each tool's load as it comes, and don't say how large it is or where it falls.
+- They say what a tick does, but not how many ticks a frame runs, or that a seam which only passed
+  its air on is reported to the page.
+- They end at the bench. The one claim in play.stet covers the function that replaces a flat sheet,
+  and wouldn't notice other code that asked for a new sheet. It relies on Stet's model of a page,
+  which is experimental.
 
 The rest is only tested:
 
-- Working out the stress on a top or a seam, which pockets are neighbors, and how the air evens out
-  when two pockets join.
+- That the seams lie between the pockets that touch, and that pockets share air only through open
+  seams. model.tests compares sheets of six pockets with a plain model, on generated presses.
 - That a number always gives the same sheet, with its own film strengths and a few weak seams.
-- The loads that the tools make, and the tick that passes those and the landed loads to the sheet.
+- The loads that the tools make, with one hand or two, and that the frame rate doesn't change what
+  happens.
+- That a sheet comes to rest once it's let go, and that a flat one is then replaced.
 - What the page shows and does: the counts, the gauge, the drawing, the pointer, touch, the keys and
   the saved total. Tests read pixels back from the canvas, and check which sounds are asked for.
   Nobody has listened to the sounds.
