@@ -298,12 +298,17 @@ pub fn Sheet.give_way(edit self) -> Break? {
     broken.load == before.pressure(broken.pocket) * broken.flattened.size
   }
 
-  // A top wins a tie, and air goes through a seam from its tighter side.
+  // A top wins a tie.
+  claim if result is some(broken) and broken.part is :seam(index) {
+    every pocket in 0..@size() {
+      before.seam_strain(index).is_nearer_than(before.top_strain(pocket))
+    }
+  }
+
+  // Air goes through a seam from the side with the higher pressure.
   claim if result is some(broken) and broken.part is :seam(index) {
     seam = before.seams[index]
-    (every pocket in 0..@size() {
-      before.seam_strain(index).is_nearer_than(before.top_strain(pocket))
-    }) and before.squeeze(broken.pocket) == max(before.squeeze(seam.a), before.squeeze(seam.b))
+    before.pressure(broken.pocket) == max(before.pressure(seam.a), before.pressure(seam.b))
   }
 
   // No other seam opens or closes, and every seam keeps its place and its strength.
@@ -323,6 +328,21 @@ pub fn Sheet.give_way(edit self) -> Break? {
   }
 
   spots = @weak_spots()
+
+  // The race between the nearest top and the nearest seam settles it for all the others.
+  prove every pocket in 0..@size() {
+    strain.stands_for(spots.top, @top_strain(pocket), spots.seam)
+  } by {
+    strain.best_stands_for(spots.top, @top_strain(pocket), spots.seam)
+  }
+
+  // The same goes for the seams.
+  prove every index in 0..@seams.size {
+    strain.stands_for(spots.seam, @seam_strain(index), spots.top)
+  } by {
+    strain.best_stands_for(spots.seam, @seam_strain(index), spots.top)
+  }
+
   if spots.seam.is_nearer_than(spots.top) {
     if spots.seam.is_at_limit() { return @open_seam(spots.seam_index) }
   } else if spots.top.is_at_limit() {
@@ -349,6 +369,8 @@ fn Sheet.open_seam(edit self, index: Int) -> Break {
 
 // The two chambers' air spreads evenly through both.
 fn Sheet.join(edit self, a: Int, b: Int) {
+  claim @has_joined(old self, a, b)
+
   (a_count, b_count) = (@chambers.sharing(a).size, @chambers.sharing(b).size)
   even = (@squeeze(a) * a_count + @squeeze(b) * b_count) / (a_count + b_count)
   @squeezes[@chambers.of[a]] = even
@@ -356,6 +378,10 @@ fn Sheet.join(edit self, a: Int, b: Int) {
 }
 
 fn Sheet.let_out(edit self, pocket: Int, through: Part) -> Break {
+  claim @has_let_out(old self, pocket)
+  claim result.pocket == pocket
+    and every other in result.flattened { 0 <= other < @size() and @share_air(other, pocket) }
+
   flattened = @chambers.sharing(pocket)
   load = @pressure(pocket) * flattened.size
   @chambers.flatten(pocket)

@@ -31,11 +31,16 @@ pub fn Strain.percent(self) -> Int {
 pub proof fn nearer_reads_higher(a: Strain, b: Strain) {
   claim if a.percent() > b.percent() { a.is_nearer_than(b) and not b.is_nearer_than(a) }
 
-  // The higher percentage lies between the two fractions.
   between = a.percent()
   if between <= b.percent() { return }
+
+  // The higher percentage lies between the two fractions.
   prove 100 * a.stress >= between * a.limit and 100 * b.stress < between * b.limit
+
+  // Over one denominator, the first is at or above it,
   prove 100 * a.stress * b.limit >= between * a.limit * b.limit
+
+  // and the second is below.
   prove 100 * b.stress * a.limit < between * a.limit * b.limit
 }
 
@@ -47,6 +52,18 @@ pub proof fn nearer_is_exact(a: Strain, b: Strain, doubled: Strain) {
   claim if doubled.stress == 2 * a.stress and doubled.limit == 2 * a.limit {
     doubled.is_nearer_than(b) == a.is_nearer_than(b)
   }
+}
+
+// Whether looking at `best` is enough to judge `other`, against its limit and against a rival.
+pub spec fn stands_for(best: Strain, other: Strain, rival: Strain) -> Bool {
+  (if other.is_at_limit() { best.is_at_limit() })
+    and (if rival.is_nearer_than(best) { rival.is_nearer_than(other) })
+    and (if not best.is_nearer_than(rival) { not other.is_nearer_than(rival) })
+}
+
+pub proof fn best_stands_for(best: Strain, other: Strain, rival: Strain) {
+  require not other.is_nearer_than(best)
+  claim stands_for(best, other, rival)
 }
 
 // The position of the strain that's nearest its limit, or furthest past it. The first wins a tie.
