@@ -106,6 +106,26 @@ test "a fingertip alone can finish a sheet, and pops each pocket once" {
   }
 }
 
+// On sheet 105143, weak seams run between these nine pockets.
+test "a fingertip pops nine pockets that it has joined" {
+  var bench = Bench(105_143)
+  for pocket in [47, 27, 44, 30, 28] {
+    bench.hold(1, grid.centers[pocket])
+    while bench.sheet.chambers.fates[pocket] == :whole { _ = bench.advance(0.05) }
+    bench.release(1)
+    _ = bench.advance(0.3)
+  }
+
+  for pocket in [47, 27, 44, 30, 28, 26, 43, 29, 46] {
+    bench.hold(1, grid.centers[pocket])
+    _ = bench.advance(1.5)
+  }
+
+  expect bench.sheet.chambers.sharing(46).size == 9 and popped(bench) == 0
+  _ = bench.advance(5.0)
+  expect not bench.sheet.has_air(46)
+}
+
 // Drives the pin along the middle of sheet 1 from left to right, with a hand that takes this long.
 fn rolled(seconds: F64) -> Bench {
   var bench = Bench(1)
