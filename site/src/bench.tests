@@ -126,6 +126,38 @@ test "a fingertip pops nine pockets that it has joined" {
   expect not bench.sheet.has_air(46)
 }
 
+type Pocket = Int where 0 <= it < grid.size
+
+// A sheet of the roll's thickest film, whose pockets from `first` to `last` share their air.
+fn sheet_with_chamber(first: Pocket, last: Pocket) -> Sheet {
+  seams = List.filled_by(grid.size - 1, a => {
+    Seam { a, b: a + 1, strength: if first <= a < last { 1 } else { 400_000 } }
+  })
+
+  var sheet = Sheet(List.filled(grid.size, 190_000), seams)
+  while sheet.chambers.of[first] != sheet.chambers.of[last] {
+    joined = sheet.chambers.of[first]
+    loads: List<Pascals> = sheet.chambers.of.map(of => if of == joined { 10_000 } else { 0 })
+    sheet.bear(loads)
+    _ = sheet.give_way()
+  }
+
+  sheet
+}
+
+test "a fingertip that's held on any pocket pops it, however many share its air" (
+  pockets: [Pocket; 3],
+) {
+  [first, pressed, last] = pockets.sorted() else panic("there are three")
+  var bench = Bench { number: 1, sheet: sheet_with_chamber(first, last) }
+  bench.hold(1, grid.centers[pressed])
+
+  // A lone pocket takes 0.4 seconds, and each that's joined to it may add as much.
+  bench.grips[0].seconds = 0.4 * F64(last - first)
+  _ = bench.advance(0.4)
+  expect not bench.sheet.has_air(pressed)
+}
+
 // Drives the pin along the middle of sheet 1 from left to right, with a hand that takes this long.
 fn rolled(seconds: F64) -> Bench {
   var bench = Bench(1)
