@@ -217,7 +217,7 @@ fn Bench.load_on(self, pocket: Int, flat_share: F64) -> Pascals {
 fn Bench.pressed_on(self, pocket: Int, flat_share: F64) -> Pascals {
   place = grid.centers[pocket]
   pressed = match @tool {
-    :finger => @grips.sum(grip => finger.load_at(grip, place))
+    :finger => @grips.sum(grip => finger.load_at(grip, place, @sheet.chambers.sharers(pocket)))
     :pin => @pin.load_at(place)
     :wring => @wring.load_at(place, flat_share)
   }

@@ -68,10 +68,10 @@ test "two fingers on one pocket press twice as hard as one" {
   expect bench.loads[middle] == 2 * 2_600
 }
 
-test "a fingertip presses no harder after a minute than after two seconds" {
+test "a fingertip presses a whole pocket no harder after a minute than after two seconds" {
   for seconds in [2.0, 60.0] {
     grip = Grip { id: 1, start: Vector {}, at: Vector {}, seconds }
-    expect finger.load_at(grip, Vector {}) == 900_000.0
+    expect finger.load_at(grip, Vector {}, 1) == 900_000.0
   }
 }
 

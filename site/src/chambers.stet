@@ -52,6 +52,15 @@ pub fn Chambers.sharing(self, pocket: Int) -> List<Int> {
   found
 }
 
+// How many pockets share this one's air, including itself.
+pub fn Chambers.sharers(self, pocket: Int) -> Int {
+  require 0 <= pocket < @size()
+  claim result == @of.count(chamber => chamber == @of[pocket])
+
+  // This is asked of every pocket in every tick, and few of them are joined.
+  if @fates[pocket] == :whole { 1 } else { @sharing(pocket).size }
+}
+
 pub fn Chambers.tally(self) -> Tally {
   claim result.whole + result.joined + result.popped == @size()
   claim result.whole == @fates.count(fate => fate == :whole)

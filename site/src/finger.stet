@@ -9,7 +9,9 @@ const pad_radius = 1.2
 const pascals_a_second = 520_000.0
 const hardest_press = 900_000.0
 
-pub fn load_at(grip: Grip, place: Vector) -> F64 {
-  force = min(grip.seconds * pascals_a_second, hardest_press)
+// `sharers` is how many pockets share the air at that place. They hold up a press together, so it
+// goes on growing for that many times as long, and no chamber is too large to pop.
+pub fn load_at(grip: Grip, place: Vector, sharers: Int) -> F64 {
+  force = min(grip.seconds * pascals_a_second, hardest_press * F64(sharers))
   force * hump(grip.at.distance_to(place), pad_radius)
 }
