@@ -51,6 +51,18 @@ test "two fingers pop two pockets, on a phone that's held upright" {
   expect counts(tab) == [158, 0, 2]
 }
 
+// This stage is a third of a pixel taller than it's wide, and the sheet is drawn lying across it.
+test "a press pops the pocket under it on a stage that's all but square" {
+  tab = open_sheet(1)
+  tab.resize(672, 900)
+  wait(100ms)
+  pixel = Vector { x: 336.0, y: 336.0 } + centers[64] * (672.0 / 17.4)
+  tab.point_at(css("#sheet"), pixel.x, pixel.y)
+  tab.pointer_down()
+  wait(500ms)
+  expect counts(tab) == [159, 0, 1]
+}
+
 test "a touch that's interrupted stops pressing" {
   tab = open_sheet(1)
   touch(tab, centers[71])
