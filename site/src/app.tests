@@ -1,6 +1,8 @@
 import test_tabs { css, open_tab, wait }
 import ./grid { centers }
-import ./helpers { color_at, counts, is_amber, open_sheet, point_at, press, stand_back, touch }
+import ./helpers {
+  color_at, color_at_pixel, counts, is_amber, open_sheet, point_at, press, stand_back, touch,
+}
 import ./vector { Vector }
 
 with test_tabs
@@ -61,6 +63,26 @@ test "a press pops the pocket under it on a stage that's all but square" {
   tab.pointer_down()
   wait(500ms)
   expect counts(tab) == [159, 0, 1]
+}
+
+test "a tool is drawn under the pointer, whatever the stage's shape and the screen's density" {
+  set_time_limit(2m)
+  tab = open_sheet(1)
+  tab.click("Rolling pin")
+  for (width, height) in [(400, 600), (700, 900)] {
+    tab.resize(width, height)
+    side = tab.bounding_box(css("#sheet")).height.to_int_clamped(low: 1)
+    for extra in [-30, 0, 1, 200] {
+      for pixel_ratio in [1.0, 1.25, 3.0] {
+        tab.resize(side + extra, height, pixel_ratio: pixel_ratio)
+        wait(100ms)
+        tab.point_at(css("#sheet"), 60.0, 250.0)
+        wait(50ms)
+        expect color_at_pixel(tab, Vector { x: 60.0, y: 250.0 }).a == 255
+        tab.hover(css("h1"))
+      }
+    }
+  }
 }
 
 test "a touch that's interrupted stops pressing" {

@@ -51,7 +51,10 @@ pub fn stand_back(tab: BrowserTab) {
 pub fn is_amber(color: TestColor) -> Bool { color.r > color.b + 60 }
 
 pub fn color_at(tab: BrowserTab, place: Vector) -> TestColor {
-  pixel = pixel_of(tab, place)
+  color_at_pixel(tab, pixel_of(tab, place))
+}
+
+pub fn color_at_pixel(tab: BrowserTab, pixel: Vector) -> TestColor {
   overhang = tab.bounding_box(css("#sheet")).y - tab.bounding_box(css("canvas")).y
   tab.color_at(css("canvas"), pixel.x, pixel.y + overhang)
 }
