@@ -21,8 +21,9 @@ var camera = Camera { width: 1.0, height: 1.0 }
 
 fn animate(canvas: HTMLCanvasElement) {
   pen = canvas.get_context("2d") else return
+  @camera = fit(canvas)
   originals = Sprites()
-  var sprites = copy originals
+  var sprites = originals.fitted_to(@camera)
   var painted_revision: Int? = none
   var last_frame = await Window.next_frame()
   loop {
@@ -72,8 +73,9 @@ fn pixels(length: Int) -> Int {
   (F64(length) * min(window.device_pixel_ratio, highest_pixel_ratio)).to_int_clamped(low: 1)
 }
 
+// This uses the picture's own camera, so the two can't disagree about which way the sheet lies.
 fn place_of(event: PointerEvent) -> Vector {
-  Camera { width: event.width, height: event.height }.to_sheet(Vector { x: event.x, y: event.y })
+  @camera.to_sheet(Vector { x: event.x, y: event.y } * (@camera.width / event.width))
 }
 
 fn pointer_moved(event: PointerEvent) {
