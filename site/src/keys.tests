@@ -58,6 +58,16 @@ test "holding Space and using the arrows rolls and wrings" {
   expect counts(tab)[2] > 15
 }
 
+test "Space and the arrows roll the pin on a page that has just opened" {
+  tab = open_sheet(1)
+  tab.resize(700, 500)
+  tab.press("2")
+  tab.key_down("space")
+  for _ in 0..4 { tab.press("right") }
+  wait(2s)
+  expect counts(tab)[2] > 15
+}
+
 test "each key does what the help says" {
   tab = open_sheet(1)
   tab.press("?")
