@@ -68,6 +68,45 @@ test "Space and the arrows roll the pin on a page that has just opened" {
   expect counts(tab)[2] > 15
 }
 
+type Prelude = nothing | shortcut | help | click_on_title | tab_to_sheet | shift_on_sheet
+
+test "Space presses for as long as it's held, whenever no button has the focus" {
+  set_time_limit(2m)
+  tab = open_sheet(1)
+  tab.resize(700, 500)
+  match Prelude.all[each(0..Prelude.all.size)] {
+    :nothing => {}
+    :shortcut => tab.press("l")
+    :help => for key in ["?", "escape"] { tab.press(key) }
+    :click_on_title => {
+      tab.press("tab")
+      tab.click(css("h1"))
+    }
+    :tab_to_sheet => tab.press("tab")
+    :shift_on_sheet => {
+      tab.press("tab")
+      tab.key_down("shift")
+    }
+  }
+
+  for (time, popped) in [(100ms, 0), (500ms, 1)] {
+    tab.key_down("space")
+    wait(time)
+    tab.key_up("space")
+    wait(400ms)
+    expect counts(tab)[2] == popped
+  }
+}
+
+test "Space works a button that has the focus, and leaves the sheet alone" {
+  tab = open_sheet(1)
+  tab.focus("Lamp")
+  tab.key_down("space")
+  wait(500ms)
+  tab.key_up("space")
+  expect tab.attribute("Lamp", "aria-pressed") == "true" and counts(tab) == [160, 0, 0]
+}
+
 test "each key does what the help says" {
   tab = open_sheet(1)
   tab.press("?")
