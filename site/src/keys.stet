@@ -28,6 +28,9 @@ pub fn show_help(is_shown: Bool) {
 }
 
 pub fn pressed(event: KeyEvent) {
+  // Space belongs to whatever has the focus, and to the sheet if nothing has.
+  if event.key == " " and event.target_is_self { return stage.space_pressed(event) }
+
   if arrow(event.key) is some(direction) and not (event.alt or event.ctrl or event.meta) {
     event.prevent_default()
     stage.step_aim(direction)

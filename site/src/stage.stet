@@ -97,11 +97,15 @@ pub fn step_aim(direction: Vector) {
   Window.focus("sheet")
 }
 
-fn space_pressed(event: KeyEvent) {
+pub fn space_pressed(event: KeyEvent) {
+  event.prevent_default()
   if event.repeat { return }
   place = play.aim else first_aim
   play.aim_at(place)
   play.hold(keyboard, place)
+
+  // The sheet needs the focus to hear of the key being let go.
+  Window.focus("sheet")
 }
 
 pub view Stage() {
@@ -115,7 +119,7 @@ pub view Stage() {
     on.pointerup={play.release(event.id)}
     on.pointercancel={play.release(event.id)}
     on.pointerleave={play.aim_at(none)}
-    on.keydown.space.prevent={space_pressed(event)}
+    on.keydown={if event.key == " " { space_pressed(event) }}
     on.keyup={if event.key == " " { play.release(keyboard) }}
     on.blur={play.release(keyboard)}
     on.contextmenu.prevent={}
