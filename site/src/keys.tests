@@ -1,6 +1,6 @@
 import test_tabs { css, wait }
 import ./grid { centers }
-import ./helpers { color_at, counts, is_amber, open_sheet }
+import ./helpers { color_at, counts, is_amber, open_sheet, point_at }
 
 with test_tabs
 
@@ -105,6 +105,17 @@ test "Space works a button that has the focus, and leaves the sheet alone" {
   wait(500ms)
   tab.key_up("space")
   expect tab.attribute("Lamp", "aria-pressed") == "true" and counts(tab) == [160, 0, 0]
+}
+
+test "a nudge of the mouse doesn't turn one arrow's twist into a tight rope" {
+  tab = open_sheet(1)
+  tab.resize(700, 500)
+  for key in ["3", "left"] { tab.press(key) }
+  tab.key_down("space")
+  point_at(tab, centers[0])
+  tab.press("right")
+  wait(1500ms)
+  expect counts(tab) == [160, 0, 0]
 }
 
 test "each key does what the help says" {
