@@ -1,6 +1,6 @@
 import test_tabs { css, wait }
 import ./grid { centers }
-import ./helpers { color_at, counts, is_amber, open_sheet, point_at }
+import ./helpers { color_at, counts, is_amber, open_sheet, point_at, touch }
 
 with test_tabs
 
@@ -116,6 +116,29 @@ test "a nudge of the mouse doesn't turn one arrow's twist into a tight rope" {
   tab.press("right")
   wait(1500ms)
   expect counts(tab) == [160, 0, 0]
+}
+
+type Stray = hover | leave | touch
+
+// The press starts on pocket 54, and joins 53 to 52 if it moves there.
+test "an arrow moves a held press by one pocket, whatever a pointer has done meanwhile" {
+  tab = open_sheet(1)
+  tab.resize(700, 500)
+  point_at(tab, centers[72])
+  for key in ["up", "left", "left"] { tab.press(key) }
+  tab.key_down("space")
+  match each(Stray.hover, Stray.leave, Stray.touch) {
+    :hover => point_at(tab, centers[150])
+    :leave => tab.hover(css("h1"))
+    :touch => {
+      touch(tab, centers[150])
+      tab.finger_up()
+    }
+  }
+
+  tab.press("left")
+  wait(300ms)
+  expect counts(tab) == [158, 2, 0] and is_amber(color_at(tab, centers[52]))
 }
 
 test "each key does what the help says" {
