@@ -91,7 +91,9 @@ fn pointer_pressed(event: PointerEvent) {
 
 // Moves the aim by one pocket, in a direction on the screen.
 pub fn step_aim(direction: Vector) {
-  place = grid.step(play.aim else first_aim, @camera.turn(direction))
+  // A pointer may have moved the aim since Space went down.
+  held = play.bench.grips.first_where(grip => grip.id == keyboard)
+  place = grid.step(held?.at else play.aim else first_aim, @camera.turn(direction))
   play.aim_at(place)
   play.move(keyboard, place)
   Window.focus("sheet")
