@@ -149,6 +149,14 @@ test "each break is heard once, unless the sound is off" with Speaker = Listener
   expect counts(tab)[2] == 2 and Speaker.play.calls.size == 2
 }
 
+test "a pop on the right of an upright sheet is heard on the right" with Speaker = Listener {} {
+  tab = open_sheet(1)
+  tab.resize(390, 800)
+  wait(100ms)
+  press(tab, centers[144], 500ms)
+  expect Speaker.play.calls[0].args.note.pan > 0.0
+}
+
 test "two tabs that are popping at once add to one total" {
   (first, second) = (open_sheet(1), open_sheet(1))
   point_at(first, centers[71])
