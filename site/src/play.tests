@@ -1,6 +1,6 @@
 import test_tabs { BrowserTab, css, wait }
 import ./grid { centers }
-import ./helpers { color_at, counts, open_sheet, point_at, press }
+import ./helpers { color_at, counts, open_sheet, pixel_of, point_at, press }
 
 with test_tabs
 
@@ -155,6 +155,20 @@ test "a pop on the right of an upright sheet is heard on the right" with Speaker
   wait(100ms)
   press(tab, centers[144], 500ms)
   expect Speaker.play.calls[0].args.note.pan > 0.0
+}
+
+test "the further right a pop is seen, the further right it's heard" with Speaker = Listener {} {
+  tab = open_sheet(1)
+  (width, height) = each((700, 500), (390, 800))
+  tab.resize(width, height)
+  wait(100ms)
+  var pans = List<F64>()
+  for pocket in [0, 31, 71, 130, 157].sorted_by(it => pixel_of(tab, centers[it]).x) {
+    press(tab, centers[pocket], 500ms)
+    pans.push(Speaker.play.calls.last()?.args.note.pan else panic("nothing was heard"))
+  }
+
+  expect pans[0] < 0.0 < pans[4] and every i in 1..5 { pans[i - 1] < pans[i] }
 }
 
 test "two tabs that are popping at once add to one total" {
