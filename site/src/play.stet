@@ -3,6 +3,7 @@ import router
 import storage
 import widgets/toasts
 import ./bench { Bench }
+import ./camera { Camera }
 import ./feed { Feed }
 import ./puffs { Puff }
 import ./roll { SheetNumber }
@@ -101,7 +102,7 @@ pub fn next_sheet() {
   @revision += 1
 }
 
-pub fn advance(seconds: F64) {
+pub fn advance(seconds: F64, camera: Camera) {
   if edit @feeding is some(arriving) {
     arriving.seconds += seconds
     if arriving.is_over() { @feeding = none }
@@ -110,16 +111,16 @@ pub fn advance(seconds: F64) {
     return
   } else {
     puffs.grow_older(edit @recent_puffs, seconds)
-    take_note_of(@bench.advance(seconds))
+    take_note_of(@bench.advance(seconds), camera)
   }
 
   @revision += 1
 }
 
-fn take_note_of(breaks: [Break]) {
+fn take_note_of(breaks: [Break], camera: Camera) {
   for broken in breaks {
     @recent_puffs.append(puffs.of(broken))
-    if @has_sound { Speaker.play(voices.note_for(broken)) }
+    if @has_sound { Speaker.play(voices.note_for(broken, camera)) }
   }
 
   popped = u32(breaks.sum(broken => broken.flattened.size))

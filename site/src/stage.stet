@@ -28,7 +28,7 @@ fn animate(canvas: HTMLCanvasElement) {
   var last_frame = await Window.next_frame()
   loop {
     now = await Window.next_frame()
-    play.advance(min(now - last_frame, longest_frame_ms) / 1000.0)
+    play.advance(min(now - last_frame, longest_frame_ms) / 1000.0, @camera)
     last_frame = now
 
     fitted = fit(canvas)

@@ -1,6 +1,7 @@
 // The sounds of the sheet, which are made from noise and sine waves.
 import math { tau }
 import random
+import ./camera { Camera }
 import ./grid
 import ./sheet { Break, Outcome }
 
@@ -12,7 +13,7 @@ pub data Note { outcome: Outcome, variant: Int, speed: F64, volume: F64, pan: F6
 pub const variant_count = 5
 
 // A harder pocket cracks higher and louder, and joined ones make a deeper thump.
-pub fn note_for(broken: Break) -> Note {
+pub fn note_for(broken: Break, camera: Camera) -> Note {
   count = F64(max(1, broken.flattened.size))
   hardness = if broken.outcome() == :burst { F64(broken.load) / count / 145_000.0 } else { 1.0 }
   Note {
@@ -20,7 +21,7 @@ pub fn note_for(broken: Break) -> Note {
     variant: broken.pocket % variant_count,
     speed: hardness.pow(0.7) / count.sqrt(),
     volume: min(1.0, 0.6 * hardness * count.sqrt()),
-    pan: 0.7 * grid.centers[broken.pocket].x / grid.half_width,
+    pan: 0.7 * camera.turn(grid.centers[broken.pocket]).x / grid.half_width,
   }
 }
 
