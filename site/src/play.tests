@@ -1,4 +1,4 @@
-import test_tabs { BrowserTab, css, wait }
+import test_tabs { BoundingBox, BrowserTab, css, wait }
 import ./grid { centers }
 import ./helpers { color_at, counts, open_sheet, pixel_of, point_at, press }
 
@@ -76,8 +76,8 @@ test "popping goes on when the total is damaged, and when it can't be saved" {
   expect counts(tab) == [157, 0, 3]
 }
 
-test "when the last pocket has popped and the hand has lifted, another sheet arrives" {
-  set_time_limit(2m)
+// Opens sheet 1 and pops all of it, and leaves the pin held down.
+fn open_and_flatten() -> BrowserTab {
   tab = open_sheet(1)
   tab.resize(600, 500)
   tab.click("Rolling pin")
@@ -92,11 +92,35 @@ test "when the last pocket has popped and the hand has lifted, another sheet arr
     }
   }
 
+  tab
+}
+
+test "when the last pocket has popped and the hand has lifted, another sheet arrives" {
+  set_time_limit(2m)
+  tab = open_and_flatten()
   expect counts(tab) == [0, 0, 160] and subtitle(tab) == ["Sheet no. 1", "160 popped in all"]
   tab.pointer_up()
   wait(1500ms)
   expect tab.is_visible("Sheet no. 1 is flat. Here's another.")
   expect counts(tab) == [160, 0, 0] and subtitle(tab) == ["Sheet no. 2", "160 popped in all"]
+}
+
+// The part of the window that the pockets take up.
+fn pockets_box(tab: BrowserTab) -> BoundingBox {
+  stage = tab.bounding_box(css("#sheet"))
+  corner = centers[159] + Vector { x: 0.45, y: 0.45 }
+  (from, to) = (pixel_of(tab, corner * -1.0), pixel_of(tab, corner))
+  size = to - from
+  BoundingBox { x: stage.x + from.x, y: stage.y + from.y, width: size.x, height: size.y }
+}
+
+test "the news of a flat sheet covers no pocket of the next" {
+  set_time_limit(2m)
+  tab = open_and_flatten()
+  tab.pointer_up()
+  wait(1500ms)
+  tab.resize(800, 360)
+  expect not tab.bounding_box(css(".toast")).overlaps(pockets_box(tab))
 }
 
 // Lowers the pin at one place, drives it to another and lifts it.
