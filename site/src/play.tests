@@ -114,13 +114,17 @@ fn pockets_box(tab: BrowserTab) -> BoundingBox {
   BoundingBox { x: stage.x + from.x, y: stage.y + from.y, width: size.x, height: size.y }
 }
 
-test "the news of a flat sheet covers no pocket of the next" {
+test "the news of a flat sheet covers no pocket of the next, in a window of any shape" {
   set_time_limit(2m)
   tab = open_and_flatten()
   tab.pointer_up()
   wait(1500ms)
-  tab.resize(800, 360)
-  expect not tab.bounding_box(css(".toast")).overlaps(pockets_box(tab))
+  for width in [320, 390, 540, 568, 800, 1280] {
+    for height in [320, 360, 500, 568, 800] {
+      tab.resize(width, height)
+      expect not tab.bounding_box(css(".toast")).overlaps(pockets_box(tab))
+    }
+  }
 }
 
 // Lowers the pin at one place, drives it to another and lifts it.
