@@ -286,6 +286,7 @@ hgroup p { overflow: hidden; text-overflow: ellipsis; white-space: nowrap }
   .gauge span { flex-basis: 1.9rem }
   .gauge p { overflow: hidden; text-overflow: ellipsis }
   .actions { gap: 0.2rem }
+  .toasts { --toasts-inset: 0 50% auto auto }
 }
 
 /* A phone on its side has no height to spare, so everything else goes beside the sheet. */
@@ -307,4 +308,5 @@ hgroup p { overflow: hidden; text-overflow: ellipsis; white-space: nowrap }
   .tools button { height: 2.25rem; padding-inline: 0.6rem; font-size: 0.8rem }
   .tools svg { display: none }
   .actions { justify-content: center }
+  .toasts { --toasts-inset: 0 0 auto auto; width: 15.5rem; translate: none }
 }
