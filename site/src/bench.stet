@@ -1,5 +1,6 @@
 // The sheet that's in play and the hands that are on it, as time passes.
 import ./air { Pascals }
+import ./chambers { Chambers }
 import ./finger
 import ./grid
 import ./grip { Grip }
@@ -86,6 +87,11 @@ pub fn Bench.is_still(self) -> Bool {
     }
   }
 
+  // A flat sheet waits for this before it's replaced, so only a hand or a tool may keep it waiting.
+  spec is_put_down = @grips.is_empty() and @pin.lean == 0.0 and @wring.twist == 0.0
+  spec is_flat = every pocket in 0..grid.size { not @sheet.has_air(pocket) and @loads[pocket] == 0 }
+  claim if is_flat { result == is_put_down }
+
   @grips.is_empty()
     and @pin.lean == 0.0
     and @wring.twist == 0.0
@@ -113,6 +119,12 @@ pub fn Bench.advance(edit self, seconds: F64) -> List<Break> {
   claim @sheet.chambers.flat_count()
     == old @sheet.chambers.flat_count() + result.sum(broken => broken.flattened.size)
 
+  // A seam is reported when it opens, even if it only passes its air on.
+  claim every index, seam in old @sheet.seams {
+    @sheet.seams[index].is_open
+      == (seam.is_open or any broken in result { broken.part == :seam(index) })
+  }
+
   var breaks = List<Break>()
   @spare_seconds += seconds
   while @spare_seconds >= tick_seconds {
@@ -128,11 +140,16 @@ fn Bench.tick(edit self) -> Break? {
   claim @sheet.chambers.flat_count()
     == old @sheet.chambers.flat_count() + (result?.flattened.size else 0)
 
+  claim every index, seam in old @sheet.seams {
+    @sheet.seams[index].is_open == (seam.is_open or result?.part == :seam(index))
+  }
+
   // Under every tool, a pocket with air bears what the tool presses and what has landed on it.
   spec lingering = (old @landed.loads).map(load => landing.faded(load))
   claim every pocket in 0..grid.size {
     if old @sheet.has_air(pocket) {
-      @loads[pocket] == @pressed_on(pocket, (old self).flat_share()) + lingering[pocket]
+      pressed = @pressed_on(pocket, old @sheet.chambers, (old self).flat_share())
+      @loads[pocket] == pressed + lingering[pocket]
     } else {
       @loads[pocket] == 0
     }
@@ -211,13 +228,13 @@ fn Bench.flat_share(self) -> F64 { F64(@sheet.chambers.tally().popped) / F64(gri
 fn Bench.load_on(self, pocket: Int, flat_share: F64) -> Pascals {
   // The table takes whatever presses on a flat pocket.
   if not @sheet.has_air(pocket) { return 0 }
-  @pressed_on(pocket, flat_share) + @landed.loads[pocket]
+  @pressed_on(pocket, @sheet.chambers, flat_share) + @landed.loads[pocket]
 }
 
-fn Bench.pressed_on(self, pocket: Int, flat_share: F64) -> Pascals {
+fn Bench.pressed_on(self, pocket: Int, chambers: Chambers, flat_share: F64) -> Pascals {
   place = grid.centers[pocket]
   pressed = match @tool {
-    :finger => @grips.sum(grip => finger.load_at(grip, place, @sheet.chambers.sharers(pocket)))
+    :finger => @grips.sum(grip => finger.load_at(grip, place, chambers.sharers(pocket)))
     :pin => @pin.load_at(place)
     :wring => @wring.load_at(place, flat_share)
   }
