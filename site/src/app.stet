@@ -1,5 +1,6 @@
 import widgets/toasts
 import widgets/tooltips
+import ./bench
 import ./help { Help }
 import ./keys
 import ./panels
@@ -8,6 +9,12 @@ import ./speaker { BrowserSpeaker, Speaker }
 import ./stage { Stage }
 
 with Speaker = BrowserSpeaker {}
+
+// Unless it's flat, a sheet is only replaced by a key or one of the action buttons, and never by a
+// frame, a task or a pointer on the stage.
+claim never uses bench.Bench.new except [play.first_bench, bench.Bench.with_next_sheet]
+claim never uses bench.Bench.with_next_sheet except [play.next_sheet]
+claim never uses play.next_sheet except [play.finish_sheet, keys.pressed, panels.Actions]
 
 view Page() {
   <main class="bench dark" on.keydown={keys.pressed(event)}>

@@ -13,7 +13,7 @@ import ./tool { Tool }
 import ./vector { Vector }
 import ./voices
 
-pub var bench = Bench(first_number())
+pub var bench = first_bench()
 pub var recent_puffs: List<Puff> = []
 pub var feeding: Feed? = none
 
@@ -35,9 +35,9 @@ pub live has_sound = @sound_setting.value
 pub live popped_in_all = Int(@saved_total.value)
 
 // A link can name a sheet, as in /?sheet=42.
-fn first_number() -> SheetNumber {
+fn first_bench() -> Bench {
   asked = router.query("sheet")?.to_int() else 0
-  SheetNumber.of(asked) else (1 + Random.below(9000))
+  Bench(SheetNumber.of(asked) else (1 + Random.below(9000)))
 }
 
 task keep_address {
