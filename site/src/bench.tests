@@ -158,6 +158,16 @@ test "a fingertip that's held on any pocket pops it, however many share its air"
   expect not bench.sheet.has_air(pressed)
 }
 
+// The sums of loads aren't proved to fit, and these are the largest that two hands can make.
+test "ten fingers at their hardest burst the largest chamber, and its load pops the last pocket" {
+  var bench = Bench { number: 1, sheet: sheet_with_chamber(0, grid.size - 2) }
+  for id in 1..=10 { bench.hold(id, grid.centers[middle]) }
+  for edit grip in bench.grips { grip.seconds = 86_400.0 }
+  expect bench.advance(1.0).map(broken => broken.flattened.size) == [159, 1]
+  bench.release_all()
+  expect bench.is_used_up()
+}
+
 // Drives the pin along the middle of sheet 1 from left to right, with a hand that takes this long.
 fn rolled(seconds: F64) -> Bench {
   var bench = Bench(1)
