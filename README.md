@@ -13,6 +13,19 @@ shades the plastic and makes the pops itself.
     stet prove          # proves the claims
     stet release        # writes the site to site/dist
 
+## Questions for the owner
+
+- **Should film that reaches its limit always give way?** Only one thing breaks in a tick, so in a
+  cascade the rest wait. A top can read 100% and be spared if its load eases, or be overtaken by a
+  seam that gets further past its own limit. Breaking them all at once would end that, and much of
+  the crackle too.
+- **Should the pin and the rope each be able to finish any sheet?** Their loads are too light for
+  some long chains of joined pockets. A fingertip that's held long enough pops any of them.
+- **Should Space press the sheet while a button has the focus?** It works the button, so after
+  choosing a tool that way, a player has to press an arrow before holding Space.
+- **Should a double click on New sheet bring one sheet under reduced motion?** It brings two, since
+  a request is only ignored while a sheet is sliding in. A pause as long as the slide would stop that.
+
 ## How to play
 
 | Tool | Key | What to do |
@@ -24,7 +37,7 @@ shades the plastic and makes the pops itself.
 From the keyboard, the arrows aim and Space presses. Hold Space and use the arrows to roll or wring.
 
 - The **gauge** shows the top and the seam that are nearest their limits. Whichever fills first
-  gives way.
+  gives way, unless it has to wait its turn in a cascade.
 - The **lamp** (L) shows thin film, thick film and weak seams.
 - A **new sheet** comes when you ask (N), or when the last pocket is flat and you've let go.
 - A sheet's number is the seed of its strengths, and is in the address, as in `/?sheet=42`. A reload
@@ -38,7 +51,7 @@ These are proved, for any sheet and any loads.
 |-|-|
 | Every pocket is counted as whole, joined or popped, and the three counts add up to the sheet. | chambers.stet |
 | A new sheet has 160 whole pockets, none of them squeezed, and no open seam. | roll.stet, bench.stet |
-| No pocket pops twice in a whole play, whatever the hands do. Each flat pocket has been reported exactly once, and no other at all. | bench.stet |
+| No pocket pops twice in a whole play, whatever the hands do. Each flat pocket has been reported exactly once, and no other at all. Each seam that opens is reported too. | bench.stet |
 | Nothing mends a sheet. A flat pocket stays flat, an open seam stays open, pockets that share their air go on sharing it, and no strength changes. | sheet.stet, bench.stet |
 | Pockets that share their air go flat together, and no others go with them. An open seam never holds air back. | chambers.stet, sheet.stet |
 | A top feels the pressure inside it, and a seam feels the difference between its two sides. | sheet.stet |
@@ -50,18 +63,18 @@ These are proved, for any sheet and any loads.
 | All the load of the pockets that go flat is shared evenly among their neighbors, if there are any, and none goes elsewhere. A neighbor has air, and shares a seam with any one of them. That load fades by a fiftieth in each tick. | landing.stet |
 | In each tick, under every tool, a pocket with air bears what the tool presses plus what has landed on it. Then the sheet gives way if it has to, and that load lands. | bench.stet |
 | A sheet never counts as still, which stops its clock, while it has a hand, a dent or a landed load on a pocket with air. | bench.stet |
+| A flat sheet counts as still once it bears no load, no hand is on it, the pin is up and the rope is unwound. | bench.stet |
 | A sheet is only declared flat, which brings another by itself, when every pocket has popped and no hand is on it. | bench.stet, play.stet |
+| Any other new sheet comes by way of a key or an action button, and never from a frame, a task or a pointer on the stage. | app.stet |
 
 Where the proofs stop:
 
 - They're about calls that return, and don't rule out a panic. Most indexes, and the sums of loads,
   are checked at run time. So is the layout of the seams that a new sheet is given.
 - They take each tool's load as it comes, and don't say how large it is or where it falls.
-- They say what a tick does, but not how many ticks a frame runs, or that a seam which only passed
-  its air on is reported to the page.
-- They end at the bench. The one claim in play.stet covers the function that replaces a flat sheet,
-  and wouldn't notice other code that asked for a new sheet. It relies on Stet's model of a page,
-  which is experimental.
+- They say what a tick does, but not how many ticks a frame runs.
+- They end at the bench, apart from the last two rules. Those don't say which key or button asks for
+  a sheet, and rely on Stet's model of a page, which is experimental.
 
 The rest is only tested:
 
@@ -69,7 +82,8 @@ The rest is only tested:
   seams. model.tests compares sheets of six pockets with a plain model, on generated presses.
 - That a number always gives the same sheet, with its own film strengths and a few weak seams.
 - The loads that the tools make, with one hand or two, and that the frame rate doesn't change what
-  happens.
+  happens. Below 20 frames a second, everything slows down.
+- That a held fingertip pops a chamber of any size, and that ten at their hardest overflow no sum.
 - That a sheet comes to rest once it's let go, and that a flat one is then replaced.
 - What the page shows and does: the counts, the gauge, the drawing, the pointer, touch, the keys and
   the saved total. Tests read pixels back from the canvas, and check which sounds are asked for.
@@ -81,7 +95,8 @@ The rest is only tested:
   tie, the top bursts.
 - One thing gives way in each tick of 5 ms, which is why a cascade crackles.
 - A seam that opens into a popped pocket lets the air out with a sigh. That counts as popped.
-- Joined pockets hold up their loads together, so a pair takes about twice the press.
+- Joined pockets hold up their loads together, so a pair takes about twice the press. A fingertip's
+  press stops growing after 1.7 seconds for each pocket that shares the air.
 - A landed load fades in about a second. If no neighbor has air, the table takes it.
 
 ## The code

@@ -18,7 +18,7 @@ pub fn Strain.is_nearer_than(self, other: Strain) -> Bool {
   @stress * other.limit > other.stress * @limit
 }
 
-// This rounds down, so that only film that's about to give way reads 100.
+// This rounds down, so that only film that's at its limit reads 100.
 pub fn Strain.percent(self) -> Int {
   claim 0 <= result <= 100
   claim (result == 100) == @is_at_limit()
