@@ -15,12 +15,6 @@ shades the plastic and makes the pops itself.
 
 ## Questions for the owner
 
-- **Should film that reaches its limit always give way?** Only one thing breaks in a tick, so in a
-  cascade the rest wait. A top can read 100% and be spared if its load eases, or be overtaken by a
-  seam that gets further past its own limit. Breaking them all at once would end that, and much of
-  the crackle too.
-- **Should the pin and the rope each be able to finish any sheet?** Their loads are too light for
-  some long chains of joined pockets. A fingertip that's held long enough pops any of them.
 - **Should Space press the sheet while a button has the focus?** It works the button, so after
   choosing a tool that way, a player has to press an arrow before holding Space.
 - **Should a double click on New sheet bring one sheet under reduced motion?** It brings two, since
@@ -93,7 +87,10 @@ The rest is only tested:
 
 - A top feels the pressure inside it, and a seam feels the difference between its two sides. If they
   tie, the top bursts.
-- One thing gives way in each tick of 5 ms, which is why a cascade crackles.
+- One thing gives way in each tick of 5 ms, which is why a cascade crackles. The rest wait, so a top
+  can read 100% and be spared if its load eases, or be overtaken by a seam.
+- The pin and the rope needn't finish a sheet, and are too light for some chains of joined pockets.
+  A fingertip that's held long enough pops any of them.
 - A seam that opens into a popped pocket lets the air out with a sigh. That counts as popped.
 - Joined pockets hold up their loads together, so a pair takes about twice the press. A fingertip's
   press stops growing after 1.7 seconds for each pocket that shares the air.
