@@ -1,4 +1,4 @@
-import test_tabs { css, wait }
+import test_tabs { BrowserTab, css, wait }
 import ./grid { centers }
 import ./helpers { color_at, counts, is_amber, open_sheet, point_at, touch }
 
@@ -105,6 +105,38 @@ test "Space works a button that has the focus, and leaves the sheet alone" {
   wait(500ms)
   tab.key_up("space")
   expect tab.attribute("Lamp", "aria-pressed") == "true" and counts(tab) == [160, 0, 0]
+}
+
+test "Space and the arrows roll the pin alike, whether it was chosen by a click or by its key" {
+  tab = open_sheet(1)
+  if each(true, false) { tab.click("Rolling pin") } else { tab.press("2") }
+  tab.key_down("space")
+  for _ in 0..4 { tab.press("right") }
+  wait(2s)
+  expect counts(tab) == [136, 2, 22]
+}
+
+fn hold_space(tab: BrowserTab) {
+  tab.key_down("space")
+  wait(600ms)
+  tab.key_up("space")
+}
+
+test "after a click on New sheet, Space presses that sheet and doesn't bring another" {
+  tab = open_sheet(1)
+  tab.click("New sheet")
+  wait(1s)
+  hold_space(tab)
+  expect tab.is_visible("Sheet no. 2") and counts(tab) == [159, 0, 1]
+}
+
+test "after the help is closed with the mouse, Space presses the sheet and doesn't open it again" {
+  tab = open_sheet(1)
+  tab.click("Help")
+  expect tab.is_visible("How it works")
+  tab.click("Back to the bubbles")
+  hold_space(tab)
+  expect not tab.is_visible("How it works") and counts(tab) == [159, 0, 1]
 }
 
 test "a nudge of the mouse doesn't turn one arrow's twist into a tight rope" {
