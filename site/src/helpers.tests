@@ -1,5 +1,5 @@
 // Steps and readings that the page tests share.
-import test_tabs { BrowserTab, TestColor, css, open_tab, wait }
+import test_tabs { BrowserTab, TestColor, css, open_tab, role, wait }
 import ./vector { Vector }
 
 pub fn open_sheet(number: Int) -> BrowserTab {
@@ -40,6 +40,36 @@ pub fn press(tab: BrowserTab, place: Vector, time: Duration) {
   tab.pointer_down()
   wait(time)
   tab.pointer_up()
+}
+
+pub fn hold_space(tab: BrowserTab) {
+  tab.key_down("space")
+  wait(600ms)
+  tab.key_up("space")
+}
+
+// Goes round by Tab, from where the focus is, until it's on this button.
+pub fn tab_to(tab: BrowserTab, button: Str) {
+  for _ in 0..2 * tab.count(css("button")) {
+    tab.press("tab")
+    if tab.is_focused(role(:button, button)) { return }
+  }
+
+  panic("Tab never reaches {button}")
+}
+
+// The names are read from the page, so a button that's added later is tested too.
+pub fn button_names() -> List<Text> {
+  tab = open_sheet(1)
+  tab.focus(css("#sheet"))
+  var names = List<Text>()
+  for _ in 0..tab.count(css("button")) {
+    tab.press("tab")
+    names.push(tab.name_of(css("button:focus")))
+  }
+
+  tab.close()
+  names
 }
 
 // Takes the pointer off the stage, and waits for the sheet to come to rest.

@@ -1,6 +1,8 @@
-import test_tabs { BrowserTab, css, wait }
+import test_tabs { BrowserTab, css, role, wait }
 import ./grid { centers }
-import ./helpers { color_at, counts, is_amber, open_sheet, point_at, touch }
+import ./helpers {
+  button_names, color_at, counts, hold_space, is_amber, open_sheet, point_at, tab_to, touch,
+}
 
 with test_tabs
 
@@ -116,12 +118,6 @@ test "Space and the arrows roll the pin alike, whether it was chosen by a click 
   expect counts(tab) == [136, 2, 22]
 }
 
-fn hold_space(tab: BrowserTab) {
-  tab.key_down("space")
-  wait(600ms)
-  tab.key_up("space")
-}
-
 test "after a click on New sheet, Space presses that sheet and doesn't bring another" {
   tab = open_sheet(1)
   tab.click("New sheet")
@@ -137,6 +133,99 @@ test "after the help is closed with the mouse, Space presses the sheet and doesn
   tab.click("Back to the bubbles")
   hold_space(tab)
   expect not tab.is_visible("How it works") and counts(tab) == [159, 0, 1]
+}
+
+test "a button that was reached by Tab is worked by Space, and keeps the focus" {
+  tab = open_sheet(1)
+  tab_to(tab, "Lamp")
+  hold_space(tab)
+  lamp = role(:button, "Lamp")
+  expect tab.attribute(lamp, "aria-pressed") == "true" and tab.is_focused(lamp)
+  expect counts(tab) == [160, 0, 0]
+}
+
+type Way = click | tap | space | enter
+
+fn Way.is_pointer(self) -> Bool { self is :click | :tap }
+
+fn work(tab: BrowserTab, button: Str, way: Way) {
+  match way {
+    :click => tab.click(role(:button, button))
+    :tap => tab.tap(role(:button, button))
+    :space | :enter => {
+      tab_to(tab, button)
+      tab.press(way.name)
+    }
+  }
+}
+
+// Each button changes one of these.
+fn shown(tab: BrowserTab) -> List<Text> {
+  tab.texts(css("hgroup span:first-child, [aria-pressed=true], h2"))
+}
+
+test "every button works alike by any means, and then has Space only if a key worked it" {
+  set_time_limit(4m)
+  buttons = button_names()
+  tab = open_sheet(1)
+  tab.resize(400, 400)
+  tab.set_reduced_motion(true)
+  for button in buttons {
+    var outcomes = Set<List<Text>>()
+    for way in Way.all {
+      tab.store(:local, "sound", "true")
+      tab.visit("/?sheet=1")
+      tab.press(if button == "Wring" { "2" } else { "3" })
+
+      // A pointer has to take Space from a button that Tab had reached, too.
+      tab_to(tab, "Lamp")
+      before = shown(tab)
+      work(tab, button, way)
+      expect shown(tab) != before
+      outcomes.add(shown(tab))
+      if tab.is_visible("How it works") { tab.press("escape") }
+      if way.is_pointer() {
+        tab.press("1")
+        hold_space(tab)
+        expect counts(tab) == [159, 0, 1]
+      } else {
+        expect tab.is_focused(role(:button, button))
+      }
+    }
+
+    expect outcomes.size == 1
+  }
+}
+
+type Exit = button(Way) | escape | click_outside
+
+test "once the help has closed, Space presses the sheet if a pointer opened or closed it" {
+  set_time_limit(2m)
+  tab = open_sheet(1)
+  entrance = each(Way.click, Way.tap, Way.enter)
+  work(tab, "Help", entrance)
+  exit = each(
+    Exit.button(:click),
+    Exit.button(:tap),
+    Exit.button(:space),
+    Exit.escape,
+    Exit.click_outside,
+  )
+  match exit {
+    :button(way) => work(tab, "Back to the bubbles", way)
+    :escape => tab.press("escape")
+    :click_outside => {
+      tab.point_at(css("dialog"), -20.0, 100.0)
+      tab.pointer_down()
+      tab.pointer_up()
+    }
+  }
+
+  expect not tab.is_visible("How it works")
+  is_by_keys = entrance == :enter and exit is :button(:space) | :escape
+  hold_space(tab)
+  expect tab.is_visible("How it works") == is_by_keys
+  expect counts(tab) == if is_by_keys { [160, 0, 0] } else { [159, 0, 1] }
 }
 
 test "a nudge of the mouse doesn't turn one arrow's twist into a tight rope" {

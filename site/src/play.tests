@@ -1,6 +1,6 @@
 import test_tabs { BoundingBox, BrowserTab, css, wait }
 import ./grid { centers }
-import ./helpers { color_at, counts, open_sheet, pixel_of, point_at, press }
+import ./helpers { color_at, counts, hold_space, open_sheet, pixel_of, point_at, press, tab_to }
 
 with test_tabs
 
@@ -103,6 +103,18 @@ test "when the last pocket has popped and the hand has lifted, another sheet arr
   wait(1500ms)
   expect tab.is_visible("Sheet no. 1 is flat. Here's another.")
   expect counts(tab) == [160, 0, 0] and subtitle(tab) == ["Sheet no. 2", "160 popped in all"]
+}
+
+test "after the news of a flat sheet is dismissed with the mouse, Space presses the next" {
+  set_time_limit(2m)
+  tab = open_and_flatten()
+  tab.pointer_up()
+  wait(1500ms)
+  tab.press("1")
+  tab_to(tab, "Lamp")
+  tab.click("Dismiss")
+  hold_space(tab)
+  expect counts(tab) == [159, 0, 1] and tab.is_visible("Sheet no. 2")
 }
 
 // The part of the window that the pockets take up.
