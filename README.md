@@ -15,8 +15,6 @@ shades the plastic and makes the pops itself.
 
 ## Questions for the owner
 
-- **Should Space press the sheet while a button has the focus?** It works the button, so after
-  choosing a tool that way, a player has to press an arrow before holding Space.
 - **Should a double click on New sheet bring one sheet under reduced motion?** It brings two, since
   a request is only ignored while a sheet is sliding in. A pause as long as the slide would stop that.
 
@@ -29,6 +27,8 @@ shades the plastic and makes the pops itself.
 | Wring | 3 | Take hold anywhere and drag. The further you go, the tighter the rope. |
 
 From the keyboard, the arrows aim and Space presses. Hold Space and use the arrows to roll or wring.
+A button that was reached by Tab works by Space or Enter, and keeps the focus. A click or a tap on
+any button gives the focus to the sheet, and so does closing the help, unless keys alone were used.
 
 - The **gauge** shows the top and the seam that are nearest their limits. Whichever fills first
   gives way, unless it has to wait its turn in a cascade.

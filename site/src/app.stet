@@ -17,7 +17,12 @@ claim never uses bench.Bench.with_next_sheet except [play.next_sheet]
 claim never uses play.next_sheet except [play.finish_sheet, keys.pressed, panels.Actions]
 
 view Page() {
-  <main class="bench dark" on.keydown={keys.pressed(event)}>
+  // The focus moves on mouseup, before a click can open the help, so the help gives it back there.
+  <main
+    class="bench dark"
+    on.keydown={keys.pressed(event)}
+    on.mouseup={stage.take_focus_after(event)}
+  >
     <header>
       <hgroup>
         <h1>"A Sheet of Packing Bubbles"</h1>

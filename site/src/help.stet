@@ -2,9 +2,16 @@
 import widgets/dialog
 import widgets/shortcuts
 import ./keys
+import ./stage
 
 pub view Help(on.close) {
-  <dialog.Dialog class="help" aria-label="How it works" on.close={on.close()}>
+  // The sheet can't take the focus until the click that closes this.
+  <dialog.Dialog
+    class="help"
+    aria-label="How it works"
+    on.close={on.close()}
+    on.click={stage.take_focus_after(event)}
+  >
     <h2 tabindex="-1" autofocus>"How it works"</h2>
     <p>
       "Each pocket has a film of its own strength, and its air pushes back harder the more it's "

@@ -110,6 +110,12 @@ pub fn space_pressed(event: KeyEvent) {
   Window.focus("sheet")
 }
 
+// A click or a tap would leave the focus on its button, where Space would work that again. A key
+// that works a button makes a click too, with a count of 0.
+pub fn take_focus_after(click: PointerEvent) {
+  if click.click_count > 0 { Window.focus("sheet") }
+}
+
 pub view Stage() {
   <div
     id="sheet"
