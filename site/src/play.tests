@@ -24,6 +24,18 @@ test "a double click on New sheet brings one sheet" {
   expect subtitle(tab) == ["Sheet no. 2"]
 }
 
+test "under reduced motion, a double click on New sheet brings one sheet, and so does a double N" {
+  tab = open_sheet(1)
+  tab.set_reduced_motion(true)
+  tab.double_click("New sheet")
+  expect subtitle(tab) == ["Sheet no. 2"]
+  wait(1s)
+  tab.press("n")
+  wait(200ms)
+  tab.press("n")
+  expect subtitle(tab) == ["Sheet no. 3"]
+}
+
 test "a sheet doesn't slide for someone who has asked for less motion" {
   tab = open_sheet(1)
   tab.set_reduced_motion(true)
