@@ -1,4 +1,4 @@
-import test_tabs { BoundingBox, BrowserTab, css, wait }
+import test_tabs { BoundingBox, BrowserTab, becomes_true, css, wait }
 import ./grid { centers }
 import ./helpers { color_at, counts, hold_space, open_sheet, pixel_of, point_at, press, tab_to }
 
@@ -34,6 +34,31 @@ test "under reduced motion, a double click on New sheet brings one sheet, and so
   wait(200ms)
   tab.press("n")
   expect subtitle(tab) == ["Sheet no. 3"]
+}
+
+// The times are in milliseconds. A request that's ignored mustn't make the pause any longer.
+test "a request brings a sheet just when the last came 0.7 seconds ago or more, slide or not" {
+  set_time_limit(2m)
+  tab = open_sheet(1)
+  tab.resize(400, 400)
+  tab.set_reduced_motion(each(false, true))
+  keys_in_turn = each([true, true], [false, false], [true, false], [false, true])
+  var number = 1, age = 700
+  for turn, gap in [0, 0, 200, 490, 70, 350, 340, 70, 1500, 10] {
+    wait(Duration.from_ms(gap))
+    if keys_in_turn[turn % 2] { tab.press("n") } else { tab.click("New sheet") }
+    age += gap
+    if age >= 700 { (number, age) = (number + 1, 0) }
+    expect subtitle(tab) == ["Sheet no. {number}"]
+  }
+}
+
+test "under reduced motion, a new sheet can be pressed at once" {
+  tab = open_sheet(1)
+  tab.set_reduced_motion(true)
+  tab.press("n")
+  press(tab, centers[72], 600ms)
+  expect subtitle(tab)[0] == "Sheet no. 2" and counts(tab) == [159, 0, 1]
 }
 
 test "a sheet doesn't slide for someone who has asked for less motion" {
@@ -115,6 +140,20 @@ test "when the last pocket has popped and the hand has lifted, another sheet arr
   wait(1500ms)
   expect tab.is_visible("Sheet no. 1 is flat. Here's another.")
   expect counts(tab) == [160, 0, 0] and subtitle(tab) == ["Sheet no. 2", "160 popped in all"]
+}
+
+test "a sheet that came by itself isn't lost to a request that was meant for the flat one" {
+  set_time_limit(2m)
+  tab = open_and_flatten()
+  tab.set_reduced_motion(each(false, true))
+  tab.pointer_up()
+  expect becomes_true(2s, () => subtitle(tab)[0] == "Sheet no. 2")
+  wait(500ms)
+  tab.press("n")
+  expect subtitle(tab)[0] == "Sheet no. 2"
+  wait(300ms)
+  tab.press("n")
+  expect subtitle(tab)[0] == "Sheet no. 3"
 }
 
 test "after the news of a flat sheet is dismissed with the mouse, Space presses the next" {
