@@ -13,11 +13,6 @@ shades the plastic and makes the pops itself.
     stet prove          # proves the claims
     stet release        # writes the site to site/dist
 
-## Questions for the owner
-
-- **Should a double click on New sheet bring one sheet under reduced motion?** It brings two, since
-  a request is only ignored while a sheet is sliding in. A pause as long as the slide would stop that.
-
 ## How to play
 
 | Tool | Key | What to do |
@@ -33,7 +28,9 @@ any button gives the focus to the sheet, and so does closing the help, unless ke
 - The **gauge** shows the top and the seam that are nearest their limits. Whichever fills first
   gives way, unless it has to wait its turn in a cascade.
 - The **lamp** (L) shows thin film, thick film and weak seams.
-- A **new sheet** comes when you ask (N), or when the last pocket is flat and you've let go.
+- A **new sheet** comes when you ask (N), or when the last pocket is flat and you've let go. For 0.7
+  seconds after it comes, and for as long as it's sliding in, a request for another is ignored.
+  Under reduced motion it appears at once, and can be pressed at once.
 - A sheet's number is the seed of its strengths, and is in the address, as in `/?sheet=42`. A reload
   gives the same sheet, whole again. Only the running total and the sound setting (S) are saved.
 

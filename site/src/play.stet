@@ -92,7 +92,9 @@ task release_on_leaving {
 
 // A second request while a sheet is still arriving would throw that one away unseen.
 pub fn next_sheet() {
-  if @feeding is not none { return }
+  // A slide outlasts the pause only if the frames are slow.
+  if pause_requests.running or @feeding is not none { return }
+  pause_requests()
   if not Window.matches_media("(prefers-reduced-motion: reduce)") {
     @feeding = Feed { used: @bench }
   }
@@ -100,6 +102,12 @@ pub fn next_sheet() {
   @bench = @bench.with_next_sheet()
   @recent_puffs = []
   @revision += 1
+}
+
+action pause_requests() {
+  restart if running
+
+  await sleep(700ms)
 }
 
 pub fn advance(seconds: F64, camera: Camera) {

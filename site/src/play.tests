@@ -67,6 +67,7 @@ test "a sheet doesn't slide for someone who has asked for less motion" {
   tab.click("New sheet")
   wait(350ms)
   expect color_at(tab, Vector {}).a > 0
+  wait(400ms)
   tab.set_reduced_motion(false)
   tab.click("New sheet")
   wait(350ms)
