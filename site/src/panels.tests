@@ -1,6 +1,7 @@
 import test_tabs { BrowserTab, css, wait }
 import ./grid { centers }
-import ./helpers { color_at, is_amber, open_sheet, point_at, press }
+import ./helpers { color_at, counts, is_amber, open_sheet, point_at, press }
+import ./vector { Vector }
 
 with test_tabs
 
@@ -46,4 +47,57 @@ test "the lamp shows thin films, thick films and weak seams, until it's turned o
   wait(100ms)
   expect color_at(tab, centers[18]).r < 200 and not is_amber(color_at(tab, weak_seam))
   expect tab.is_visible("Press a pocket, and hold it until it gives.")
+}
+
+const twist_tighter = "Take hold anywhere, and drag to twist it tighter."
+const try_a_fingertip = "That's as tight as it goes. Try a fingertip on the rest."
+
+fn advice(tab: BrowserTab) -> Text { tab.texts(css(".advice")).join("") }
+
+// Opens sheet 42 on a small phone, and leaves the rope held after a drag of this many pitches.
+fn open_and_wring(drag: F64) -> BrowserTab {
+  tab = open_sheet(42)
+  tab.resize(320, 568)
+  wait(100ms)
+  tab.click("Wring")
+  point_at(tab, Vector { x: -4.0 })
+  tab.pointer_down()
+  point_at(tab, Vector { x: drag - 4.0 })
+  tab
+}
+
+test "a rope that can pop no more says so, until another tool is chosen" {
+  set_time_limit(2m)
+  tab = open_and_wring(8.0)
+  stage = tab.bounding_box(css("#sheet"))
+  wait(2s)
+  expect advice(tab) == twist_tighter
+  wait(6s)
+  expect counts(tab) == [5, 0, 155] and advice(tab) == try_a_fingertip
+
+  // If the longer advice took a second line, the sheet would shift under the player's hand.
+  expect tab.bounding_box(css("#sheet")) == stage
+  tab.pointer_up()
+  wait(2s)
+  expect advice(tab) == try_a_fingertip
+
+  tab.press("l")
+  expect tab.has_text(css(".advice"), "Weak seam") and not tab.has_text(css(".advice"), "tight")
+  tab.press("l")
+  expect advice(tab) == try_a_fingertip
+
+  tab.click("Fingertip")
+  tab.click("Wring")
+  expect advice(tab) == twist_tighter
+}
+
+test "a rope that could be tighter keeps its advice, however long it's held" {
+  set_time_limit(2m)
+  tab = open_and_wring(3.5)
+  for _ in 0..32 {
+    wait(250ms)
+    expect advice(tab) == twist_tighter
+  }
+
+  expect counts(tab)[2] > 10
 }
