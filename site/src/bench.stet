@@ -111,6 +111,8 @@ pub fn Bench.is_used_up(self) -> Bool {
   @is_still() and @sheet.chambers.tally().popped == grid.size
 }
 
+pub fn Bench.advice(self) -> Str { @tool.advice }
+
 // Lets time pass, and returns what gave way, in order.
 pub fn Bench.advance(edit self, seconds: F64) -> List<Break> {
   claim @reported == old @reported + result.flat_map(broken => broken.flattened)

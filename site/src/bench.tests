@@ -375,3 +375,65 @@ test "whatever two hands do, the pops add up to the count, and the sheet comes t
     }
   }
 }
+
+table Drag    | pitches: F64 {
+  loose       | 3.5
+  nearly_full | 6.5
+  full        | 8.0
+}
+
+type RopeGesture = choose(Tool) | hold(Hand, Drag) | drag(Hand, Drag) | release(Hand)
+type Quarters = Int where 0 <= it <= 6
+
+// `stalls` says of each tick whether the rope was at its tightest and nothing gave way.
+fn right_advice(bench: Bench, stalls: [Bool]) -> Str {
+  was_stalled = any end in 200..=stalls.size {
+    every tick in end - 200..end { stalls[tick] }
+  }
+
+  if was_stalled and popped(bench) < grid.size {
+    return "That's as tight as it goes. Try a fingertip on the rest."
+  }
+
+  bench.tool.advice
+}
+
+// Each of these ropes is nearly at its tightest when the gestures begin. Once it's there, nothing
+// more gives way on sheet 42, something does on sheet 21, and sheet 57 goes flat.
+test "whatever two hands do, the advice changes just when the rope has stalled for a second" (
+  gestures: [(Quarters, RopeGesture); 5],
+) {
+  set_time_limit(2m)
+  var bench = Bench(each(42, 21, 57)), stalls = List<Bool>()
+  bench.choose(:wring)
+  bench.hold(1, Vector {})
+  bench.move(1, Vector { x: 8.0 })
+  while bench.wring.twist < 0.99 { _ = bench.tick() }
+
+  for (quarters, gesture) in gestures {
+    for _ in 0..50 * quarters {
+      broken = bench.tick()
+      stalls.push(bench.wring.twist == 1.0 and broken is none)
+      expect bench.advice() == right_advice(bench, stalls)
+    }
+
+    match gesture {
+      :choose(tool) => {
+        if tool != bench.tool { stalls.clear() }
+        bench.choose(tool)
+      }
+      :hold(hand, drag) => {
+        // A hand that lands beside another doesn't take the rope.
+        if bench.grips.all(grip => grip.id == hand) { stalls.clear() }
+        bench.hold(hand, Vector {})
+        bench.move(hand, Vector { x: drag.pitches })
+      }
+      :drag(hand, drag) => bench.move(hand, Vector { x: drag.pitches })
+      :release(hand) => bench.release(hand)
+    }
+
+    expect bench.advice() == right_advice(bench, stalls)
+  }
+
+  expect bench.with_next_sheet().advice() == bench.tool.advice
+}

@@ -90,7 +90,7 @@ pub view Advice() {
       <span class="films">"Thin film" <i></i> "Thick film"</span>
       <span class="stitches"><i></i> "Weak seam"</span>
     } else {
-      {play.bench.tool.advice}
+      {play.bench.advice()}
     }
   </p>
 }
