@@ -27,7 +27,10 @@ any button gives the focus to the sheet, and so does closing the help, unless ke
 
 - The **gauge** shows the top and the seam that are nearest their limits. Whichever fills first
   gives way, unless it has to wait its turn in a cascade.
-- The **lamp** (L) shows thin film, thick film and weak seams.
+- The **advice** under the sheet suggests a fingertip once the rope has been at its tightest for a
+  whole second in which nothing gave way, if some pocket has air. That stays until you take hold
+  again, change tools or get a new sheet. A second hand that lands beside the first doesn't count.
+- The **lamp** (L) shows thin film, thick film and weak seams. Its legend takes the advice's line.
 - A **new sheet** comes when you ask (N), or when the last pocket is flat and you've let go. For 0.7
   seconds after it comes, and for as long as it's sliding in, a request for another is ignored.
   Under reduced motion it appears at once, and can be pressed at once.

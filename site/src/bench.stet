@@ -16,6 +16,9 @@ import ./wring { Wring }
 // Time passes in ticks of one length, so a sheet behaves alike at any frame rate.
 const tick_seconds = 0.005
 
+// A rope is spent once it has stalled for this long, which is a second.
+const ticks_until_spent = 200
+
 pub type Bench {
   pub readonly number: SheetNumber,
   pub readonly sheet: Sheet,
@@ -28,10 +31,13 @@ pub type Bench {
   pub readonly last_report: Report? = none,
   landed: Landed = Landed(grid.size),
   spare_seconds: F64 = 0.0,
+  // How many ticks in a row have had the rope at its tightest, and nothing giving way.
+  stalled_ticks: Int = 0,
   // Each pocket that has been reported as going flat, since this sheet was new.
   reported: ProofOnly<List<Int>> = proof_only([]),
 }
   claim @sheet.size() == grid.size and @loads.size == grid.size and @landed.loads.size == grid.size
+  claim @stalled_ticks == 0 or @tool == :wring
   // Over a whole play, each flat pocket has been reported once, and no other at all.
   claim every pocket: Int {
     @reported.count_of(pocket) == Int(0 <= pocket < grid.size and not @sheet.has_air(pocket))
@@ -59,12 +65,17 @@ pub fn Bench.choose(edit self, tool: Tool) {
   if tool == @tool { return }
   @tool = tool
   @pin.lean = 0.0
+  @stalled_ticks = 0
   @release_all()
 }
 
 pub fn Bench.hold(edit self, id: Int, at: Vector) {
   @release(id)
-  if @grips.is_empty() { @pin = Pin { at } }
+  if @grips.is_empty() {
+    @pin = Pin { at }
+    @stalled_ticks = 0
+  }
+
   @grips.push(Grip { id, start: at, at })
 }
 
@@ -111,7 +122,19 @@ pub fn Bench.is_used_up(self) -> Bool {
   @is_still() and @sheet.chambers.tally().popped == grid.size
 }
 
-pub fn Bench.advice(self) -> Str { @tool.advice }
+pub fn Bench.advice(self) -> Str {
+  // Nobody is sent to the fingertip from another tool than the rope, or with nothing left to pop.
+  claim result == @tool.advice
+    or (@tool == :wring and any fate in @sheet.chambers.fates { fate != :popped })
+
+  if @is_rope_spent() and @sheet.chambers.tally().popped < grid.size {
+    return "That's as tight as it goes. Try a fingertip on the rest."
+  }
+
+  @tool.advice
+}
+
+fn Bench.is_rope_spent(self) -> Bool { @stalled_ticks >= ticks_until_spent }
 
 // Lets time pass, and returns what gave way, in order.
 pub fn Bench.advance(edit self, seconds: F64) -> List<Break> {
@@ -131,7 +154,9 @@ pub fn Bench.advance(edit self, seconds: F64) -> List<Break> {
   @spare_seconds += seconds
   while @spare_seconds >= tick_seconds {
     @spare_seconds -= tick_seconds
-    if @tick() is some(broken) { breaks.push(broken) }
+    outcome = @tick()
+    @time_stall(outcome is not none)
+    if outcome is some(broken) { breaks.push(broken) }
   }
 
   breaks
@@ -223,6 +248,13 @@ fn Bench.turn_rope(edit self) {
   var push_back = 0.0
   for pocket in 0..grid.size { push_back += F64(@sheet.pressure(pocket)) }
   @wring.turn_toward(wanted, push_back, tick_seconds)
+}
+
+// A spent rope stays spent as it unwinds, so that its advice can still be read.
+fn Bench.time_stall(edit self, has_given_way: Bool) {
+  if @is_rope_spent() { return }
+  is_stalled = @tool == :wring and @wring.is_tightest() and not has_given_way
+  @stalled_ticks = if is_stalled { @stalled_ticks + 1 } else { 0 }
 }
 
 fn Bench.flat_share(self) -> F64 { F64(@sheet.chambers.tally().popped) / F64(grid.size) }

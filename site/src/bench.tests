@@ -412,8 +412,8 @@ test "whatever two hands do, the advice changes just when the rope has stalled f
 
   for (quarters, gesture) in gestures {
     for _ in 0..50 * quarters {
-      broken = bench.tick()
-      stalls.push(bench.wring.twist == 1.0 and broken is none)
+      breaks = bench.advance(tick_seconds)
+      stalls.push(bench.wring.twist == 1.0 and breaks.is_empty())
       expect bench.advice() == right_advice(bench, stalls)
     }
 

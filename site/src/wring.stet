@@ -30,6 +30,8 @@ const halving_push = 900_000.0
 // `twist` goes from 0 for a flat sheet to 1 for the tightest rope.
 pub data Wring { twist: F64 = 0.0 }
 
+pub fn Wring.is_tightest(self) -> Bool { @twist == 1.0 }
+
 pub fn wanted_by(grip: Grip) -> F64 {
   min(1.0, first_twist + grip.start.distance_to(grip.at) / full_drag)
 }
