@@ -1,4 +1,4 @@
-import test_tabs { css, open_tab, wait }
+import test_tabs { TestColor, css, open_tab, wait }
 import ./grid { centers }
 import ./helpers {
   color_at, color_at_pixel, counts, is_amber, open_sheet, point_at, press, stand_back, touch,
@@ -174,6 +174,18 @@ test "a drag wrings the sheet into a rope, which lies flat again when it's let g
   stand_back(tab)
   expect color_at(tab, top_middle).a > before.a / 3
     and color_at(tab, Vector { x: 7.9, y: 4.4 }).a > 0
+}
+
+fn is_solid_and_light(color: TestColor) -> Bool { color.a == 255 and color.r > 120 }
+
+test "the rope's dial hovers as a solid knob, and not as a dark disc" {
+  tab = open_sheet(1)
+  tab.click("Wring")
+  point_at(tab, centers[71])
+  wait(100ms)
+  for (x, y) in [(0.0, 0.0), (-0.25, 0.0), (0.0, -0.25)] {
+    expect is_solid_and_light(color_at(tab, centers[71] + Vector { x, y }))
+  }
 }
 
 test "everything fits, and the sheet gets at least half of the window" {
