@@ -3,6 +3,7 @@ import ./grid { centers }
 import ./helpers {
   color_at, color_at_pixel, counts, is_amber, open_sheet, point_at, press, stand_back, touch,
 }
+import ./tool { Tool }
 import ./vector { Vector }
 
 with test_tabs
@@ -185,6 +186,23 @@ test "the rope's dial hovers as a solid knob, and not as a dark disc" {
   wait(100ms)
   for (x, y) in [(0.0, 0.0), (-0.25, 0.0), (0.0, -0.25)] {
     expect is_solid_and_light(color_at(tab, centers[71] + Vector { x, y }))
+  }
+}
+
+test "no tool darkens the sheet under the pointer as a hole would, hovering or held" {
+  tab = open_sheet(1)
+  tab.resize(700, 500)
+  wait(100ms)
+  for tool in Tool.all {
+    tab.click(tool.label)
+    point_at(tab, centers[71])
+    wait(100ms)
+    hovering = color_at(tab, centers[71])
+    tab.pointer_down()
+    wait(50ms)
+    held = color_at(tab, centers[71])
+    tab.pointer_up()
+    expect min(hovering.r, held.r) > 120
   }
 }
 
