@@ -1,7 +1,7 @@
 import test_tabs { BrowserTab, css, role, wait }
 import ./grid { centers }
 import ./helpers {
-  button_names, color_at, counts, hold_space, is_amber, open_sheet, point_at, tab_to, touch,
+  button_names, color_at, counts, hold_space, is_amber, open_sheet, point_at, press, tab_to, touch,
 }
 
 with test_tabs
@@ -279,4 +279,51 @@ test "each key does what the help says" {
   expect tab.is_visible("How it works")
   tab.press("escape")
   expect not tab.is_visible("How it works")
+}
+
+// Opens sheet 1, and pops the eighth pocket of its fifth row.
+fn open_and_pop_one() -> BrowserTab {
+  tab = open_sheet(1)
+  tab.resize(700, 500)
+  wait(100ms)
+  press(tab, centers[71], 500ms)
+  tab
+}
+
+fn expect_same_sheet(tab: BrowserTab) {
+  wait(100ms)
+  expect tab.is_visible("Sheet no. 1") and counts(tab) == [159, 0, 1]
+}
+
+test "no key but N takes a sheet away" {
+  set_time_limit(2m)
+  tab = open_and_pop_one()
+  listed = commands.map(command => Text(command.keys))
+  others = "abcdefghijklmopqrstuvwxyz0123456789".chars.map(char => "{char}")
+    + ["enter", "escape", "backspace", "delete", "left", "right", "up", "down", "alt+n"]
+
+  for key in (listed + others).filter(key => key != "n") {
+    tab.press(key)
+    if tab.is_visible("How it works") { tab.press("escape") }
+    expect_same_sheet(tab)
+  }
+
+  tab.press("n")
+  expect tab.is_visible("Sheet no. 2")
+}
+
+test "no button but New sheet takes a sheet away" {
+  set_time_limit(2m)
+  buttons = button_names()
+  tab = open_and_pop_one()
+  for button in buttons.filter(name => name != "New sheet") {
+    for way in [Way.click, Way.enter] {
+      work(tab, button, way)
+      if tab.is_visible("How it works") { work(tab, "Back to the bubbles", way) }
+      expect_same_sheet(tab)
+    }
+  }
+
+  tab.click("New sheet")
+  expect tab.is_visible("Sheet no. 2")
 }
