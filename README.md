@@ -58,8 +58,9 @@ These are proved, for any sheet and any loads.
 | In each tick, under every tool, a pocket with air bears what the tool presses plus what has landed on it. Then the sheet gives way if it has to, and that load lands. | bench.stet |
 | A sheet never counts as still, which stops its clock, while it has a hand, a dent or a landed load on a pocket with air. | bench.stet |
 | A flat sheet counts as still once it bears no load, no hand is on it, the pin is up and the rope is unwound. | bench.stet |
+| The advice is the tool's own, unless that tool is the rope and some pocket has air. | bench.stet |
 | A sheet is only declared flat, which brings another by itself, when every pocket has popped and no hand is on it. | bench.stet, play.stet |
-| Any other new sheet comes by way of a key or an action button, and never from a frame, a task or a pointer on the stage. | app.stet |
+| Nothing else brings the next sheet but the New sheet button and the shortcut that's listed for N. No other key or button does, and no frame, task or pointer on the stage. | app.stet, keys.stet |
 
 Where the proofs stop:
 
@@ -67,8 +68,9 @@ Where the proofs stop:
   are checked at run time. So is the layout of the seams that a new sheet is given.
 - They take each tool's load as it comes, and don't say how large it is or where it falls.
 - They say what a tick does, but not how many ticks a frame runs.
-- They end at the bench, apart from the last two rules. Those don't say which key or button asks for
-  a sheet, and rely on Stet's model of a page, which is experimental.
+- They end at the bench, apart from the last two rules. Those rely on Stet's model of a page, which
+  is experimental, and on its shortcuts to tell which key was pressed. They don't stop play.stet from
+  laying out the address's sheet afresh, so tests also try each key and button on a begun sheet.
 
 The rest is only tested:
 
@@ -79,6 +81,8 @@ The rest is only tested:
   happens. Below 20 frames a second, everything slows down.
 - That a held fingertip pops a chamber of any size, and that ten at their hardest overflow no sum.
 - That a sheet comes to rest once it's let go, and that a flat one is then replaced.
+- Just when the rope's advice comes and goes, against a history of the ticks, on generated gestures.
+- The pause after a new sheet, and who has Space after each button is worked by pointer or by key.
 - What the page shows and does: the counts, the gauge, the drawing, the pointer, touch, the keys and
   the saved total. Tests read pixels back from the canvas, and check which sounds are asked for.
   Nobody has listened to the sounds.

@@ -10,11 +10,12 @@ import ./stage { Stage }
 
 with Speaker = BrowserSpeaker {}
 
-// Unless it's flat, a sheet is only replaced by a key or one of the action buttons, and never by a
-// frame, a task or a pointer on the stage.
+// Unless it's flat, a sheet is only replaced by N or by the New sheet button. `keys.pressed` has
+// the claim that says which key.
 claim never uses bench.Bench.new except [play.first_bench, bench.Bench.with_next_sheet]
 claim never uses bench.Bench.with_next_sheet except [play.next_sheet]
-claim never uses play.next_sheet except [play.finish_sheet, keys.pressed, panels.Actions]
+claim never uses play.next_sheet except [play.finish_sheet, keys.pressed, panels.NewSheetButton]
+claim never uses play.finish_sheet except [play.advance]
 
 view Page() {
   // The focus moves on mouseup, before a click can open the help, so the help gives it back there.

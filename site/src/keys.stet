@@ -17,6 +17,8 @@ pub const commands: List<Command<Shortcut>> = [
   Command { id: :help, label: "Help", keys: "?" },
 ]
 
+claim every command in commands { (command.id == :next_sheet) == (command.keys == "n") }
+
 pub var is_help_open = false
 var listener = shortcuts.Listener()
 
@@ -28,6 +30,10 @@ pub fn show_help(is_shown: Bool) {
 }
 
 pub fn pressed(event: KeyEvent) {
+  claim before play.next_sheet() {
+    last shortcuts.Listener.press<Shortcut>(_, event, commands) returned some(:next_sheet)
+  }
+
   // Space belongs to whatever has the focus, and to the sheet if nothing has.
   if event.key == " " and event.target_is_self { return stage.space_pressed(event) }
 

@@ -74,10 +74,15 @@ pub view Actions() {
       on.click={play.toggle_sound()}
     />
     <IconButton name="Help" icon={icons.circle_question_mark} on.click={keys.show_help(true)}/>
-    <button aria-label="New sheet" on.click={play.next_sheet()}>
-      <Icon name={icons.scissors}/><span>"New sheet"</span>
-    </button>
+    <NewSheetButton/>
   </div>
+}
+
+// This is the only view that may ask for a sheet, so put no other control in it.
+view NewSheetButton() {
+  <button aria-label="New sheet" on.click={play.next_sheet()}>
+    <Icon name={icons.scissors}/><span>"New sheet"</span>
+  </button>
 }
 
 view IconButton(name: Str, icon: icons.Drawing, ...button) {

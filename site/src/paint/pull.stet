@@ -53,8 +53,8 @@ fn trace_arrows(pen: CanvasRenderingContext2D) {
   }
 }
 
-// A ridged knob, in the colors of the pin, with a bar across it to pinch. Its light stays at the top
-// left as it turns.
+// A ridged knob, in the colors of the pin, with a bar across it to pinch. Its light stays at the
+// top left as it turns.
 fn draw_knob(pen: CanvasRenderingContext2D, angle: F64) {
   pen.fill_style = "rgb(0 14 18 / 0.35)"
   pen.begin_path()
