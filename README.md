@@ -29,13 +29,48 @@ any button gives the focus to the sheet, and so does closing the help, unless ke
   gives way, unless it has to wait its turn in a cascade.
 - The **advice** under the sheet suggests a fingertip once the rope has been at its tightest for a
   whole second in which nothing gave way, if some pocket has air. That stays until you take hold
-  again, change tools or get a new sheet. A second hand that lands beside the first doesn't count.
-- The **lamp** (L) shows thin film, thick film and weak seams. Its legend takes the advice's line.
+  again, or change tools, sheets or rolls. A second hand that lands beside the first doesn't count.
+- The **lamp** (L) shows weak seams, and which film is thin or thick for the roll in play. Its legend
+  takes the advice's line.
 - A **new sheet** comes when you ask (N), or when the last pocket is flat and you've let go. For 0.7
   seconds after it comes, and for as long as it's sliding in, a request for another is ignored.
   Under reduced motion it appears at once, and can be pressed at once.
-- A sheet's number is the seed of its strengths, and is in the address, as in `/?sheet=42`. A reload
-  gives the same sheet, whole again. Only the running total and the sound setting (S) are saved.
+- There's one **running total** for all the rolls. It's saved, and so is the sound setting (S).
+
+## The rolls
+
+Pick one by its button, or by R, which goes Fine, Regular, Jumbo and round again.
+
+| Roll | Pockets | Each one's width | Films | Its pop |
+|-|-|-|-|-|
+| Fine | 24 by 15 | two thirds | 70 to 130 kPa | a light tick |
+| Regular | 16 by 10 | one | 100 to 190 kPa | a crack |
+| Jumbo | 8 by 5 | two | 140 to 260 kPa | a deep bang |
+
+A roll and a number always give the same sheet. Its seams scale with its films, and a few are weak.
+The tools keep their size on the screen, and an arrow moves the aim by one pocket. A fingertip that's
+held anywhere on a pocket pops it in the end. The tightest wring, or three slow lanes of the pin, pop
+at least three quarters of a typical sheet.
+
+## Keeping your place
+
+- Each roll has one sheet on the go, with its own number. A roll that you've never used starts at
+  the number of the sheet in play. A new sheet replaces only its own roll's.
+- Changing rolls lets go of the sheet and puts it aside, at any moment, even during a slide. It
+  starts no pause, and leaves the tool, the lamp and the sound alone. The roll in play does nothing.
+- A sheet comes back as you left it, but at rest, and adds nothing to the total. If it's all flat,
+  it's replaced as usual.
+- A sheet is saved as soon as anything gives way, so all three outlast a reload or a closed tab. If
+  what's saved is damaged, or no sheet could have got that way, that sheet starts whole. If nothing
+  can be saved, the rolls keep their sheets until you leave.
+- **With two tabs, the last to change a roll's sheet wins.**
+
+| Address | What it opens |
+|-|-|
+| `/?sheet=42&roll=jumbo` | Jumbo sheet 42, as you left it if it's the one that's kept. Otherwise it's whole, and takes the kept one's place. |
+| `/?sheet=42` | The same for Regular, which an unknown roll means too. |
+| `/?roll=jumbo` | With no good number, that roll's kept sheet, or any if it has none. |
+| `/` | The roll that you used last, or Regular on a first visit. |
 
 ## The rules
 
