@@ -437,3 +437,27 @@ test "whatever two hands do, the advice changes just when the rope has stalled f
 
   expect bench.with_next_sheet().advice() == bench.tool.advice
 }
+
+// These figures were taken when there was only one roll. They sum up what gave way, in what order,
+// in which tick and under what load.
+test "the same presses on a Regular sheet pop the same pockets as they always have" {
+  var digests = List<(Int, Int)>()
+  for tool in Tool.all {
+    var digest = 0, count = 0
+    for number in [1, 42, 999_999] {
+      var bench = Bench(number)
+      bench.choose(tool)
+      bench.hold(1, Vector { x: -6.3, y: -1.1 })
+      for tick in 0..800 {
+        bench.move(1, Vector { x: -6.3 + 0.016 * F64(tick), y: -1.1 + 0.003 * F64(tick) })
+        broken = bench.tick() else continue
+        count += broken.flattened.size
+        digest = (31 * digest + tick + 1000 * broken.pocket + broken.load) % 1_000_000_007
+      }
+    }
+
+    digests.push((count, digest))
+  }
+
+  expect digests == [(95, 276_857_967), (228, 968_029_472), (417, 75_006_952)]
+}
