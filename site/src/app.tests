@@ -1,7 +1,7 @@
 import test_tabs { TestColor, css, open_tab, wait }
-import ./grid { centers }
 import ./helpers {
-  color_at, color_at_pixel, counts, is_amber, open_sheet, point_at, press, stand_back, touch,
+  centers, color_at, color_at_pixel, counts, is_amber, open_sheet, point_at, press, stand_back,
+  touch,
 }
 import ./tool { Tool }
 import ./vector { Vector }

@@ -2,12 +2,11 @@
 import ./air { Pascals }
 import ./chambers { Chambers }
 import ./finger
-import ./grid
 import ./grip { Grip }
 import ./landing { Landed }
 import ./pin { Pin }
 import ./report { Report }
-import ./roll { SheetNumber }
+import ./roll { Roll, SheetNumber }
 import ./sheet { Break, Sheet }
 import ./tool { Tool }
 import ./vector { Vector }
@@ -20,6 +19,7 @@ const tick_seconds = 0.005
 const ticks_until_spent = 200
 
 pub type Bench {
+  pub readonly roll: Roll,
   pub readonly number: SheetNumber,
   pub readonly sheet: Sheet,
   pub readonly tool: Tool = :finger,
@@ -27,37 +27,42 @@ pub type Bench {
   pub readonly pin: Pin = Pin {},
   pub readonly wring: Wring = Wring {},
   // The load on each pocket in the last tick, from tools and from neighbors.
-  pub readonly loads: List<Pascals> = List.filled(grid.size, 0),
+  pub readonly loads: List<Pascals>,
   pub readonly last_report: Report? = none,
-  landed: Landed = Landed(grid.size),
+  landed: Landed,
   spare_seconds: F64 = 0.0,
   // How many ticks in a row have had the rope at its tightest, and nothing giving way.
   stalled_ticks: Int = 0,
   // Each pocket that has been reported as going flat, since this sheet was new.
   reported: ProofOnly<List<Int>> = proof_only([]),
 }
-  claim @sheet.size() == grid.size and @loads.size == grid.size and @landed.loads.size == grid.size
+  claim @sheet.size() == @roll.size()
+  claim @loads.size == @sheet.size() and @landed.loads.size == @sheet.size()
   claim @stalled_ticks == 0 or @tool == :wring
   // Over a whole play, each flat pocket has been reported once, and no other at all.
   claim every pocket: Int {
-    @reported.count_of(pocket) == Int(0 <= pocket < grid.size and not @sheet.has_air(pocket))
+    @reported.count_of(pocket) == Int(0 <= pocket < @sheet.size() and not @sheet.has_air(pocket))
   }
-  claim every method { @number == old @number and @sheet.has_only_worn(old @sheet) }
+  claim every method {
+    @roll == old @roll and @number == old @number and @sheet.has_only_worn(old @sheet)
+  }
   // Only the passing of time changes the sheet, so no pop goes unreported.
   claim every method except [advance, tick] {
     identical(@sheet, old @sheet) and identical(@landed, old @landed) and @reported == old @reported
   }
 
-pub fn Bench.new(number: SheetNumber) -> Bench {
-  claim result.number == number and result.sheet.is_new()
+pub fn Bench.new(roll: Roll, number: SheetNumber) -> Bench {
+  claim result.roll == roll and result.number == number and result.sheet.is_new()
 
-  Bench { number, sheet: roll.tear_off(number) }
+  sheet = roll.tear_off(number)
+  Bench { roll, number, sheet, loads: List.filled(roll.size(), 0), landed: Landed(roll.size()) }
 }
 
 pub fn Bench.with_next_sheet(self) -> Bench {
   claim result.number != @number and result.sheet.is_new() and result.tool == @tool
+  claim result.roll == @roll
 
-  Bench { ..Bench(roll.after(@number)), tool: @tool }
+  Bench { ..Bench(@roll, roll.after(@number)), tool: @tool }
 }
 
 // Changing tools lets go of the old one.
@@ -93,20 +98,23 @@ pub fn Bench.release_all(edit self) { @grips.clear() }
 pub fn Bench.is_still(self) -> Bool {
   // The page stops the clock for a still sheet, so that mustn't freeze a hand, a dent or a load.
   claim if result {
-    @grips.is_empty() and every pocket in 0..grid.size {
+    @grips.is_empty() and every pocket in 0..@sheet.size() {
       if @sheet.has_air(pocket) { @sheet.pressure(pocket) == 0 and @landed.loads[pocket] == 0 }
     }
   }
 
   // A flat sheet waits for this before it's replaced, so only a hand or a tool may keep it waiting.
   spec is_put_down = @grips.is_empty() and @pin.lean == 0.0 and @wring.twist == 0.0
-  spec is_flat = every pocket in 0..grid.size { not @sheet.has_air(pocket) and @loads[pocket] == 0 }
+  spec is_flat = every pocket in 0..@sheet.size() {
+    not @sheet.has_air(pocket) and @loads[pocket] == 0
+  }
+
   claim if is_flat { result == is_put_down }
 
   @grips.is_empty()
     and @pin.lean == 0.0
     and @wring.twist == 0.0
-    and every pocket in 0..grid.size { @is_at_rest(pocket) }
+    and every pocket in 0..@sheet.size() { @is_at_rest(pocket) }
 }
 
 // A load that landed in the last tick isn't felt until the next.
@@ -119,7 +127,7 @@ fn Bench.is_at_rest(self, pocket: Int) -> Bool {
 pub fn Bench.is_used_up(self) -> Bool {
   claim result == (@is_still() and every fate in @sheet.chambers.fates { fate == :popped })
 
-  @is_still() and @sheet.chambers.tally().popped == grid.size
+  @is_still() and @sheet.chambers.tally().popped == @sheet.size()
 }
 
 pub fn Bench.advice(self) -> Str {
@@ -127,7 +135,7 @@ pub fn Bench.advice(self) -> Str {
   claim result == @tool.advice
     or (@tool == :wring and any fate in @sheet.chambers.fates { fate != :popped })
 
-  if @is_rope_spent() and @sheet.chambers.tally().popped < grid.size {
+  if @is_rope_spent() and @sheet.chambers.tally().popped < @sheet.size() {
     return "That's as tight as it goes. Try a fingertip on the rest."
   }
 
@@ -173,7 +181,7 @@ fn Bench.tick(edit self) -> Break? {
 
   // Under every tool, a pocket with air bears what the tool presses and what has landed on it.
   spec lingering = (old @landed.loads).map(load => landing.faded(load))
-  claim every pocket in 0..grid.size {
+  claim every pocket in 0..@sheet.size() {
     if old @sheet.has_air(pocket) {
       pressed = @pressed_on(pocket, old @sheet.chambers, (old self).flat_share())
       @loads[pocket] == pressed + lingering[pocket]
@@ -198,7 +206,7 @@ fn Bench.tick(edit self) -> Break? {
   @turn_rope()
   @landed.fade()
   flat_share = @flat_share()
-  @loads = List.filled_by(grid.size, pocket => @load_on(pocket, flat_share))
+  @loads = List.filled_by(@sheet.size(), pocket => @load_on(pocket, flat_share))
   @sheet.bear(@loads)
   spots = @sheet.weak_spots()
   broken = try @sheet.give_way()
@@ -236,7 +244,7 @@ fn Bench.grip_on(self, tool: Tool) -> Grip? {
 fn Bench.move_pin(edit self) {
   grip = @grip_on(:pin) else return @pin.lift(tick_seconds)
   var push_back = 0.0
-  for pocket, place in grid.centers {
+  for pocket, place in @roll.grid.centers {
     push_back += @pin.contact(place) * F64(@sheet.pressure(pocket))
   }
 
@@ -246,7 +254,7 @@ fn Bench.move_pin(edit self) {
 fn Bench.turn_rope(edit self) {
   wanted = @grip_on(:wring).map(grip => wring.wanted_by(grip)) else 0.0
   var push_back = 0.0
-  for pocket in 0..grid.size { push_back += F64(@sheet.pressure(pocket)) }
+  for pocket in 0..@sheet.size() { push_back += F64(@sheet.pressure(pocket)) }
   @wring.turn_toward(wanted, push_back, tick_seconds)
 }
 
@@ -257,7 +265,7 @@ fn Bench.time_stall(edit self, has_given_way: Bool) {
   @stalled_ticks = if is_stalled { @stalled_ticks + 1 } else { 0 }
 }
 
-fn Bench.flat_share(self) -> F64 { F64(@sheet.chambers.tally().popped) / F64(grid.size) }
+fn Bench.flat_share(self) -> F64 { F64(@sheet.chambers.tally().popped) / F64(@sheet.size()) }
 
 fn Bench.load_on(self, pocket: Int, flat_share: F64) -> Pascals {
   // The table takes whatever presses on a flat pocket.
@@ -266,7 +274,7 @@ fn Bench.load_on(self, pocket: Int, flat_share: F64) -> Pascals {
 }
 
 fn Bench.pressed_on(self, pocket: Int, chambers: Chambers, flat_share: F64) -> Pascals {
-  place = grid.centers[pocket]
+  place = @roll.grid.centers[pocket]
   pressed = match @tool {
     :finger => @grips.sum(grip => finger.load_at(grip, place, chambers.sharers(pocket)))
     :pin => @pin.load_at(place)

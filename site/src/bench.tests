@@ -1,12 +1,16 @@
 import ./sheet { Seam }
 import ./strain { Limit }
 
+// Most of these tests are on the Regular roll.
+const grid = Roll.regular.grid
 const middle = grid.pocket_at(7, 4)
+
+fn with_sheet(take sheet: Sheet) -> Bench { Bench { ..Bench(:regular, 1), sheet } }
 
 fn popped(bench: Bench) -> Int { bench.sheet.chambers.tally().popped }
 
 test "a held fingertip pops the pocket under it, but a quick tap only dents it" {
-  var bench = Bench(1)
+  var bench = Bench(:regular, 1)
   bench.hold(1, grid.centers[middle])
   expect bench.advance(0.1).is_empty() and bench.sheet.squeeze(middle) > 200
   bench.release(1)
@@ -17,17 +21,17 @@ test "a held fingertip pops the pocket under it, but a quick tap only dents it" 
 }
 
 test "when a pocket bursts, its six neighbors take the load although the finger has gone" {
-  var bench = Bench(1)
+  var bench = Bench(:regular, 1)
   bench.hold(1, grid.centers[middle])
   while bench.advance(tick_seconds).is_empty() {}
   bench.release(1)
   _ = bench.advance(tick_seconds)
-  loaded = List.filled_by(grid.size, pocket => pocket).filter(pocket => bench.loads[pocket] > 0)
+  loaded = List.filled_by(grid.size(), pocket => pocket).filter(pocket => bench.loads[pocket] > 0)
   expect loaded == [54, 55, 70, 72, 86, 87]
 }
 
 test "under every tool, a burst pocket's load is added to what the tool presses on its neighbors" {
-  var bench = Bench(1)
+  var bench = Bench(:regular, 1)
   bench.choose(each(Tool.finger, Tool.pin, Tool.wring))
   bench.hold(1, grid.centers[middle])
   if bench.tool == :wring { bench.move(1, grid.centers[0]) }
@@ -37,10 +41,10 @@ test "under every tool, a burst pocket's load is added to what the tool presses 
 
   after_burst = copy bench.sheet
   var spared = copy bench
-  spared.landed = Landed(grid.size)
+  spared.landed = Landed(grid.size())
   _ = bench.tick()
   _ = spared.tick()
-  extra = List.filled_by(grid.size, pocket => bench.loads[pocket] - spared.loads[pocket])
+  extra = List.filled_by(grid.size(), pocket => bench.loads[pocket] - spared.loads[pocket])
   for pocket, at in grid.centers {
     is_beside = burst.flattened.any(flat => grid.centers[flat].distance_to(at) < 1.01)
     expect (extra[pocket] > 0) == (is_beside and after_burst.has_air(pocket))
@@ -51,7 +55,7 @@ test "under every tool, a burst pocket's load is added to what the tool presses 
 }
 
 test "two fingers press at once, and one can lift while the other stays" {
-  var bench = Bench(1)
+  var bench = Bench(:regular, 1)
   bench.hold(1, grid.centers[0])
   bench.hold(2, grid.centers[middle])
   _ = bench.advance(0.1)
@@ -61,7 +65,7 @@ test "two fingers press at once, and one can lift while the other stays" {
 }
 
 test "two fingers on one pocket press twice as hard as one" {
-  var bench = Bench(1)
+  var bench = Bench(:regular, 1)
   bench.hold(1, grid.centers[middle])
   bench.hold(2, grid.centers[middle])
   _ = bench.tick()
@@ -76,7 +80,7 @@ test "a fingertip presses a whole pocket no harder after a minute than after two
 }
 
 test "choosing the tool that's in hand doesn't let go of it" {
-  var bench = Bench(1)
+  var bench = Bench(:regular, 1)
   bench.hold(1, grid.centers[middle])
   bench.choose(:finger)
   _ = bench.advance(0.45)
@@ -84,7 +88,7 @@ test "choosing the tool that's in hand doesn't let go of it" {
 }
 
 test "the frame rate doesn't change what happens" {
-  var slow = Bench(5), fast = Bench(5)
+  var slow = Bench(:regular, 5), fast = Bench(:regular, 5)
   slow.hold(1, Vector { x: 0.1, y: 0.2 })
   fast.hold(1, Vector { x: 0.1, y: 0.2 })
   for _ in 0..32 { _ = slow.advance(1.0 / 16.0 + 0.0001) }
@@ -94,7 +98,7 @@ test "the frame rate doesn't change what happens" {
 
 test "a fingertip alone can finish a sheet, and pops each pocket once" {
   for number in 1..=5 {
-    var bench = Bench(number), flattened = List<Int>()
+    var bench = Bench(:regular, number), flattened = List<Int>()
     for pocket, at in grid.centers {
       bench.hold(1, at)
       while bench.sheet.has_air(pocket) and bench.grips[0].seconds < 3.0 {
@@ -102,13 +106,13 @@ test "a fingertip alone can finish a sheet, and pops each pocket once" {
       }
     }
 
-    expect flattened.sorted() == List.filled_by(grid.size, pocket => pocket)
+    expect flattened.sorted() == List.filled_by(grid.size(), pocket => pocket)
   }
 }
 
 // On sheet 105143, weak seams run between these nine pockets.
 test "a fingertip pops nine pockets that it has joined" {
-  var bench = Bench(105_143)
+  var bench = Bench(:regular, 105_143)
   for pocket in [47, 27, 44, 30, 28] {
     bench.hold(1, grid.centers[pocket])
     while bench.sheet.chambers.fates[pocket] == :whole { _ = bench.advance(0.05) }
@@ -126,15 +130,15 @@ test "a fingertip pops nine pockets that it has joined" {
   expect not bench.sheet.has_air(46)
 }
 
-type Pocket = Int where 0 <= it < grid.size
+type Pocket = Int where 0 <= it < 160
 
 // A sheet of the roll's thickest film, whose pockets from `first` to `last` share their air.
 fn sheet_with_chamber(first: Pocket, last: Pocket) -> Sheet {
-  seams = List.filled_by(grid.size - 1, a => {
+  seams = List.filled_by(grid.size() - 1, a => {
     Seam { a, b: a + 1, strength: if first <= a < last { 1 } else { 400_000 } }
   })
 
-  var sheet = Sheet(List.filled(grid.size, 190_000), seams)
+  var sheet = Sheet(List.filled(grid.size(), 190_000), seams)
   while sheet.chambers.of[first] != sheet.chambers.of[last] {
     joined = sheet.chambers.of[first]
     loads: List<Pascals> = sheet.chambers.of.map(of => if of == joined { 10_000 } else { 0 })
@@ -149,7 +153,7 @@ test "a fingertip that's held on any pocket pops it, however many share its air"
   pockets: [Pocket; 3],
 ) {
   [first, pressed, last] = pockets.sorted() else panic("there are three")
-  var bench = Bench { number: 1, sheet: sheet_with_chamber(first, last) }
+  var bench = with_sheet(sheet_with_chamber(first, last))
   bench.hold(1, grid.centers[pressed])
 
   // A lone pocket takes 0.4 seconds, and each that's joined to it may add as much.
@@ -160,7 +164,7 @@ test "a fingertip that's held on any pocket pops it, however many share its air"
 
 // The sums of loads aren't proved to fit, and these are the largest that two hands can make.
 test "ten fingers at their hardest burst the largest chamber, and its load pops the last pocket" {
-  var bench = Bench { number: 1, sheet: sheet_with_chamber(0, grid.size - 2) }
+  var bench = with_sheet(sheet_with_chamber(0, grid.size() - 2))
   for id in 1..=10 { bench.hold(id, grid.centers[middle]) }
   for edit grip in bench.grips { grip.seconds = 86_400.0 }
   expect bench.advance(1.0).map(broken => broken.flattened.size) == [159, 1]
@@ -170,7 +174,7 @@ test "ten fingers at their hardest burst the largest chamber, and its load pops 
 
 // Drives the pin along the middle of sheet 1 from left to right, with a hand that takes this long.
 fn rolled(seconds: F64) -> Bench {
-  var bench = Bench(1)
+  var bench = Bench(:regular, 1)
   bench.choose(:pin)
   bench.hold(1, Vector { x: -9.0 })
   for step in 1..=100 {
@@ -197,7 +201,7 @@ test "the pin flattens the lane under it, however quickly the hand goes" {
 test "whole pockets hold the pin back, where the bare table doesn't" {
   var distances = List<F64>()
   for y in [0.0, 20.0] {
-    var bench = Bench(1)
+    var bench = Bench(:regular, 1)
     bench.choose(:pin)
     bench.hold(1, Vector { x: -7.0, y })
     bench.move(1, Vector { x: 9.0, y })
@@ -209,7 +213,7 @@ test "whole pockets hold the pin back, where the bare table doesn't" {
 }
 
 fn wrung(drag: F64, seconds: F64) -> Bench {
-  var bench = Bench(1)
+  var bench = Bench(:regular, 1)
   bench.choose(:wring)
   bench.hold(1, Vector { x: 1.0 })
   bench.move(1, Vector { x: 1.0, y: drag })
@@ -222,7 +226,7 @@ test "a loose twist pops nothing, and a tighter one pops more, from the middle o
   expect 10 < popped(wrung(3.5, 5.0)) < popped(wrung(5.0, 5.0)) < popped(wrung(7.0, 5.0))
 
   part_way = wrung(3.5, 5.0)
-  expect every pocket in 0..grid.size {
+  expect every pocket in 0..grid.size() {
     part_way.sheet.has_air(pocket) or grid.centers[pocket].x.abs() < 5.0
   }
 }
@@ -251,7 +255,7 @@ test "the pockets' air holds the rope back" {
 }
 
 test "a second hand doesn't steer the pin or the rope until the first has lifted" {
-  var alone = Bench(1)
+  var alone = Bench(:regular, 1)
   alone.choose(each(Tool.pin, Tool.wring))
   alone.hold(1, Vector { x: -6.0 })
   alone.move(1, Vector { x: -4.0 })
@@ -271,7 +275,7 @@ test "a second hand doesn't steer the pin or the rope until the first has lifted
 }
 
 test "a tool that's let go isn't frozen part of the way up, although it's squeezing nothing" {
-  var bench = Bench(1)
+  var bench = Bench(:regular, 1)
   bench.choose(each(Tool.pin, Tool.wring))
   bench.hold(1, Vector { x: 20.0 })
   _ = bench.advance(0.5)
@@ -282,7 +286,7 @@ test "a tool that's let go isn't frozen part of the way up, although it's squeez
 }
 
 test "nothing presses on a sheet that nobody is touching" {
-  var bench = Bench(1)
+  var bench = Bench(:regular, 1)
   bench.choose(Tool.all[each(0..3)])
   _ = bench.tick()
   expect bench.loads.sum() == 0
@@ -292,16 +296,16 @@ test "the next sheet keeps the tool, and none of the hands, twist or loads of th
   used = wrung(7.0, 1.2)
   expect used.landed.loads.sum() > 0 and used.last_report is not none
   next = used.with_next_sheet()
-  expect next.tool == :wring and next.sheet == roll.tear_off(2)
+  expect next.tool == :wring and next.sheet == Roll.regular.tear_off(2)
   expect next.is_still() and next.last_report is none
 }
 
 // Three feeble pockets are past their limits at once, so the last bursts after the hands have gone.
 // It's the only one with a neighbor.
 test "a sheet isn't still while a load that has just landed is yet to be felt" {
-  var films: List<Limit> = List.filled(grid.size, 100_000)
+  var films: List<Limit> = List.filled(grid.size(), 100_000)
   for (pocket, film) in [(0, 1_000), (40, 1_100), (80, 1_200)] { films[pocket] = film }
-  var bench = Bench { number: 1, sheet: Sheet(films, [Seam { a: 80, b: 150, strength: 300_000 }]) }
+  var bench = with_sheet(Sheet(films, [Seam { a: 80, b: 150, strength: 300_000 }]))
   for pocket in [0, 40, 80] { bench.hold(pocket, grid.centers[pocket]) }
   expect bench.tick()?.pocket == 0 and bench.tick()?.pocket == 40
   bench.release_all()
@@ -313,10 +317,8 @@ test "a sheet isn't still while a load that has just landed is yet to be felt" {
 }
 
 test "a load that has landed on a pocket that's now flat doesn't keep the sheet from being still" {
-  var bench = Bench {
-    number: 1,
-    sheet: Sheet(List.filled(grid.size, 100_000), [Seam { a: 0, b: 1, strength: 300_000 }]),
-  }
+  var bench =
+    with_sheet(Sheet(List.filled(grid.size(), 100_000), [Seam { a: 0, b: 1, strength: 300_000 }]))
 
   bench.hold(1, (grid.centers[0] + grid.centers[1]) / 2.0)
   while popped(bench) < 2 { _ = bench.tick() }
@@ -349,7 +351,7 @@ test "whatever two hands do, the pops add up to the count, and the sheet comes t
   gestures: [(Gesture, Tenths); 8],
 ) {
   set_time_limit(2m)
-  var bench = Bench(number), breaks = List<Break>()
+  var bench = Bench(:regular, number), breaks = List<Break>()
   for (gesture, tenths) in gestures {
     bench.make(gesture)
     breaks.append(bench.advance(F64(tenths) / 10.0))
@@ -391,7 +393,7 @@ fn right_advice(bench: Bench, stalls: [Bool]) -> Str {
     every tick in end - 200..end { stalls[tick] }
   }
 
-  if was_stalled and popped(bench) < grid.size {
+  if was_stalled and popped(bench) < grid.size() {
     return "That's as tight as it goes. Try a fingertip on the rest."
   }
 
@@ -404,7 +406,7 @@ test "whatever two hands do, the advice changes just when the rope has stalled f
   gestures: [(Quarters, RopeGesture); 5],
 ) {
   set_time_limit(2m)
-  var bench = Bench(each(42, 21, 57)), stalls = List<Bool>()
+  var bench = Bench(:regular, each(42, 21, 57)), stalls = List<Bool>()
   bench.choose(:wring)
   bench.hold(1, Vector {})
   bench.move(1, Vector { x: 8.0 })
@@ -445,7 +447,7 @@ test "the same presses on a Regular sheet pop the same pockets as they always ha
   for tool in Tool.all {
     var digest = 0, count = 0
     for number in [1, 42, 999_999] {
-      var bench = Bench(number)
+      var bench = Bench(:regular, number)
       bench.choose(tool)
       bench.hold(1, Vector { x: -6.3, y: -1.1 })
       for tick in 0..800 {

@@ -1,52 +1,70 @@
 // Where the pockets lie. They're in a honeycomb, numbered row by row. Lengths are in pitches, where
-// a pitch is the distance from one pocket to the next, and are measured from the sheet's middle.
+// a pitch is the distance from one Regular pocket to the next, whatever roll is in play. They're
+// measured from the sheet's middle.
 import ./vector { Vector }
 
-pub const columns = 16
-pub const rows = 10
-pub const size = columns * rows
-
+// A Regular pocket's.
 pub const pocket_radius = 0.45
-pub const row_height = 3.0.sqrt() / 2.0
+
+const row_height = 3.0.sqrt() / 2.0
 
 // The sheet's edges, which leave a rim of plain film.
 pub const half_width = 8.4
 pub const half_height = 4.55
 
-pub fn pocket_at(column: Int, row: Int) -> Int { row * columns + column }
-
-// Odd rows are half a pitch to the right.
-pub fn center(pocket: Int) -> Vector {
-  (column, row) = (pocket % columns, pocket / columns)
-  Vector {
-    x: F64(column) + F64(row % 2) / 2.0 - (F64(columns) - 0.5) / 2.0,
-    y: (F64(row) - F64(rows - 1) / 2.0) * row_height,
-  }
+// `scale` is how many times as wide as a Regular one each pocket is.
+pub type Grid {
+  pub readonly columns: Size,
+  pub readonly rows: Size,
+  pub readonly scale: F64,
+  pub readonly centers: List<Vector>,
 }
 
-pub const centers: List<Vector> = List.filled_by(size, pocket => center(pocket))
+// Odd rows are half a pocket to the right.
+pub fn Grid.new(columns: Size, rows: Size, scale: F64) -> Grid {
+  centers = List.filled_by(columns * rows, pocket => {
+    (column, row) = (pocket % columns, pocket / columns)
+    Vector {
+      x: F64(column) + F64(row % 2) / 2.0 - (F64(columns) - 0.5) / 2.0,
+      y: (F64(row) - F64(rows - 1) / 2.0) * row_height,
+    } * scale
+  })
+
+  Grid { columns, rows, scale, centers }
+}
+
+pub fn Grid.size(self) -> Size { @centers.size }
+
+pub fn Grid.pocket_radius(self) -> F64 { pocket_radius * @scale }
+
+// Jumbo pockets would touch the usual ends, so that sheet is a little longer.
+pub fn Grid.half_width(self) -> F64 {
+  if @scale > 1.0 { half_width + 0.2 } else { half_width }
+}
+
+pub fn Grid.pocket_at(self, column: Int, row: Int) -> Int { row * @columns + column }
 
 // The middle of the pocket that's next to the one nearest a place, in a direction such as (1, 0).
 // It stays put at an edge.
-pub fn step(from: Vector, direction: Vector) -> Vector {
+pub fn Grid.step(self, from: Vector, direction: Vector) -> Vector {
   var nearest = 0
-  for pocket, at in centers {
-    if at.distance_to(from) < centers[nearest].distance_to(from) { nearest = pocket }
+  for pocket, at in @centers {
+    if at.distance_to(from) < @centers[nearest].distance_to(from) { nearest = pocket }
   }
 
-  column = (F64(nearest % columns) + direction.x).to_int_clamped(0, columns - 1)
-  row = (F64(nearest / columns) + direction.y).to_int_clamped(0, rows - 1)
-  centers[pocket_at(column, row)]
+  column = (F64(nearest % @columns) + direction.x).to_int_clamped(0, @columns - 1)
+  row = (F64(nearest / @columns) + direction.y).to_int_clamped(0, @rows - 1)
+  @centers[@pocket_at(column, row)]
 }
 
 // Each two pockets that are next to each other, once.
-pub fn pairs() -> List<(Int, Int)> {
+pub fn Grid.pairs(self) -> List<(Int, Int)> {
   var found = List<(Int, Int)>()
-  for pocket in 0..size {
-    (column, row) = (pocket % columns, pocket / columns)
+  for pocket in 0..@size() {
+    (column, row) = (pocket % @columns, pocket / @columns)
     below_left = column - 1 + row % 2
     for (across, down) in [(column + 1, row), (below_left, row + 1), (below_left + 1, row + 1)] {
-      if 0 <= across < columns and down < rows { found.push((pocket, pocket_at(across, down))) }
+      if 0 <= across < @columns and down < @rows { found.push((pocket, @pocket_at(across, down))) }
     }
   }
 

@@ -1,25 +1,33 @@
-test "two pockets share a seam exactly when they're one pitch apart" {
+import ./roll { Roll }
+
+test "two pockets share a seam exactly when they're one pocket apart" (roll: Roll) {
+  centers = roll.grid.centers
   var touching = List<(Int, Int)>()
-  for a in 0..size {
-    for b in a + 1..size {
-      if centers[a].distance_to(centers[b]) < 1.01 { touching.push((a, b)) }
+  for a in 0..centers.size {
+    for b in a + 1..centers.size {
+      if centers[a].distance_to(centers[b]) < 1.01 * roll.grid.scale { touching.push((a, b)) }
     }
   }
 
-  expect pairs() == touching
+  expect roll.grid.pairs() == touching
 }
 
-test "every pocket is on the sheet, which is centered" {
-  for at in centers {
-    expect at.x.abs() + pocket_radius < half_width and at.y.abs() + pocket_radius < half_height
-  }
-
-  expect (centers[0] + centers[size - 1]).length() < 1e-9
+test "every pocket is on the sheet, which is centered, and the pockets all but fill it" (
+  roll: Roll,
+) {
+  grid = roll.grid
+  (xs, ys) = (grid.centers.map(at => at.x).sorted(), grid.centers.map(at => at.y).sorted())
+  (right, bottom) = (xs[grid.size() - 1], ys[grid.size() - 1])
+  expect (xs[0] + right).abs() < 1e-9 and (ys[0] + bottom).abs() < 1e-9
+  expect 0.15 < grid.half_width() - (right + grid.pocket_radius()) < 0.3
+  expect 0.15 < half_height - (bottom + grid.pocket_radius()) < 0.3
 }
 
-test "a step goes to the next pocket, and never off the sheet" {
-  expect step(centers[17] + Vector { x: 0.2 }, Vector { x: 1.0 }) == centers[18]
-  expect step(centers[17], Vector { y: 1.0 }) == centers[33]
-  expect step(centers[15], Vector { x: 1.0 }) == centers[15]
-  expect step(Vector { x: -50.0, y: -50.0 }, Vector { y: -1.0 }) == centers[0]
+test "a step goes to the next pocket, and never off the sheet" (roll: Roll) {
+  grid = roll.grid
+  (centers, row) = (grid.centers, grid.columns)
+  expect grid.step(centers[row + 1] + Vector { x: 0.2 }, Vector { x: 1.0 }) == centers[row + 2]
+  expect grid.step(centers[row + 1], Vector { y: 1.0 }) == centers[2 * row + 1]
+  expect grid.step(centers[row - 1], Vector { x: 1.0 }) == centers[row - 1]
+  expect grid.step(Vector { x: -50.0, y: -50.0 }, Vector { y: -1.0 }) == centers[0]
 }

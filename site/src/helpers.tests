@@ -1,6 +1,10 @@
 // Steps and readings that the page tests share.
 import test_tabs { BrowserTab, TestColor, css, open_tab, role, wait }
+import ./roll { Roll }
 import ./vector { Vector }
+
+// Most of the tests are on the Regular roll.
+pub const centers: List<Vector> = Roll.regular.grid.centers
 
 pub fn open_sheet(number: Int) -> BrowserTab {
   tab = open_tab("/?sheet={number}")

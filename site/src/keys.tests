@@ -1,7 +1,7 @@
 import test_tabs { BrowserTab, css, role, wait }
-import ./grid { centers }
 import ./helpers {
-  button_names, color_at, counts, hold_space, is_amber, open_sheet, point_at, press, tab_to, touch,
+  button_names, centers, color_at, counts, hold_space, is_amber, open_sheet, point_at, press,
+  tab_to, touch,
 }
 
 with test_tabs

@@ -1,6 +1,5 @@
 import test_tabs { BrowserTab, css, wait }
-import ./grid { centers }
-import ./helpers { color_at, counts, is_amber, open_sheet, point_at, press }
+import ./helpers { centers, color_at, counts, is_amber, open_sheet, point_at, press }
 import ./vector { Vector }
 
 with test_tabs

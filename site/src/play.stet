@@ -37,7 +37,7 @@ pub live popped_in_all = Int(@saved_total.value)
 // A link can name a sheet, as in /?sheet=42.
 fn first_bench() -> Bench {
   asked = router.query("sheet")?.to_int() else 0
-  Bench(SheetNumber.of(asked) else (1 + Random.below(9000)))
+  Bench(:regular, SheetNumber.of(asked) else (1 + Random.below(9000)))
 }
 
 task keep_address {
@@ -128,7 +128,7 @@ pub fn advance(seconds: F64, camera: Camera) {
 fn take_note_of(breaks: [Break], camera: Camera) {
   for broken in breaks {
     @recent_puffs.append(puffs.of(broken))
-    if @has_sound { Speaker.play(voices.note_for(broken, camera)) }
+    if @has_sound { Speaker.play(voices.note_for(broken, @bench.roll, camera)) }
   }
 
   popped = u32(breaks.sum(broken => broken.flattened.size))

@@ -1,6 +1,7 @@
 import test_tabs { BoundingBox, BrowserTab, becomes_true, css, wait }
-import ./grid { centers }
-import ./helpers { color_at, counts, hold_space, open_sheet, pixel_of, point_at, press, tab_to }
+import ./helpers {
+  centers, color_at, counts, hold_space, open_sheet, pixel_of, point_at, press, tab_to,
+}
 
 with test_tabs
 

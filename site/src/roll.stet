@@ -1,6 +1,6 @@
-// The endless roll that sheets are torn from. A sheet's number is the seed of all its strengths.
+// The endless rolls that sheets are torn from. A sheet's number is the seed of all its strengths.
 import random
-import ./grid
+import ./grid { Grid }
 import ./sheet { Seam, Sheet }
 import ./strain { Limit }
 
@@ -9,41 +9,57 @@ const last_number = 999_999
 pub type SheetNumber = Int where 1 <= it <= last_number
 
 // These strengths are in pascals.
-const thinnest_film = 100_000
-const thickest_film = 190_000
-
-// A weak seam overlaps the films, so either may be the first to go. A sound one outlasts any film.
-const weakest_seam = 55_000
-const strongest_weak_seam = 135_000
-const weakest_sound_seam = 240_000
-const strongest_seam = 400_000
-const weak_seam_chance = 0.05
-
-pub fn tear_off(number: SheetNumber) -> Sheet {
-  claim result.size() == grid.size and result.is_new()
-
-  var rng = random.new(number)
-  films: List<Limit> = List.filled_by(grid.size, _ => rng.between(thinnest_film, thickest_film))
-  seams = grid.pairs().map(((a, b)) => Seam { a, b, strength: seam_strength(edit rng) })
-  Sheet(films, seams)
+pub table Roll | label: Str | grid: Grid              | thinnest_film: Limit | thickest_film: Limit {
+  fine         | "Fine"     | Grid(24, 15, 2.0 / 3.0) | 70_000               | 130_000
+  regular      | "Regular"  | Grid(16, 10, 1.0)       | 100_000              | 190_000
+  jumbo        | "Jumbo"    | Grid(8, 5, 2.0)         | 140_000              | 260_000
 }
 
-fn seam_strength(edit rng: random.Rng) -> Int {
-  if rng.chance(weak_seam_chance) {
-    rng.between(weakest_seam, strongest_weak_seam)
-  } else {
-    rng.between(weakest_sound_seam, strongest_seam)
+// A weak seam overlaps the films, so either may be the first to go. A sound one outlasts any film.
+// These are percentages of the roll's thinnest film.
+const weakest_seam = 55
+const strongest_weak_seam = 135
+const weakest_sound_seam = 240
+const strongest_seam = 400
+
+const weak_seam_chance = 0.05
+
+// No Regular sheet has fewer by chance, so this changes none of them. A higher number would.
+const fewest_weak_seams = 2
+
+pub fn Roll.size(self) -> Size { @grid.size() }
+
+pub fn Roll.tear_off(self, number: SheetNumber) -> Sheet {
+  claim result.size() == @size() and result.is_new()
+
+  var rng = random.new(number)
+  films: List<Limit> = List.filled_by(@size(), _ => rng.between(@thinnest_film, @thickest_film))
+
+  // A Jumbo sheet has so few seams that chance may leave them all sound.
+  loop {
+    seams = @grid.pairs().map(((a, b)) => Seam { a, b, strength: @seam_strength(edit rng) })
+    if seams.count(seam => @is_weak(seam)) >= fewest_weak_seams { return Sheet(films, seams) }
   }
 }
 
-// From 0 for the thinnest film that the roll has, to 1 for the thickest.
-pub fn thickness(film: Limit) -> F64 {
-  F64(film - thinnest_film) / F64(thickest_film - thinnest_film)
+fn Roll.seam_strength(self, edit rng: random.Rng) -> Int {
+  if rng.chance(weak_seam_chance) {
+    rng.between(@pascals(weakest_seam), @pascals(strongest_weak_seam))
+  } else {
+    rng.between(@pascals(weakest_sound_seam), @pascals(strongest_seam))
+  }
 }
 
-pub fn is_weak(seam: Seam) -> Bool { seam.strength < weakest_sound_seam }
+fn Roll.pascals(self, percent: Int) -> Int { @thinnest_film * percent / 100 }
 
-// The roll never runs out, since the numbers start again.
+// From 0 for the thinnest film that the roll has, to 1 for the thickest.
+pub fn Roll.thickness(self, film: Limit) -> F64 {
+  F64(film - @thinnest_film) / F64(@thickest_film - @thinnest_film)
+}
+
+pub fn Roll.is_weak(self, seam: Seam) -> Bool { seam.strength < @pascals(weakest_sound_seam) }
+
+// A roll never runs out, since the numbers start again.
 pub fn after(number: SheetNumber) -> SheetNumber {
   claim result != number
 

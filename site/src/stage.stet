@@ -1,7 +1,6 @@
 // The canvas, with its frames, its pointers and the Space key.
 import browser
 import ./camera { Camera }
-import ./grid
 import ./paint/scene { Scene }
 import ./paint/sprites { Sprites }
 import ./play
@@ -15,7 +14,6 @@ const highest_pixel_ratio = 2.0
 
 // The keyboard holds the sheet as a pointer would, under an id that no pointer has.
 const keyboard = -2
-const first_aim = grid.centers[grid.pocket_at(grid.columns / 2, grid.rows / 2 - 1)]
 
 var camera = Camera { width: 1.0, height: 1.0 }
 
@@ -89,11 +87,17 @@ fn pointer_pressed(event: PointerEvent) {
   play.hold(event.id, place_of(event))
 }
 
+fn first_aim() -> Vector {
+  grid = play.bench.roll.grid
+  grid.centers[grid.pocket_at(grid.columns / 2, (grid.rows - 1) / 2)]
+}
+
 // Moves the aim by one pocket, in a direction on the screen.
 pub fn step_aim(direction: Vector) {
   // A pointer may have moved the aim since Space went down.
   held = play.bench.grips.first_where(grip => grip.id == keyboard)
-  place = grid.step(held?.at else play.aim else first_aim, @camera.turn(direction))
+  place =
+    play.bench.roll.grid.step(held?.at else play.aim else first_aim(), @camera.turn(direction))
   play.aim_at(place)
   play.move(keyboard, place)
   Window.focus("sheet")
@@ -102,7 +106,7 @@ pub fn step_aim(direction: Vector) {
 pub fn space_pressed(event: KeyEvent) {
   event.prevent_default()
   if event.repeat { return }
-  place = play.aim else first_aim
+  place = play.aim else first_aim()
   play.aim_at(place)
   play.hold(keyboard, place)
 

@@ -3,6 +3,7 @@ import math { tau }
 import random
 import ./camera { Camera }
 import ./grid
+import ./roll { Roll }
 import ./sheet { Break, Outcome }
 
 pub const sample_rate = 44_100.0
@@ -13,7 +14,7 @@ pub data Note { outcome: Outcome, variant: Int, speed: F64, volume: F64, pan: F6
 pub const variant_count = 5
 
 // A harder pocket cracks higher and louder, and joined ones make a deeper thump.
-pub fn note_for(broken: Break, camera: Camera) -> Note {
+pub fn note_for(broken: Break, roll: Roll, camera: Camera) -> Note {
   count = F64(max(1, broken.flattened.size))
   hardness = if broken.outcome() == :burst { F64(broken.load) / count / 145_000.0 } else { 1.0 }
   Note {
@@ -21,7 +22,7 @@ pub fn note_for(broken: Break, camera: Camera) -> Note {
     variant: broken.pocket % variant_count,
     speed: hardness.pow(0.7) / count.sqrt(),
     volume: min(1.0, 0.6 * hardness * count.sqrt()),
-    pan: 0.7 * camera.turn(grid.centers[broken.pocket]).x / grid.half_width,
+    pan: 0.7 * camera.turn(roll.grid.centers[broken.pocket]).x / grid.half_width,
   }
 }
 

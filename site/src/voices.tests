@@ -10,7 +10,7 @@ test "every sound can be heard, never clips, and ends in silence" {
 
 fn burst(flattened: List<Int>, load: Int) -> Note {
   broken = Break { part: :top(flattened[0]), pocket: flattened[0], flattened, load }
-  note_for(broken, Camera { width: 800.0, height: 600.0 })
+  note_for(broken, :regular, Camera { width: 800.0, height: 600.0 })
 }
 
 test "a strong pocket is higher and louder than a weak one, and a pair is deeper" {

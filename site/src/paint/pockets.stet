@@ -4,7 +4,6 @@ import math { tau }
 import ../bench { Bench }
 import ../curves { ramp }
 import ../grid
-import ../roll
 import ../rope { Pose }
 import ./shading
 import ./sprites { Sprites }
@@ -48,7 +47,7 @@ pub fn draw(
   if bench.sheet.chambers.fates[pocket] == :joined {
     tint(pen, size, "255 165 40")
   } else if is_lamp_on {
-    tint(pen, size, lamp_color(roll.thickness(bench.sheet.films[pocket])))
+    tint(pen, size, lamp_color(bench.roll.thickness(bench.sheet.films[pocket])))
   }
 
   stamp(pen, sprites.slack[variant], size, 1.0 - tautness)

@@ -1,9 +1,7 @@
 // Draws a whole sheet, flat or wrung.
 import browser
 import ../bench { Bench }
-import ../grid
 import ../puffs { Puff }
-import ../roll
 import ../rope { Pose }
 import ./escapes
 import ./film
@@ -16,8 +14,9 @@ pub data Wrap { bench: read Bench, puffs: [Puff], is_lamp_on: Bool }
 // It's painted from the table upward, so the film veils the pockets on a rope's far side.
 pub fn Wrap.draw(self, pen: CanvasRenderingContext2D, sprites: Sprites) {
   twist = @bench.wring.twist
-  poses = grid.centers.map(place => rope.pose(place + puffs.shudder(@puffs, place), twist))
-  upward = List.filled_by(grid.size, pocket => pocket).sorted_by(pocket => poses[pocket].at.z)
+  grid = @bench.roll.grid
+  poses = grid.centers.map(place => rope.pose(place + puffs.shudder(@puffs, grid, place), twist))
+  upward = List.filled_by(grid.size(), pocket => pocket).sorted_by(pocket => poses[pocket].at.z)
 
   for pocket in upward {
     if poses[pocket].facing.z < 0.0 { @draw_pocket(pen, sprites, pocket, poses[pocket]) }
@@ -32,7 +31,7 @@ pub fn Wrap.draw(self, pen: CanvasRenderingContext2D, sprites: Sprites) {
   for puff in @puffs {
     at = poses[puff.pocket].at
     pen.save()
-    pen.transform(grid.pocket_radius, 0, 0, grid.pocket_radius, at.x, at.y)
+    pen.transform(grid.pocket_radius(), 0, 0, grid.pocket_radius(), at.x, at.y)
     escapes.draw(pen, puff)
     pen.restore()
   }
@@ -58,7 +57,7 @@ fn Wrap.draw_seams(self, pen: CanvasRenderingContext2D, poses: [Pose]) {
     has_air = @bench.sheet.has_air(seam.a) or @bench.sheet.has_air(seam.b)
     if seam.is_open {
       seams.draw_channel(pen, a, b, has_air)
-    } else if @is_lamp_on and has_air and roll.is_weak(seam) {
+    } else if @is_lamp_on and has_air and @bench.roll.is_weak(seam) {
       seams.draw_weakness(pen, a, b)
     }
   }
