@@ -248,14 +248,20 @@ fn Bench.move_pin(edit self) {
     push_back += @pin.contact(place) * F64(@sheet.pressure(pocket))
   }
 
-  @pin.drive(grip.at, push_back, tick_seconds)
+  @pin.drive(grip.at, @felt(push_back), tick_seconds)
 }
 
 fn Bench.turn_rope(edit self) {
   wanted = @grip_on(:wring).map(grip => wring.wanted_by(grip)) else 0.0
   var push_back = 0.0
   for pocket in 0..@sheet.size() { push_back += F64(@sheet.pressure(pocket)) }
-  @wring.turn_toward(wanted, push_back, tick_seconds)
+  @wring.turn_toward(wanted, @felt(push_back), tick_seconds)
+}
+
+// A wider pocket pushes back over more of a tool, but stronger film is leaned on harder. So a tool
+// goes at much the same pace on every roll.
+fn Bench.felt(self, push_back: F64) -> F64 {
+  push_back * @roll.grid.scale.powi(2) / @roll.strength()
 }
 
 // A spent rope stays spent as it unwinds, so that its advice can still be read.
@@ -276,9 +282,11 @@ fn Bench.load_on(self, pocket: Int, flat_share: F64) -> Pascals {
 fn Bench.pressed_on(self, pocket: Int, chambers: Chambers, flat_share: F64) -> Pascals {
   place = @roll.grid.centers[pocket]
   pressed = match @tool {
-    :finger => @grips.sum(grip => finger.load_at(grip, place, chambers.sharers(pocket)))
-    :pin => @pin.load_at(place)
-    :wring => @wring.load_at(place, flat_share)
+    :finger =>
+      @grips.sum(grip => finger.load_at(grip, @roll.grid, pocket, chambers.sharers(pocket)))
+    // The player leans on these to suit the film.
+    :pin => @roll.strength() * @pin.load_at(place)
+    :wring => @roll.strength() * @wring.load_at(place, flat_share)
   }
 
   pressed.to_int_clamped(low: 0)

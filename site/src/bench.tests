@@ -1,3 +1,4 @@
+import math { tau }
 import ./sheet { Seam }
 import ./strain { Limit }
 
@@ -74,8 +75,8 @@ test "two fingers on one pocket press twice as hard as one" {
 
 test "a fingertip presses a whole pocket no harder after a minute than after two seconds" {
   for seconds in [2.0, 60.0] {
-    grip = Grip { id: 1, start: Vector {}, at: Vector {}, seconds }
-    expect finger.load_at(grip, Vector {}, 1) == 900_000.0
+    grip = Grip { id: 1, start: Vector {}, at: grid.centers[middle], seconds }
+    expect finger.load_at(grip, grid, middle, 1) == 900_000.0
   }
 }
 
@@ -347,11 +348,12 @@ fn Bench.make(edit self, gesture: Gesture) {
 }
 
 test "whatever two hands do, the pops add up to the count, and the sheet comes to rest" (
+  roll: Roll,
   number: SheetNumber,
   gestures: [(Gesture, Tenths); 8],
 ) {
   set_time_limit(2m)
-  var bench = Bench(:regular, number), breaks = List<Break>()
+  var bench = Bench(roll, number), breaks = List<Break>()
   for (gesture, tenths) in gestures {
     bench.make(gesture)
     breaks.append(bench.advance(F64(tenths) / 10.0))
@@ -462,4 +464,77 @@ test "the same presses on a Regular sheet pop the same pockets as they always ha
   }
 
   expect digests == [(95, 276_857_967), (228, 968_029_472), (417, 75_006_952)]
+}
+
+fn tightest_wring(roll: Roll, number: SheetNumber) -> Bench {
+  var bench = Bench(roll, number)
+  bench.choose(:wring)
+  bench.hold(1, Vector { x: -4.0 })
+  bench.move(1, Vector { x: 4.0 })
+  _ = bench.advance(10.0)
+  bench
+}
+
+// The lanes are along the top, the middle and the bottom, and take five seconds each.
+fn three_lanes(roll: Roll, number: SheetNumber) -> Bench {
+  var bench = Bench(roll, number)
+  bench.choose(:pin)
+  for y in [-3.0, 0.0, 3.0] {
+    bench.hold(1, Vector { x: -8.4, y })
+    for step in 1..=100 {
+      bench.move(1, Vector { x: -8.4 + 0.168 * F64(step), y })
+      _ = bench.advance(0.05)
+    }
+
+    bench.release(1)
+  }
+
+  bench
+}
+
+test "the tightest wring, and three lanes of the pin, pop three quarters of a typical sheet" {
+  set_time_limit(2m)
+  (roll, three_quarters) = each((Roll.fine, 270), (Roll.jumbo, 30))
+  wrung_counts = List.filled_by(20, i => popped(tightest_wring(roll, i + 1))).sorted()
+  rolled_counts = List.filled_by(20, i => popped(three_lanes(roll, i + 1))).sorted()
+
+  // This is the lower of the middle two.
+  expect wrung_counts[9] >= three_quarters and rolled_counts[9] >= three_quarters
+}
+
+test "on every roll, a quick tap on a pocket's middle and a loose twist break nothing" {
+  var bench = Bench(each(Roll.fine, Roll.regular, Roll.jumbo), 1)
+  for at in copy bench.roll.grid.centers[..40] {
+    bench.hold(1, at)
+    expect bench.advance(0.1).is_empty()
+    bench.release(1)
+    expect bench.advance(0.1).is_empty()
+  }
+
+  bench.choose(:wring)
+  bench.hold(1, Vector {})
+  bench.move(1, Vector { x: 2.0 })
+  expect bench.advance(3.0).is_empty()
+}
+
+test "a fingertip that's held just inside a pocket's rim pops it, on every roll" (
+  roll: Roll,
+  number: SheetNumber,
+  pick: u16,
+  turn: u8,
+) {
+  var bench = Bench(roll, number)
+  (pocket, angle) = (Int(pick) % roll.size(), tau * F64(turn) / 256.0)
+  to_rim = Vector { x: angle.cos(), y: angle.sin() } * (0.999 * roll.grid.pocket_radius())
+  bench.hold(1, roll.grid.centers[pocket] + to_rim)
+  while bench.sheet.has_air(pocket) and bench.grips[0].seconds < 10.0 { _ = bench.tick() }
+  expect not bench.sheet.has_air(pocket)
+}
+
+// The rim is where a pocket feels least, and the pockets of a chamber bear the mean of their loads.
+test "a fingertip at a rim presses harder in the end than the thickest film holds" (roll: Roll) {
+  sharers = each(1, 2, roll.size())
+  at = roll.grid.centers[0] - Vector { x: roll.grid.pocket_radius() }
+  load = finger.load_at(Grip { id: 1, start: at, at, seconds: 3600.0 }, roll.grid, 0, sharers)
+  expect load / F64(sharers) > 2.0 * F64(roll.thickest_film)
 }

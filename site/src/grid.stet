@@ -3,8 +3,7 @@
 // measured from the sheet's middle.
 import ./vector { Vector }
 
-// A Regular pocket's.
-pub const pocket_radius = 0.45
+pub const regular_radius = 0.45
 
 const row_height = 3.0.sqrt() / 2.0
 
@@ -35,7 +34,7 @@ pub fn Grid.new(columns: Size, rows: Size, scale: F64) -> Grid {
 
 pub fn Grid.size(self) -> Size { @centers.size }
 
-pub fn Grid.pocket_radius(self) -> F64 { pocket_radius * @scale }
+pub fn Grid.pocket_radius(self) -> F64 { regular_radius * @scale }
 
 // Jumbo pockets would touch the usual ends, so that sheet is a little longer.
 pub fn Grid.half_width(self) -> F64 {

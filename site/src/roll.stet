@@ -29,6 +29,9 @@ const fewest_weak_seams = 2
 
 pub fn Roll.size(self) -> Size { @grid.size() }
 
+// How many times as strong as Regular's its film is.
+pub fn Roll.strength(self) -> F64 { F64(@thinnest_film) / F64(Roll.regular.thinnest_film) }
+
 pub fn Roll.tear_off(self, number: SheetNumber) -> Sheet {
   claim result.size() == @size() and result.is_new()
 

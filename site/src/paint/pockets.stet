@@ -14,7 +14,7 @@ pub fn enter_frame(pen: CanvasRenderingContext2D, pose: Pose, twist: F64, has_ai
   (height, thinnest) = if has_air { (0.16, 0.62) } else { (0.0, 0.1) }
   lean = pose.facing.from_above()
   at = pose.at.from_above() + lean * height
-  radius = grid.pocket_radius * (1.0 - 0.18 * rope.gathered(twist))
+  radius = grid.regular_radius * (1.0 - 0.18 * rope.gathered(twist))
   pen.transform(radius, 0, 0, radius, at.x, at.y)
 
   // This shrinks lengths along `lean` without turning the picture, so its light stays put.

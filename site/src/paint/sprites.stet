@@ -27,7 +27,7 @@ pub fn Sprites.new() -> Sprites {
 
 // Shrinking the pictures well once is much cheaper than shrinking them well at every stamp.
 pub fn Sprites.fitted_to(self, camera: Camera) -> Sprites {
-  drawn = 2.0 * shading.reach * grid.pocket_radius * camera.scale()
+  drawn = 2.0 * shading.reach * grid.regular_radius * camera.scale()
   side = (1.25 * drawn).to_int_clamped(1, shading.side)
   Sprites {
     slack: @slack.map(picture => shrunk(picture, side)),
