@@ -6,8 +6,14 @@ import ./vector { Vector }
 // Most of the tests are on the Regular roll.
 pub const centers: List<Vector> = Roll.regular.grid.centers
 
-pub fn open_sheet(number: Int) -> BrowserTab {
-  tab = open_tab("/?sheet={number}")
+pub fn open_sheet(number: Int) -> BrowserTab { open_link("/?sheet={number}") }
+
+pub fn open_roll(roll: Roll, number: Int) -> BrowserTab {
+  open_link("/?sheet={number}&roll={roll.name}")
+}
+
+pub fn open_link(address: Str) -> BrowserTab {
+  tab = open_tab(address)
   tab.set_frame_rate(20)
   wait(200ms)
   tab

@@ -6,7 +6,7 @@ import ./bench { Bench }
 import ./camera { Camera }
 import ./feed { Feed }
 import ./puffs { Puff }
-import ./roll { SheetNumber }
+import ./roll { Roll, SheetNumber }
 import ./sheet { Break }
 import ./speaker { Speaker }
 import ./tool { Tool }
@@ -34,16 +34,21 @@ pub live tally = @bench.sheet.chambers.tally()
 pub live has_sound = @sound_setting.value
 pub live popped_in_all = Int(@saved_total.value)
 
-// A link can name a sheet, as in /?sheet=42.
+// A link can name a sheet, as in /?sheet=42&roll=jumbo.
 fn first_bench() -> Bench {
   asked = router.query("sheet")?.to_int() else 0
-  Bench(:regular, SheetNumber.of(asked) else (1 + Random.below(9000)))
+  roll = Roll.from_name(router.query("roll") else "") else :regular
+  Bench(roll, SheetNumber.of(asked) else (1 + Random.below(9000)))
 }
 
 task keep_address {
-  restart on @bench.number
+  restart on @bench.roll, @bench.number
 
-  router.replace("?sheet={@bench.number}")
+  if @bench.roll == :regular {
+    router.replace("?sheet={@bench.number}")
+  } else {
+    router.replace("?sheet={@bench.number}&roll={@bench.roll.name}")
+  }
 }
 
 pub fn aim_at(place: Vector?) {

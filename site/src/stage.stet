@@ -20,8 +20,8 @@ var camera = Camera { width: 1.0, height: 1.0 }
 fn animate(canvas: HTMLCanvasElement) {
   pen = canvas.get_context("2d") else return
   @camera = fit(canvas)
-  originals = Sprites()
-  var sprites = originals.fitted_to(@camera)
+  var originals = Map<Size, Sprites>(), roll = play.bench.roll
+  var sprites = fitted_sprites(edit originals)
   var painted_revision: Int? = none
   var last_frame = await Window.next_frame()
   loop {
@@ -30,9 +30,10 @@ fn animate(canvas: HTMLCanvasElement) {
     last_frame = now
 
     fitted = fit(canvas)
-    if fitted != @camera {
+    if fitted != @camera or roll != play.bench.roll {
       @camera = fitted
-      sprites = originals.fitted_to(fitted)
+      roll = play.bench.roll
+      sprites = fitted_sprites(edit originals)
       painted_revision = none
     }
 
@@ -40,6 +41,14 @@ fn animate(canvas: HTMLCanvasElement) {
     if painted_revision != play.revision { paint(pen, sprites) }
     painted_revision = play.revision
   }
+}
+
+// Shading is slow, so pictures of a size aren't made until a roll needs them, and are then kept.
+fn fitted_sprites(edit originals: Map<Size, Sprites>) -> Sprites {
+  grid = play.bench.roll.grid
+  side = sprites.side_for(grid)
+  if not originals.has(side) { originals[side] = Sprites(side) }
+  originals[side].fitted_to(@camera, grid)
 }
 
 fn paint(pen: CanvasRenderingContext2D, sprites: Sprites) {

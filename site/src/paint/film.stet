@@ -19,11 +19,11 @@ const rim_color = "rgb(220 250 255 / 0.35)"
 data Patch { corners: [Point; 4], is_creased: Bool }
 type Batch = List<Patch>
 
-pub fn draw(pen: CanvasRenderingContext2D, twist: F64) {
+pub fn draw(pen: CanvasRenderingContext2D, half_width: F64, twist: F64) {
   pen.line_width = 0.025
-  if twist == 0.0 { return draw_flat(pen) }
+  if twist == 0.0 { return draw_flat(pen, half_width) }
 
-  points = mesh(twist)
+  points = mesh(half_width, twist)
   (far, near) = batches_of(points)
   gathered = rope.gathered(twist)
   draw_shadow(pen, points, gathered)
@@ -33,20 +33,20 @@ pub fn draw(pen: CanvasRenderingContext2D, twist: F64) {
   draw_creases(pen, near[shade_count / 2..], ramp(twist, 0.3, 0.8))
 }
 
-fn draw_flat(pen: CanvasRenderingContext2D) {
+fn draw_flat(pen: CanvasRenderingContext2D, half_width: F64) {
   pen.fill_style = color(1.0, 0.0)
   pen.stroke_style = rim_color
   pen.begin_path()
-  pen.rect(-grid.half_width, -grid.half_height, 2.0 * grid.half_width, 2.0 * grid.half_height)
+  pen.rect(-half_width, -grid.half_height, 2.0 * half_width, 2.0 * grid.half_height)
   pen.fill()
   pen.stroke()
 }
 
-fn mesh(twist: F64) -> List<List<Point>> {
+fn mesh(half_width: F64, twist: F64) -> List<List<Point>> {
   List.filled_by(patches_across + 1, row => {
     y = grid.half_height * (2.0 * F64(row) / F64(patches_across) - 1.0)
     List.filled_by(patches_along + 1, column => {
-      x = grid.half_width * (2.0 * F64(column) / F64(patches_along) - 1.0)
+      x = half_width * (2.0 * F64(column) / F64(patches_along) - 1.0)
       rope.drape(Vector { x, y }, twist)
     })
   })

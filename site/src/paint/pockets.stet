@@ -3,18 +3,24 @@ import browser
 import math { tau }
 import ../bench { Bench }
 import ../curves { ramp }
-import ../grid
+import ../grid { Grid }
 import ../rope { Pose }
 import ./shading
 import ./sprites { Sprites }
 
 // Puts the origin at a pocket's middle and makes its radius the unit. A pocket that's seen from the
 // side is foreshortened, but one with air still stands out from the film.
-pub fn enter_frame(pen: CanvasRenderingContext2D, pose: Pose, twist: F64, has_air: Bool) {
+pub fn enter_frame(
+  pen: CanvasRenderingContext2D,
+  grid: Grid,
+  pose: Pose,
+  twist: F64,
+  has_air: Bool,
+) {
   (height, thinnest) = if has_air { (0.16, 0.62) } else { (0.0, 0.1) }
   lean = pose.facing.from_above()
-  at = pose.at.from_above() + lean * height
-  radius = grid.regular_radius * (1.0 - 0.18 * rope.gathered(twist))
+  at = pose.at.from_above() + lean * (height * grid.scale)
+  radius = grid.pocket_radius() * (1.0 - 0.18 * rope.gathered(twist))
   pen.transform(radius, 0, 0, radius, at.x, at.y)
 
   // This shrinks lengths along `lean` without turning the picture, so its light stays put.

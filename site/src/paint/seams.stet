@@ -3,9 +3,15 @@ import browser
 import ../vector { Vector }
 
 // An open seam is a neck from one pocket to the next, which is a dull scar once they're flat.
-pub fn draw_channel(pen: CanvasRenderingContext2D, a: Vector, b: Vector, has_air: Bool) {
+pub fn draw_channel(
+  pen: CanvasRenderingContext2D,
+  a: Vector,
+  b: Vector,
+  scale: F64,
+  has_air: Bool,
+) {
   pen.save()
-  enter_frame(pen, a, b)
+  enter_frame(pen, a, b, scale)
   pen.fill_style = if has_air { "rgb(255 190 85 / 0.9)" } else { "rgb(255 190 85 / 0.3)" }
   pen.begin_path()
   pen.move_to(-0.15, -0.28)
@@ -18,16 +24,17 @@ pub fn draw_channel(pen: CanvasRenderingContext2D, a: Vector, b: Vector, has_air
 }
 
 // The lamp shows a weak seam as a row of stitches.
-pub fn draw_weakness(pen: CanvasRenderingContext2D, a: Vector, b: Vector) {
+pub fn draw_weakness(pen: CanvasRenderingContext2D, a: Vector, b: Vector, scale: F64) {
   pen.save()
-  enter_frame(pen, a, b)
+  enter_frame(pen, a, b, scale)
   pen.fill_style = "#ffcf5c"
   for y in [-0.15, 0.0, 0.15] { pen.fill_rect(-0.14, y - 0.03, 0.28, 0.06) }
   pen.restore()
 }
 
-// Puts the origin midway between the pockets, with x running from one to the other.
-fn enter_frame(pen: CanvasRenderingContext2D, a: Vector, b: Vector) {
-  along = (b - a) / max(1.0, a.distance_to(b))
+// Puts the origin midway between the pockets, with x running from one to the other. `scale`
+// is their distance on a flat sheet, and becomes the unit.
+fn enter_frame(pen: CanvasRenderingContext2D, a: Vector, b: Vector, scale: F64) {
+  along = (b - a) / max(1.0, a.distance_to(b) / scale)
   pen.transform(along.x, along.y, -along.y, along.x, (a.x + b.x) / 2.0, (a.y + b.y) / 2.0)
 }

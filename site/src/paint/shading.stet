@@ -4,33 +4,35 @@ import ../curves { hump, ramp }
 import ../vector { Vector }
 import ./relief { Shape, Wrinkles }
 
-// A picture is this many pixels square.
-pub const side = 144
-
 // How far a picture reaches from its middle, in pocket radii. The margin is for the shadow.
 pub const reach = 1.3
 
-const pixel = 2.0 * reach / F64(side)
+// A picture is `side` pixels square, and this is the width of one.
+fn pixel(side: Size) -> F64 { 2.0 * reach / F64(side) }
 
-fn place_of(index: Int) -> Vector {
+fn place_of(index: Int, side: Size) -> Vector {
   Vector {
-    x: (F64(index % side) + 0.5) * pixel - reach,
-    y: (F64(index / side) + 0.5) * pixel - reach,
+    x: (F64(index % side) + 0.5) * pixel(side) - reach,
+    y: (F64(index / side) + 0.5) * pixel(side) - reach,
   }
 }
 
 // Four bytes for each pixel, which are red, green, blue and alpha.
-pub fn pocket(shape: Shape, wrinkles: Wrinkles) -> List<u8> {
-  heights = List.filled_by(side * side, index => relief.height(shape, wrinkles, place_of(index)))
+pub fn pocket(shape: Shape, wrinkles: Wrinkles, side: Size) -> List<u8> {
+  heights =
+    List.filled_by(side * side, index => relief.height(shape, wrinkles, place_of(index, side)))
+
+  // The edge is softened over a couple of pixels, however large they are.
+  blur = 2.88 / F64(side)
   var pixels = List.filled(4 * side * side, u8(0))
   for index in side..side * (side - 1) {
     slope = Vector {
       x: heights[index + 1] - heights[index - 1],
       y: heights[index + side] - heights[index - side],
-    } / (2.0 * pixel)
+    } / (2.0 * pixel(side))
 
-    at = place_of(index)
-    light = (gleam(slope) + haze(shape)) * ramp(at.length(), 1.03, 0.99)
+    at = place_of(index, side)
+    light = (gleam(slope) + haze(shape)) * ramp(at.length(), 1.01 + blur, 1.01 - blur)
     blend(edit pixels, index, min(light, 1.0), shadow(shape, at, slope))
   }
 
@@ -38,10 +40,10 @@ pub fn pocket(shape: Shape, wrinkles: Wrinkles) -> List<u8> {
 }
 
 // The rainbow bands and stretch marks of film that's near its limit.
-pub fn fringes() -> List<u8> {
+pub fn fringes(side: Size) -> List<u8> {
   var pixels = List<u8>()
   for index in 0..side * side {
-    at = place_of(index)
+    at = place_of(index, side)
     (radius, angle) = (at.length(), at.y.atan2(at.x))
     band = 2.2 * radius * radius + 0.1 * (4.0 * angle).sin()
     marks =

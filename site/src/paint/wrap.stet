@@ -22,7 +22,7 @@ pub fn Wrap.draw(self, pen: CanvasRenderingContext2D, sprites: Sprites) {
     if poses[pocket].facing.z < 0.0 { @draw_pocket(pen, sprites, pocket, poses[pocket]) }
   }
 
-  film.draw(pen, twist)
+  film.draw(pen, grid.half_width(), twist)
   for pocket in upward {
     if poses[pocket].facing.z >= 0.0 { @draw_pocket(pen, sprites, pocket, poses[pocket]) }
   }
@@ -45,20 +45,21 @@ fn Wrap.draw_pocket(
   pose: Pose,
 ) {
   pen.save()
-  pockets.enter_frame(pen, pose, @bench.wring.twist, @bench.sheet.has_air(pocket))
+  pockets.enter_frame(pen, @bench.roll.grid, pose, @bench.wring.twist, @bench.sheet.has_air(pocket))
   pockets.draw(pen, sprites, @bench, pocket, @is_lamp_on)
   pen.restore()
 }
 
 fn Wrap.draw_seams(self, pen: CanvasRenderingContext2D, poses: [Pose]) {
+  scale = @bench.roll.grid.scale
   for seam in @bench.sheet.seams {
     if min(poses[seam.a].facing.z, poses[seam.b].facing.z) < 0.6 { continue }
     (a, b) = (poses[seam.a].at.from_above(), poses[seam.b].at.from_above())
     has_air = @bench.sheet.has_air(seam.a) or @bench.sheet.has_air(seam.b)
     if seam.is_open {
-      seams.draw_channel(pen, a, b, has_air)
+      seams.draw_channel(pen, a, b, scale, has_air)
     } else if @is_lamp_on and has_air and @bench.roll.is_weak(seam) {
-      seams.draw_weakness(pen, a, b)
+      seams.draw_weakness(pen, a, b, scale)
     }
   }
 }
