@@ -1,7 +1,8 @@
 import test_tabs { BoundingBox, BrowserTab, becomes_true, css, wait }
 import ./helpers {
-  centers, color_at, counts, hold_space, open_sheet, pixel_of, point_at, press, tab_to,
+  centers, color_at, counts, hold_space, open_roll, open_sheet, pixel_of, point_at, press, tab_to,
 }
+import ./roll { Roll }
 
 with test_tabs
 
@@ -240,6 +241,18 @@ test "each break is heard once, unless the sound is off" with Speaker = Listener
   expect tab.attribute("Sound", "aria-pressed") == "false"
   press(tab, centers[53], 800ms)
   expect counts(tab)[2] == 2 and Speaker.play.calls.size == 2
+}
+
+test "each roll's pop is heard at its own pitch" with Speaker = Listener {} {
+  var speeds = List<F64>()
+  for roll in Roll.all {
+    tab = open_roll(roll, 1)
+    press(tab, roll.grid.centers[0], 500ms)
+    speeds.push(Speaker.play.calls.last()?.args.note.speed else panic("nothing was heard"))
+    tab.close()
+  }
+
+  expect speeds[0] > 1.5 and 0.75 < speeds[1] < 1.25 and speeds[2] < 0.6
 }
 
 test "a pop on the right of an upright sheet is heard on the right" with Speaker = Listener {} {

@@ -13,15 +13,25 @@ pub data Note { outcome: Outcome, variant: Int, speed: F64, volume: F64, pan: F6
 
 pub const variant_count = 5
 
+// A crack is a light tick when it's played quickly and softly, and a deep bang when it's played
+// slowly and loudly.
+table speed_and_volume(roll: Roll) -> (F64, F64) {
+  :fine    => (2.0, 0.3)
+  :regular => (1.0, 0.6)
+  :jumbo   => (0.45, 0.95)
+}
+
 // A harder pocket cracks higher and louder, and joined ones make a deeper thump.
 pub fn note_for(broken: Break, roll: Roll, camera: Camera) -> Note {
   count = F64(max(1, broken.flattened.size))
-  hardness = if broken.outcome() == :burst { F64(broken.load) / count / 145_000.0 } else { 1.0 }
+  usual_film = F64(roll.thinnest_film + roll.thickest_film) / 2.0
+  hardness = if broken.outcome() == :burst { F64(broken.load) / count / usual_film } else { 1.0 }
+  (speed, volume) = speed_and_volume(roll)
   Note {
     outcome: broken.outcome(),
     variant: broken.pocket % variant_count,
-    speed: hardness.pow(0.7) / count.sqrt(),
-    volume: min(1.0, 0.6 * hardness * count.sqrt()),
+    speed: speed * hardness.pow(0.7) / count.sqrt(),
+    volume: min(1.0, volume * hardness * count.sqrt()),
     pan: 0.7 * camera.turn(roll.grid.centers[broken.pocket]).x / grid.half_width,
   }
 }
