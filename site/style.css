@@ -117,7 +117,7 @@ hgroup p { overflow: hidden; text-overflow: ellipsis; white-space: nowrap }
 
 .bench > footer {
   display: grid;
-  grid-template: "advice advice advice" auto "gauge tools actions" auto / 1fr auto 1fr;
+  grid-template: "gauge advice rolls" auto "gauge tools actions" auto / 1fr auto 1fr;
   align-items: center;
   gap: 0.5rem 1.5rem;
   width: min(100%, 72rem);
@@ -151,21 +151,25 @@ hgroup p { overflow: hidden; text-overflow: ellipsis; white-space: nowrap }
   background: repeating-linear-gradient(#ffcf5c 0 20%, transparent 0 40%);
 }
 
-.tools {
-  grid-area: tools;
+.tools, .rolls {
   height: auto;
   padding: 0.25rem;
   border-radius: 2rem;
   background: var(--well);
 }
 
-.tools button {
+.tools { grid-area: tools; justify-self: center }
+.rolls { grid-area: rolls; justify-self: end }
+
+.tools button, .rolls button {
   height: 2.75rem;
   padding-inline: 1.1rem;
   border-radius: 2rem;
   color: inherit;
   font-size: 1rem;
 }
+
+.rolls button { height: 1.75rem; padding-inline: 0.7rem; font-size: 0.875rem }
 
 .tools .pin {
   width: 1.15em;
@@ -177,13 +181,14 @@ hgroup p { overflow: hidden; text-overflow: ellipsis; white-space: nowrap }
   stroke-linejoin: round;
 }
 
-.tools button[aria-pressed="true"] {
+:is(.tools, .rolls) button[aria-pressed="true"] {
   background: #eefaf7;
   color: #08353b;
 }
 
 .gauge {
   grid-area: gauge;
+  align-self: end;
   max-width: 17rem;
   font-size: 0.8rem;
 }
@@ -258,13 +263,14 @@ hgroup p { overflow: hidden; text-overflow: ellipsis; white-space: nowrap }
 .help p { margin: 0.6rem 0; color: #cfe8e5 }
 .help .shortcuts { margin-block: 0.75rem 1.25rem }
 
-/* A narrow window gives the tools a row of their own. */
+/* A narrow window gives the rolls and the tools a row of their own. */
 @media (width < 60rem) {
   .bench > footer {
-    grid-template: "advice advice" auto "tools tools" auto "gauge actions" auto / minmax(0, 1fr) auto;
+    grid-template: "advice advice" auto "rolls tools" auto "gauge actions" auto / minmax(0, 1fr) auto;
   }
 
-  .tools { justify-self: center }
+  .rolls { justify-self: start }
+  .rolls button { height: 2.75rem }
   .actions button { padding: 0 }
   .actions span { display: none }
 }
@@ -289,6 +295,17 @@ hgroup p { overflow: hidden; text-overflow: ellipsis; white-space: nowrap }
   .toasts { --toasts-inset: 0 50% auto auto }
 }
 
+/* A phone that's held upright has no room for them side by side. */
+@media (width < 35rem) {
+  .bench > footer {
+    grid-template: "advice advice" auto "rolls rolls" auto "tools tools" auto "gauge actions" auto / minmax(0, 1fr) auto;
+  }
+
+  .tools, .rolls { justify-self: center }
+  .rolls { padding: 0.125rem }
+  .rolls button { height: 2rem; padding-inline: 1.1rem }
+}
+
 /* A phone on its side has no height to spare, so everything else goes beside the sheet. */
 @media (height < 32rem) and (width >= 35rem) and (aspect-ratio > 3 / 2) {
   .bench { grid-template: auto minmax(0, 1fr) / minmax(0, 1fr) 15.5rem; min-height: 0 }
@@ -296,7 +313,7 @@ hgroup p { overflow: hidden; text-overflow: ellipsis; white-space: nowrap }
   .bench > header { flex-direction: column; align-items: start; gap: 0.3rem; padding: 0.6rem 0.6rem 0 }
 
   .bench > footer {
-    grid-template: "gauge" auto "advice" 1fr "tools" auto "actions" auto / minmax(0, 1fr);
+    grid-template: "gauge" auto "advice" 1fr "rolls" auto "tools" auto "actions" auto / minmax(0, 1fr);
     gap: 0.3rem;
     padding: 0.4rem 0.6rem 0.5rem;
   }
@@ -305,6 +322,8 @@ hgroup p { overflow: hidden; text-overflow: ellipsis; white-space: nowrap }
   hgroup p, .advice { font-size: 0.75rem }
   .tally { gap: 1rem }
   .tally dd { font-size: 1.25rem }
+  .tools, .rolls { justify-self: center; padding: 0.125rem }
+  .rolls button { height: 1.75rem; font-size: 0.8rem }
   .tools button { height: 2.25rem; padding-inline: 0.6rem; font-size: 0.8rem }
   .tools svg { display: none }
   .actions { justify-content: center }

@@ -5,6 +5,7 @@ import ./help { Help }
 import ./keys
 import ./panels
 import ./play
+import ./shelf
 import ./speaker { BrowserSpeaker, Speaker }
 import ./stage { Stage }
 
@@ -12,10 +13,18 @@ with Speaker = BrowserSpeaker {}
 
 // Unless it's flat, a sheet is only replaced by N or by the New sheet button. `keys.pressed` has
 // the claim that says which key.
-claim never uses bench.Bench.new except [play.first_bench, bench.Bench.with_next_sheet]
+claim never uses bench.Bench.new except [
+  play.first_bench,
+  bench.Bench.with_next_sheet,
+  shelf.Shelf.swap,
+]
+
 claim never uses bench.Bench.with_next_sheet except [play.next_sheet]
 claim never uses play.next_sheet except [play.finish_sheet, keys.pressed, panels.NewSheetButton]
 claim never uses play.finish_sheet except [play.advance]
+
+// Changing rolls goes by way of the shelf, whose claims say that no sheet is lost there.
+claim never uses bench.Bench.at_rest except [shelf.Shelf.swap]
 
 view Page() {
   // The focus moves on mouseup, before a click can open the help, so the help gives it back there.
@@ -42,6 +51,7 @@ view Page() {
     <footer>
       <panels.Advice/>
       <panels.Gauge/>
+      <panels.Rolls/>
       <panels.Tools/>
       <panels.Actions/>
     </footer>

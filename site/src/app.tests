@@ -209,13 +209,17 @@ test "no tool darkens the sheet under the pointer as a hole would, hovering or h
 test "everything fits, and the sheet gets at least half of the window" {
   tab = open_sheet(1)
   press(tab, centers[53], 800ms)
-  for (width, height) in [(1280, 800), (800, 1100), (390, 750), (320, 568), (800, 360)] {
+  for (width, height) in [
+    (1280, 800), (960, 600), (800, 1100), (640, 700), (560, 700), (390, 750), (375, 667),
+    (320, 568), (800, 360), (568, 320),
+  ] {
     tab.resize(width, height)
     expect not tab.overflows_horizontally(css("html"))
     sheet = tab.bounding_box(css("#sheet"))
     expect sheet.width * sheet.height > F64(width * height) / 2.0
-    for box in tab.bounding_boxes(css("button, .gauge, .tally, h1")) {
-      expect not box.overlaps(sheet)
+    boxes = tab.bounding_boxes(css("button, .gauge, .tally, h1"))
+    for box in boxes {
+      expect not box.overlaps(sheet) and boxes.count(other => other.overlaps(box)) == 1
       expect box.x >= 0.0 and box.x + box.width <= F64(width) and box.y + box.height <= F64(height)
     }
   }

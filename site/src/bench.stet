@@ -65,6 +65,29 @@ pub fn Bench.with_next_sheet(self) -> Bench {
   Bench { ..Bench(@roll, roll.after(@number)), tool: @tool }
 }
 
+// It's the same sheet, and no more or less of it has given way or been counted.
+pub spec fn Bench.is_as_left(self, left: Bench) -> Bool {
+  @roll == left.roll
+    and @number == left.number
+    and @sheet.is_worn_like(left.sheet)
+    and @reported == left.reported
+}
+
+// The sheet with no hand on it, and no dent, twist or load.
+pub fn Bench.at_rest(self, tool: Tool) -> Bench {
+  claim result.is_as_left(self) and result.is_still() and result.tool == tool
+
+  Bench {
+    roll: @roll,
+    number: @number,
+    sheet: @sheet.without_dents(),
+    tool,
+    loads: List.filled(@sheet.size(), 0),
+    landed: Landed(@sheet.size()),
+    reported: @reported,
+  }
+}
+
 // Changing tools lets go of the old one.
 pub fn Bench.choose(edit self, tool: Tool) {
   if tool == @tool { return }
@@ -110,6 +133,13 @@ pub fn Bench.is_still(self) -> Bool {
   }
 
   claim if is_flat { result == is_put_down }
+
+  // Nothing else keeps the clock running.
+  spec is_unloaded = every pocket in 0..@sheet.size() {
+    @sheet.squeeze(pocket) == 0 and @loads[pocket] == 0 and @landed.loads[pocket] == 0
+  }
+
+  claim if is_put_down and is_unloaded { result }
 
   @grips.is_empty()
     and @pin.lean == 0.0

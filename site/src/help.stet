@@ -24,7 +24,12 @@ pub view Help(on.close) {
       "away."
     </p>
     <p>
-      "A sheet's number sets all of its strengths, so a link to this page gives a friend the same one."
+      "There are three rolls, and each keeps its sheet as you left it. Pick one by its button, or by "
+      "R, which goes Fine, Regular, Jumbo and round again."
+    </p>
+    <p>
+      "A sheet's roll and number set all of its strengths, so a link to this page gives a friend the "
+      "same one."
     </p>
     <h3>"Keys"</h3>
     <p>"The arrow keys aim, and Space presses. To roll or wring, hold Space and use the arrows."</p>

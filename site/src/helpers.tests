@@ -24,6 +24,8 @@ pub fn counts(tab: BrowserTab) -> List<Int> {
   tab.texts(css(".tally dd")).map(text => text.to_int() else panic("a count isn't a number"))
 }
 
+pub fn subtitle(tab: BrowserTab) -> List<Text> { tab.texts(css("hgroup span")) }
+
 // Where a place on the sheet is on the stage. The sheet and its margin are 17.4 by 9.7 pitches.
 pub fn pixel_of(tab: BrowserTab, place: Vector) -> Vector {
   box = tab.bounding_box(css("#sheet"))
@@ -50,6 +52,41 @@ pub fn press(tab: BrowserTab, place: Vector, time: Duration) {
   tab.pointer_down()
   wait(time)
   tab.pointer_up()
+}
+
+// Regular sheet 1, with pocket 71 popped, and 52 joined to 53.
+pub fn open_begun_sheet() -> BrowserTab {
+  tab = open_sheet(1)
+  tab.resize(700, 500)
+  wait(100ms)
+  press(tab, centers[71], 500ms)
+  wait(2s)
+  press(tab, centers[53], 300ms)
+  expect counts(tab) == [157, 2, 1] and subtitle(tab) == ["Sheet no. 1", "1 popped in all"]
+  tab
+}
+
+// Regular sheet 42, with the rope still held and crackling.
+pub fn open_in_cascade() -> BrowserTab {
+  tab = open_sheet(42)
+  tab.resize(700, 500)
+  wait(100ms)
+  tab.click("Wring")
+  point_at(tab, Vector { x: -4.0 })
+  tab.pointer_down()
+  point_at(tab, Vector { x: 4.0 })
+  wait(1500ms)
+  expect 10 < counts(tab)[2] < 150
+  tab
+}
+
+// The sheet lies unwound, its popped count is the total, and neither changes.
+pub fn expect_at_rest(tab: BrowserTab, total: Int) {
+  wait(100ms)
+  at_first = counts(tab)
+  expect at_first[2] == total and color_at(tab, Vector { y: -4.4 }).a > 0
+  wait(3s)
+  expect counts(tab) == at_first and subtitle(tab)[1] == "{total} popped in all"
 }
 
 pub fn hold_space(tab: BrowserTab) {

@@ -1,16 +1,18 @@
 // Playing from the keyboard.
 import widgets/shortcuts { Command }
 import ./play
+import ./roll
 import ./stage
 import ./tool { Tool }
 import ./vector { Vector }
 
-pub type Shortcut = choose(Tool) | next_sheet | lamp | sound | help
+pub type Shortcut = choose(Tool) | next_roll | next_sheet | lamp | sound | help
 
 pub const commands: List<Command<Shortcut>> = [
   Command { id: :choose(:finger), label: "Fingertip", keys: "1" },
   Command { id: :choose(:pin), label: "Rolling pin", keys: "2" },
   Command { id: :choose(:wring), label: "Wring", keys: "3" },
+  Command { id: :next_roll, label: "Next roll", keys: "r" },
   Command { id: :next_sheet, label: "New sheet", keys: "n" },
   Command { id: :lamp, label: "Lamp", keys: "l" },
   Command { id: :sound, label: "Sound", keys: "s" },
@@ -47,6 +49,7 @@ pub fn pressed(event: KeyEvent) {
   shortcut = @listener.press(event, commands) else return
   match shortcut {
     :choose(tool) => play.choose(tool)
+    :next_roll => play.choose_roll(roll.roll_after(play.bench.roll))
     :next_sheet => play.next_sheet()
     :lamp => play.toggle_lamp()
     :sound => play.toggle_sound()

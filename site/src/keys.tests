@@ -164,8 +164,13 @@ fn shown(tab: BrowserTab) -> List<Text> {
   tab.texts(css("hgroup span:first-child, [aria-pressed=true], h2"))
 }
 
+// This goes by the key, which leaves the focus where it is.
+fn return_to_regular(tab: BrowserTab) {
+  while tab.attribute("Regular", "aria-pressed") != "true" { tab.press("r") }
+}
+
 test "every button works alike by any means, and then has Space only if a key worked it" {
-  set_time_limit(4m)
+  set_time_limit(8m)
   buttons = button_names()
   tab = open_sheet(1)
   tab.resize(400, 400)
@@ -176,6 +181,7 @@ test "every button works alike by any means, and then has Space only if a key wo
       tab.store(:local, "sound", "true")
       tab.visit("/?sheet=1")
       tab.press(if button == "Wring" { "2" } else { "3" })
+      if button == "Regular" { tab.press("r") }
 
       // A pointer has to take Space from a button that Tab had reached, too.
       tab_to(tab, "Lamp")
@@ -186,6 +192,7 @@ test "every button works alike by any means, and then has Space only if a key wo
       if tab.is_visible("How it works") { tab.press("escape") }
       if way.is_pointer() {
         tab.press("1")
+        return_to_regular(tab)
         hold_space(tab)
         expect counts(tab) == [159, 0, 1]
       } else {
@@ -265,13 +272,16 @@ test "an arrow moves a held press by one pocket, whatever a pointer has done mea
 test "each key does what the help says" {
   tab = open_sheet(1)
   tab.press("?")
-  expect tab.texts(css(".shortcuts dt")).size == 7
+  expect tab.texts(css(".shortcuts dt")).size == 8
+  expect tab.has_text(css(".help"), "R, which goes Fine, Regular, Jumbo and round again")
   tab.click("Back to the bubbles")
   for (key, label) in [("2", "Rolling pin"), ("3", "Wring"), ("1", "Fingertip"), ("l", "Lamp")] {
     tab.press(key)
     expect tab.attribute(label, "aria-pressed") == "true"
   }
 
+  tab.press("r")
+  expect tab.attribute("Jumbo", "aria-pressed") == "true"
   tab.press("s")
   tab.press("n")
   expect tab.attribute("Sound", "aria-pressed") == "false" and tab.is_visible("Sheet no. 2")
@@ -305,6 +315,7 @@ test "no key but N takes a sheet away" {
   for key in (listed + others).filter(key => key != "n") {
     tab.press(key)
     if tab.is_visible("How it works") { tab.press("escape") }
+    if key == "r" { return_to_regular(tab) }
     expect_same_sheet(tab)
   }
 
@@ -320,6 +331,7 @@ test "no button but New sheet takes a sheet away" {
     for way in [Way.click, Way.enter] {
       work(tab, button, way)
       if tab.is_visible("How it works") { work(tab, "Back to the bubbles", way) }
+      if button is "Fine" | "Jumbo" { return_to_regular(tab) }
       expect_same_sheet(tab)
     }
   }

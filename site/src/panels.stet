@@ -2,6 +2,7 @@
 import icons { Icon }
 import ./keys
 import ./play
+import ./roll { Roll }
 import ./tool { Tool }
 
 pub view Tally() {
@@ -31,6 +32,16 @@ pub view Tools() {
       <button aria-pressed={play.bench.tool == tool} on.click={play.choose(tool)}>
         <ToolIcon tool={tool}/>
         {tool.label}
+      </button>
+    }
+  </div>
+}
+
+pub view Rolls() {
+  <div class="segmented rolls" role="group" aria-label="Roll">
+    for roll in Roll.all {
+      <button aria-pressed={play.bench.roll == roll} on.click={play.choose_roll(roll)}>
+        {roll.label}
       </button>
     }
   </div>

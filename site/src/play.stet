@@ -8,12 +8,14 @@ import ./feed { Feed }
 import ./puffs { Puff }
 import ./roll { Roll, SheetNumber }
 import ./sheet { Break }
+import ./shelf { Shelf }
 import ./speaker { Speaker }
 import ./tool { Tool }
 import ./vector { Vector }
 import ./voices
 
 pub var bench = first_bench()
+var put_aside = Shelf()
 pub var recent_puffs: List<Puff> = []
 pub var feeding: Feed? = none
 
@@ -58,6 +60,14 @@ pub fn aim_at(place: Vector?) {
 
 pub fn choose(tool: Tool) {
   @bench.choose(tool)
+  @revision += 1
+}
+
+pub fn choose_roll(wanted: Roll) {
+  if wanted == @bench.roll { return }
+  @put_aside.swap(edit @bench, wanted)
+  @feeding = none
+  @recent_puffs = []
   @revision += 1
 }
 
@@ -120,7 +130,8 @@ pub fn advance(seconds: F64, camera: Camera) {
     arriving.seconds += seconds
     if arriving.is_over() { @feeding = none }
   } else if @bench.is_still() and @recent_puffs.is_empty() {
-    if @bench.is_used_up() { finish_sheet(@bench) }
+    // A flat sheet can be brought back during the pause that another roll began.
+    if @bench.is_used_up() and not pause_requests.running { finish_sheet(@bench) }
     return
   } else {
     puffs.grow_older(edit @recent_puffs, seconds)

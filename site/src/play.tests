@@ -1,12 +1,11 @@
 import test_tabs { BoundingBox, BrowserTab, becomes_true, css, wait }
 import ./helpers {
-  centers, color_at, counts, hold_space, open_roll, open_sheet, pixel_of, point_at, press, tab_to,
+  centers, color_at, counts, hold_space, open_roll, open_sheet, pixel_of, point_at, press, subtitle,
+  tab_to,
 }
 import ./roll { Roll }
 
 with test_tabs
-
-fn subtitle(tab: BrowserTab) -> List<Text> { tab.texts(css("hgroup span")) }
 
 test "a new sheet is whole, keeps the tool, and has an address of its own" {
   tab = open_sheet(1)

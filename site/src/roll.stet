@@ -62,6 +62,12 @@ pub fn Roll.thickness(self, film: Limit) -> F64 {
 
 pub fn Roll.is_weak(self, seam: Seam) -> Bool { seam.strength < @pascals(weakest_sound_seam) }
 
+pub table roll_after(roll: Roll) -> Roll {
+  :fine    => :regular
+  :regular => :jumbo
+  :jumbo   => :fine
+}
+
 // A roll never runs out, since the numbers start again.
 pub fn after(number: SheetNumber) -> SheetNumber {
   claim result != number

@@ -80,6 +80,18 @@ pub fn Sheet.new(take films: List<Limit>, take seams: List<Seam>) -> Sheet {
   Sheet { films, seams, chambers: Chambers(size), squeezes: List.filled(size, 0) }
 }
 
+// It has the same films, the same pockets whole, joined and popped, and the same seams open.
+pub spec fn Sheet.is_worn_like(self, other: Sheet) -> Bool {
+  @films == other.films and @seams == other.seams and @chambers == other.chambers
+}
+
+pub fn Sheet.without_dents(self) -> Sheet {
+  claim result.is_worn_like(self)
+  claim every pocket in 0..@size() { result.squeeze(pocket) == 0 }
+
+  Sheet { ..self, squeezes: List.filled(@size(), 0) }
+}
+
 pub fn Sheet.size(self) -> Size { @films.size }
 
 pub fn Sheet.has_air(self, pocket: Int) -> Bool { @chambers.has_air(pocket) }
