@@ -15,6 +15,7 @@ with Speaker = BrowserSpeaker {}
 // the claim that says which key.
 claim never uses bench.Bench.new except [
   play.first_bench,
+  bench.Bench.restored,
   bench.Bench.with_next_sheet,
   shelf.Shelf.swap,
 ]

@@ -7,7 +7,7 @@ import ./landing { Landed }
 import ./pin { Pin }
 import ./report { Report }
 import ./roll { Roll, SheetNumber }
-import ./sheet { Break, Sheet }
+import ./sheet { Break, Sheet, Wear }
 import ./tool { Tool }
 import ./vector { Vector }
 import ./wring { Wring }
@@ -56,6 +56,17 @@ pub fn Bench.new(roll: Roll, number: SheetNumber) -> Bench {
 
   sheet = roll.tear_off(number)
   Bench { roll, number, sheet, loads: List.filled(roll.size(), 0), landed: Landed(roll.size()) }
+}
+
+// A sheet from an earlier visit, whose flat pockets were reported then. It's whole if no sheet
+// could have had that wear.
+pub fn Bench.restored(roll: Roll, number: SheetNumber, wear: Wear) -> Bench {
+  claim result.roll == roll and result.number == number and result.is_still()
+  claim result.sheet.wear() == wear or result.sheet.is_new()
+
+  whole = Bench(roll, number)
+  sheet = whole.sheet.with_wear(wear) else return whole
+  Bench { ..whole, sheet, reported: proof_only(wear.flat) }
 }
 
 pub fn Bench.with_next_sheet(self) -> Bench {

@@ -357,6 +357,11 @@ test "whatever two hands do, the pops add up to the count, and the sheet comes t
   for (gesture, tenths) in gestures {
     bench.make(gesture)
     breaks.append(bench.advance(F64(tenths) / 10.0))
+
+    // It could be saved and restored at any of these moments.
+    restored = Bench.restored(roll, number, bench.sheet.wear())
+    expect restored.sheet.chambers.fates == bench.sheet.chambers.fates
+    expect restored.sheet.seams == bench.sheet.seams
   }
 
   bench.release_all()
@@ -537,4 +542,35 @@ test "a fingertip at a rim presses harder in the end than the thickest film hold
   at = roll.grid.centers[0] - Vector { x: roll.grid.pocket_radius() }
   load = finger.load_at(Grip { id: 1, start: at, at, seconds: 3600.0 }, roll.grid, 0, sharers)
   expect load / F64(sharers) > 2.0 * F64(roll.thickest_film)
+}
+
+test "a sheet that's restored gives way just as one that was only put aside does" {
+  roll = each(Roll.fine, Roll.regular, Roll.jumbo)
+  for number in 1..=5 {
+    var left = Bench(roll, number)
+    left.choose(:wring)
+    left.hold(1, Vector {})
+    left.move(1, Vector { x: 4.0 })
+    _ = left.advance(2.0)
+
+    var aside = left.at_rest(:wring), restored = Bench.restored(roll, number, left.sheet.wear())
+    restored.choose(:wring)
+    expect restored.advance(1.0).is_empty() and aside.advance(1.0).is_empty()
+    expect wring_on(edit restored) == wring_on(edit aside) and popped(restored) > popped(left)
+  }
+}
+
+fn wring_on(edit bench: Bench) -> List<Break> {
+  bench.hold(1, Vector {})
+  bench.move(1, Vector { x: 8.0 })
+  bench.advance(4.0)
+}
+
+test "no sound seam is restored open, and such a sheet is whole" {
+  roll = each(Roll.fine, Roll.regular, Roll.jumbo)
+  whole = roll.tear_off(7)
+  for index, seam in whole.seams[..95] {
+    if roll.is_weak(seam) { continue }
+    expect Bench.restored(roll, 7, Wear { flat: [], open: [index] }).sheet == whole
+  }
 }

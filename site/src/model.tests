@@ -128,6 +128,17 @@ table Push | load: Int {
   crushing | 2_000_000
 }
 
+// Refusing wear that a sheet really has would mend it.
+fn expect_to_be_restored(sheet: Sheet, whole: Sheet) {
+  restored = whole.with_wear(sheet.wear()) else panic("real wear was refused")
+  expect restored.seams == sheet.seams and restored.chambers.fates == sheet.chambers.fates
+  for pocket in 0..size {
+    if sheet.has_air(pocket) {
+      expect restored.chambers.sharing(pocket) == sheet.chambers.sharing(pocket)
+    }
+  }
+}
+
 type Ticks = Int where 1 <= it <= 30
 
 test "a sheet agrees with a plain model, whatever presses on it" (
@@ -155,6 +166,7 @@ test "a sheet agrees with a plain model, whatever presses on it" (
         var landed = Landed(size)
         landed.receive(sheet, it)
         expect landed.loads == model.shares(it)
+        expect_to_be_restored(sheet, Sheet(List.filled_by(size, i => limits[i]), seams))
       }
     }
   }

@@ -29,6 +29,9 @@ pub fn Break.outcome(self) -> Outcome {
   if @part is :top(_) { :burst } else if @flattened.is_empty() { :passed } else { :leaked }
 }
 
+// What has given way on a sheet: the pockets that are flat and the seams that are open, in order.
+pub data Wear { flat: List<Int>, open: List<Int> }
+
 pub type Sheet {
   pub readonly films: List<Limit>,
   pub readonly seams: List<Seam>,
@@ -398,4 +401,64 @@ fn Sheet.let_out(edit self, pocket: Int, through: Part) -> Break {
   load = @pressure(pocket) * flattened.size
   @chambers.flatten(pocket)
   Break { part: through, pocket, flattened, load }
+}
+
+pub fn Sheet.wear(self) -> Wear {
+  claim every pocket: Int {
+    result.flat.count_of(pocket) == Int(0 <= pocket < @size() and not @has_air(pocket))
+  }
+
+  claim every index: Int {
+    result.open.has(index) == (0 <= index < @seams.size and @seams[index].is_open)
+  }
+
+  var flat = List<Int>(), open = List<Int>()
+  for pocket in 0..@size() {
+    if not @has_air(pocket) { flat.push(pocket) }
+  }
+
+  for index, seam in @seams {
+    if seam.is_open { open.push(index) }
+  }
+
+  Wear { flat, open }
+}
+
+// A new sheet as it would lie at rest with this wear, or none if it couldn't have got that way.
+pub fn Sheet.with_wear(self, wear: Wear) -> Sheet? {
+  claim if result is some(worn) { worn.wear() == wear and worn.has_only_worn(self) }
+  claim if result is some(worn) {
+    every pocket in 0..@size() { worn.squeeze(pocket) == 0 }
+  }
+
+  if wear.flat.any(pocket => not (0 <= pocket < @size())) { return none }
+  if wear.open.any(index => not (0 <= index < @seams.size)) { return none }
+
+  // Each join can only bring thinner film into a chamber. So if the seams can open in any order,
+  // they can open with the strongest first.
+  var worn = copy self
+  for index in wear.open.sorted_by(index => -@seams[index].strength) {
+    if not worn.reopen(index) { return none }
+  }
+
+  for pocket in wear.flat { _ = worn.let_out(pocket, :top(pocket)) }
+
+  // This refuses repeats, and air that an open seam would have let out.
+  at_rest = worn.without_dents()
+  if at_rest.wear() == wear { at_rest } else { none }
+}
+
+// Opens a seam between two pockets with air, unless no load could. One inside a chamber feels
+// nothing, and any other has to be weaker than every top on the side that the air leaves.
+fn Sheet.reopen(edit self, index: Int) -> Bool {
+  seam = @seams[index]
+  if @chambers.of[seam.a] == @chambers.of[seam.b] { return false }
+  can_go_first = [seam.a, seam.b].any(side => {
+    @chambers.sharing(side).all(pocket => seam.strength < @films[pocket])
+  })
+
+  if not can_go_first { return false }
+  @join(seam.a, seam.b)
+  @seams[index].is_open = true
+  true
 }

@@ -1,4 +1,4 @@
-import ./chambers { Tally }
+import ./chambers { Fate, Tally }
 
 // Pockets in a line, with limits in kilopascals. Seam n is between pocket n and the next.
 fn strip(films: [Int], seams: [Int]) -> Sheet {
@@ -95,5 +95,56 @@ test "when both pass their limits at once, the one that's further past gives way
   for (film, seam, part) in [(96, 95, Part.seam(0)), (95, 96, Part.top(0)), (95, 95, Part.top(0))] {
     var sheet = strip([film, 190], [seam])
     expect press(edit sheet, [900, 0])?.part == part
+  }
+}
+
+fn fates_with(sheet: Sheet, flat: List<Int>, open: List<Int>) -> List<Fate>? {
+  sheet.with_wear(Wear { flat, open })?.chambers.fates
+}
+
+test "wear is refused if it names no pocket or seam, or if an open seam would hold air back" {
+  sheet = strip([120, 120, 120], [60, 60])
+  expect fates_with(sheet, [2], [0]) == [:joined, :joined, :popped]
+  expect fates_with(sheet, [0, 1], [0]) == [:popped, :popped, :whole]
+  expect fates_with(sheet, [3], []) is none and fates_with(sheet, [-1], []) is none
+  expect fates_with(sheet, [], [2]) is none and fates_with(sheet, [], [-1]) is none
+  expect fates_with(sheet, [1, 1], []) is none and fates_with(sheet, [], [0, 0]) is none
+  expect fates_with(sheet, [0], [0]) is none
+}
+
+test "wear is refused if a top would have burst before the seam could open" {
+  expect fates_with(strip([100, 131], [130]), [], [0]) == [:joined, :joined]
+  expect fates_with(strip([100, 130], [130]), [], [0]) is none
+
+  // Whichever seam opens first, it joins the middle pocket to a top that's weaker than the other.
+  expect fates_with(strip([100, 190, 100], [120, 130]), [], [0, 1]) is none
+
+  // These can both open, but only if the stronger goes first.
+  expect fates_with(strip([100, 190, 125], [120, 130]), [], [0, 1]) == [:joined, :joined, :joined]
+}
+
+test "wear is refused if it has a ring of open seams, since the last would have felt nothing" {
+  ring = [(0, 1), (1, 2), (2, 0)].map(((a, b)) => Seam { a, b, strength: 60_000 })
+  sheet = Sheet(List.filled(3, 100_000), ring)
+  expect fates_with(sheet, [], [0, 2]) == [:joined, :joined, :joined]
+  expect fates_with(sheet, [], [0, 1, 2]) is none
+  expect fates_with(sheet, [0, 1, 2], [0, 1, 2]) is none
+}
+
+type Film = Int where 100 <= it <= 140
+type Weld = Int where 90 <= it <= 135
+type Side = Int where 0 <= it < 6
+
+// The seams here overlap the films, so which of them can open depends on the order.
+test "whatever wear a strip really gets is restored" (
+  films: [Film; 6],
+  welds: [Weld; 5],
+  pressed: [Side; 8],
+) {
+  whole = strip(films.map(film => Int(film)), welds.map(weld => Int(weld)))
+  var sheet = copy whole
+  for pocket in pressed {
+    _ = press(edit sheet, List.filled_by(6, other => if other == pocket { 2000 } else { 0 }))
+    expect whole.with_wear(sheet.wear())?.chambers.fates == sheet.chambers.fates
   }
 }
