@@ -5,6 +5,7 @@ import ./help { Help }
 import ./keys
 import ./panels
 import ./play
+import ./saves
 import ./shelf
 import ./speaker { BrowserSpeaker, Speaker }
 import ./stage { Stage }
@@ -26,6 +27,11 @@ claim never uses play.finish_sheet except [play.advance]
 
 // Changing rolls goes by way of the shelf, whose claims say that no sheet is lost there.
 claim never uses bench.Bench.at_rest except [shelf.Shelf.swap]
+claim never uses shelf.Shelf.replace except [play.choose_roll]
+
+// A saved sheet is only fetched as the page opens, or for the roll that's being chosen.
+claim never uses bench.Bench.restored except [saves.load]
+claim never uses saves.load except [play.first_bench, play.choose_roll]
 
 view Page() {
   // The focus moves on mouseup, before a click can open the help, so the help gives it back there.

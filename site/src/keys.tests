@@ -178,7 +178,7 @@ test "every button works alike by any means, and then has Space only if a key wo
   for button in buttons {
     var outcomes = Set<List<Text>>()
     for way in Way.all {
-      tab.store(:local, "sound", "true")
+      for key in tab.stored_keys(:local) { tab.store(:local, key, none) }
       tab.visit("/?sheet=1")
       tab.press(if button == "Wring" { "2" } else { "3" })
       if button == "Regular" { tab.press("r") }

@@ -7,6 +7,7 @@ import ./camera { Camera }
 import ./feed { Feed }
 import ./puffs { Puff }
 import ./roll { Roll, SheetNumber }
+import ./saves
 import ./sheet { Break }
 import ./shelf { Shelf }
 import ./speaker { Speaker }
@@ -38,10 +39,19 @@ pub live popped_in_all = Int(@saved_total.value)
 
 // A link can name a sheet, as in /?sheet=42&roll=jumbo.
 fn first_bench() -> Bench {
-  asked = router.query("sheet")?.to_int() else 0
-  roll = Roll.from_name(router.query("roll") else "") else :regular
-  Bench(roll, SheetNumber.of(asked) else (1 + Random.below(9000)))
+  roll = first_roll() else :regular
+  asked = SheetNumber.of(router.query("sheet")?.to_int() else 0)
+  if saves.load(roll) is some(kept) and (asked is none or asked == kept.number) { return kept }
+  Bench(roll, asked else (1 + Random.below(9000)))
 }
+
+// A link to a Regular sheet names no roll.
+fn first_roll() -> Roll? {
+  if router.query("roll") is some(name) { return Roll.from_name(name) }
+  if router.query("sheet") is none { saves.last_roll() } else { none }
+}
+
+task save_first_sheet { saves.save(@bench) }
 
 task keep_address {
   restart on @bench.roll, @bench.number
@@ -65,7 +75,12 @@ pub fn choose(tool: Tool) {
 
 pub fn choose_roll(wanted: Roll) {
   if wanted == @bench.roll { return }
+  if saves.load_if_newer(wanted) is some(newer) { @put_aside.replace(newer) }
+
+  // The sheet that's leaving was saved when it last changed. To save it again now could undo what
+  // another tab has done since.
   @put_aside.swap(edit @bench, wanted)
+  saves.save(@bench)
   @feeding = none
   @recent_puffs = []
   @revision += 1
@@ -115,6 +130,7 @@ pub fn next_sheet() {
   }
 
   @bench = @bench.with_next_sheet()
+  saves.save(@bench)
   @recent_puffs = []
   @revision += 1
 }
@@ -147,6 +163,7 @@ fn take_note_of(breaks: [Break], camera: Camera) {
     if @has_sound { Speaker.play(voices.note_for(broken, @bench.roll, camera)) }
   }
 
+  if not breaks.is_empty() { saves.save(@bench) }
   popped = u32(breaks.sum(broken => broken.flattened.size))
   if popped > 0 {
     @saved_total.change(total => total = total.saturating_add(popped))

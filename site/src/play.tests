@@ -94,7 +94,7 @@ test "the running total counts each pocket of a joined pair, and outlasts a relo
   press(tab, centers[53], 800ms)
   expect subtitle(tab) == ["Sheet no. 1", "1,001 popped in all"]
   tab.reload()
-  expect subtitle(tab) == ["Sheet no. 1", "1,001 popped in all"] and counts(tab) == [160, 0, 0]
+  expect subtitle(tab) == ["Sheet no. 1", "1,001 popped in all"] and counts(tab) == [158, 0, 2]
 }
 
 test "a total that can go no higher doesn't start again from nothing" {
@@ -238,8 +238,8 @@ test "each break is heard once, unless the sound is off" with Speaker = Listener
   tab.click("Sound")
   tab.reload()
   expect tab.attribute("Sound", "aria-pressed") == "false"
-  press(tab, centers[53], 800ms)
-  expect counts(tab)[2] == 2 and Speaker.play.calls.size == 2
+  press(tab, centers[71], 500ms)
+  expect counts(tab)[2] == 3 and Speaker.play.calls.size == 2
 }
 
 test "each roll's pop is heard at its own pitch" with Speaker = Listener {} {

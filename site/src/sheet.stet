@@ -1,5 +1,6 @@
 // A sheet of pockets under load, and how it gives way. It knows which pockets share a seam, but not
 // where they are, or what is pressing on them.
+import json { Json }
 import ./air { Pascals, Squeeze }
 import ./chambers { Chambers }
 import ./strain { Limit, Strain }
@@ -31,6 +32,7 @@ pub fn Break.outcome(self) -> Outcome {
 
 // What has given way on a sheet: the pockets that are flat and the seams that are open, in order.
 pub data Wear { flat: List<Int>, open: List<Int> }
+pub Wear is Json
 
 pub type Sheet {
   pub readonly films: List<Limit>,
@@ -426,6 +428,7 @@ pub fn Sheet.wear(self) -> Wear {
 
 // A new sheet as it would lie at rest with this wear, or none if it couldn't have got that way.
 pub fn Sheet.with_wear(self, wear: Wear) -> Sheet? {
+  proved require @is_new()
   claim if result is some(worn) { worn.wear() == wear and worn.has_only_worn(self) }
   claim if result is some(worn) {
     every pocket in 0..@size() { worn.squeeze(pocket) == 0 }

@@ -8,6 +8,16 @@ pub type Shelf { pub readonly aside: Map<Roll, Bench> = Map() }
 
 pub fn Shelf.new() -> Shelf { Shelf {} }
 
+// Takes a sheet that was saved elsewhere, in place of its roll's.
+pub fn Shelf.replace(edit self, take newer: Bench) {
+  claim @aside.get(newer.roll) is some(kept) and identical(kept, newer)
+  claim every other: Roll {
+    other == newer.roll or identical(@aside.get(other), old @aside.get(other))
+  }
+
+  @aside[newer.roll] = newer
+}
+
 // Puts the sheet in play aside, and brings another roll's in its place.
 pub fn Shelf.swap(edit self, edit in_play: Bench, roll: Roll) {
   require roll != in_play.roll

@@ -1,0 +1,171 @@
+import test_tabs { BrowserTab, css, wait }
+import ./helpers {
+  centers, color_at, counts, expect_at_rest, is_amber, open_begun_sheet, open_in_cascade, open_link,
+  open_roll, open_sheet, press, subtitle,
+}
+import ./vector { Vector }
+
+with test_tabs
+
+// The roll, the sheet's number and the counts, as the page shows them.
+fn place(tab: BrowserTab) -> Text {
+  label = tab.texts(css(".rolls [aria-pressed=true]")).join("")
+  number = subtitle(tab)[0].replace("Sheet no. ", "")
+  "{label} {number}: {counts(tab).map(count => "{count}").join(" ")}"
+}
+
+test "a sheet outlasts a reload and its own link, and gives way to a link to another number" {
+  tab = open_begun_sheet()
+  tab.reload()
+  wait(200ms)
+  expect place(tab) == "Regular 1: 157 2 1" and subtitle(tab)[1] == "1 popped in all"
+  out_of_the_gleam = centers.map(at => at + Vector { y: 0.2 })
+  expect [51, 52, 53, 54].filter(it => is_amber(color_at(tab, out_of_the_gleam[it]))) == [52, 53]
+  expect is_amber(color_at(tab, (centers[52] + centers[53]) / 2.0))
+
+  tab.click("Fine")
+  tab.visit("/")
+  expect place(tab) == "Fine 1: 360 0 0" and tab.address() == "/?sheet=1&roll=fine"
+  tab.visit("/?sheet=1")
+  expect place(tab) == "Regular 1: 157 2 1"
+  tab.visit("/?sheet=7")
+  tab.visit("/?sheet=1")
+  expect place(tab) == "Regular 1: 160 0 0" and subtitle(tab)[1] == "1 popped in all"
+}
+
+test "a reload in the middle of a cascade brings the sheet back at rest" {
+  tab = open_in_cascade()
+  total = counts(tab)[2]
+  tab.reload()
+  expect subtitle(tab) == ["Sheet no. 42", "{total} popped in all"]
+  expect_at_rest(tab, total)
+}
+
+test "all three sheets outlast a closed tab, each with its own number" {
+  set_time_limit(2m)
+  first = open_begun_sheet()
+  first.press("r")
+  first.press("n")
+  wait(1s)
+  press(first, Roll.jumbo.grid.centers[0], 600ms)
+  first.press("r")
+  first.press("n")
+  first.close()
+
+  tab = open_link("/")
+  for expected in ["Fine 3: 360 0 0", "Regular 1: 157 2 1", "Jumbo 2: 39 0 1"] {
+    expect place(tab) == expected and subtitle(tab)[1] == "2 popped in all"
+    tab.press("r")
+  }
+}
+
+test "a link with no good number opens its roll's kept sheet, or any if it has none" {
+  set_time_limit(2m)
+  tab = open_begun_sheet()
+  for (link, expected) in [
+    ("/?sheet=9&roll=jumbo", "Jumbo 9: 40 0 0"),
+    ("/?from=a-friend", "Jumbo 9: 40 0 0"),
+    ("/?sheet=0", "Regular 1: 157 2 1"),
+    ("/?roll=jumbo", "Jumbo 9: 40 0 0"),
+    ("/?roll=huge", "Regular 1: 157 2 1"),
+    ("/?sheet=bubbles&roll=jumbo", "Jumbo 9: 40 0 0"),
+  ] {
+    tab.visit(link)
+    expect place(tab) == expected
+  }
+
+  tab.visit("/?roll=fine")
+  any_fine = place(tab)
+  expect counts(tab) == [360, 0, 0]
+  tab.visit("/")
+  expect place(tab) == any_fine
+}
+
+test "a first visit opens Regular, and so does one whose last roll is damaged" {
+  tab = open_link("/")
+  first = place(tab)
+  expect counts(tab) == [160, 0, 0]
+  tab.store(:local, "roll", "huge")
+  tab.visit("/")
+  expect place(tab) == first
+}
+
+test "a damaged sheet starts whole, and the rolls keep their sheets when nothing can be saved" {
+  tab = open_begun_sheet()
+  tab.store(:local, "sheet.regular", `{"number":1,"wear":{"fl`)
+  tab.reload()
+  wait(200ms)
+  expect place(tab) == "Regular 1: 160 0 0" and subtitle(tab)[1] == "1 popped in all"
+
+  tab.set_storage_full(true)
+  press(tab, centers[71], 500ms)
+  for _ in 0..3 { tab.press("r") }
+  expect place(tab) == "Regular 1: 159 0 1" and subtitle(tab)[1] == "2 popped in all"
+}
+
+fn seam_between(a: Int, b: Int) -> Int {
+  Roll.regular.grid.pairs().find((a, b)) else panic("they don't touch")
+}
+
+// On sheet 1, the seam between pockets 52 and 53 is weak, and that between 53 and 54 is sound.
+test "a saved sheet that couldn't have got that way starts whole, and keeps its number" {
+  set_time_limit(2m)
+  tab = open_roll(:fine, 5)
+  (weak, sound) = (seam_between(52, 53), seam_between(53, 54))
+  for (flat, open, expected) in [
+    ("71", "{weak}", "Regular 1: 157 2 1"),
+    ("52,71", "{weak}", "Regular 1: 160 0 0"),
+    ("71", "{sound}", "Regular 1: 160 0 0"),
+    ("71,160", "", "Regular 1: 160 0 0"),
+  ] {
+    tab.store(
+      :local,
+      "sheet.regular",
+      "\{\"number\":1,\"wear\":\{\"flat\":[{flat}],\"open\":[{open}]}}",
+    )
+    tab.click("Regular")
+    expect place(tab) == expected
+    tab.click("Fine")
+  }
+}
+
+test "a sheet that was saved flat is replaced, and adds nothing to the total" {
+  tab = open_sheet(1)
+  wear = Wear { flat: List.filled_by(40, pocket => pocket), open: [] }
+  tab.store(:local, "sheet.jumbo", json.encode(SavedSheet { number: 4, wear }))
+  tab.visit("/?sheet=4&roll=jumbo")
+  wait(1s)
+  expect place(tab) == "Jumbo 5: 40 0 0" and subtitle(tab).size == 1
+}
+
+test "with two tabs, the last to change a roll's sheet wins, and putting it aside isn't a change" {
+  set_time_limit(2m)
+  (first, second) = (open_sheet(1), open_sheet(1))
+  press(first, centers[71], 500ms)
+  press(second, centers[53], 800ms)
+  expect place(first) == "Regular 1: 159 0 1"
+  first.click("Fine")
+  second.reload()
+  expect place(second) == "Regular 1: 158 0 2"
+  first.click("Regular")
+  expect place(first) == "Regular 1: 158 0 2"
+
+  // Each tab now changes a roll of its own, and neither undoes the other's.
+  second.click("Jumbo")
+  second.press("n")
+  press(first, centers[0], 500ms)
+  second.visit("/")
+  expect place(second) == "Regular 1: 157 0 3" and subtitle(second)[1] == "4 popped in all"
+  first.click("Jumbo")
+  expect place(first) == "Jumbo 2: 40 0 0"
+}
+
+test "a change that couldn't be saved still wins over another tab's earlier one, in its own tab" {
+  (first, second) = (open_sheet(1), open_sheet(1))
+  press(second, centers[53], 800ms)
+  first.set_storage_full(true)
+  press(first, centers[71], 500ms)
+  first.click("Fine")
+  first.click("Regular")
+  expect place(first) == "Regular 1: 159 0 1"
+}
