@@ -57,13 +57,16 @@ at least three quarters of a typical sheet.
 - Each roll has one sheet on the go, with its own number. A roll that you've never used starts at
   the number of the sheet in play. A new sheet replaces only its own roll's.
 - Changing rolls lets go of the sheet and puts it aside, at any moment, even during a slide. It
-  starts no pause, and leaves the tool, the lamp and the sound alone. The roll in play does nothing.
+  starts no pause, and leaves the tool, the lamp and the sound alone. Choosing the roll in play does
+  nothing.
 - A sheet comes back as you left it, but at rest, and adds nothing to the total. If it's all flat,
   it's replaced as usual.
 - A sheet is saved as soon as anything gives way, so all three outlast a reload or a closed tab. If
   what's saved is damaged, or no sheet could have got that way, that sheet starts whole. If nothing
   can be saved, the rolls keep their sheets until you leave.
-- **With two tabs, the last to change a roll's sheet wins.**
+- **With two tabs, the last to change a roll's sheet wins.** The other tab goes on showing its own,
+  and gets the winner when it next comes back to that roll. Putting a sheet aside doesn't change it.
+  A reload follows its address, so it replaces a kept sheet that has another number.
 
 | Address | What it opens |
 |-|-|
@@ -74,12 +77,12 @@ at least three quarters of a typical sheet.
 
 ## The rules
 
-These are proved, for any sheet and any loads.
+These are proved, for all three rolls, any sheet and any loads.
 
 | Rule | Where |
 |-|-|
 | Every pocket is counted as whole, joined or popped, and the three counts add up to the sheet. | chambers.stet |
-| A new sheet has 160 whole pockets, none of them squeezed, and no open seam. | roll.stet, bench.stet |
+| A new sheet has 360, 160 or 40 whole pockets, by its roll, none of them squeezed, and no open seam. | roll.stet, bench.stet |
 | No pocket pops twice in a whole play, whatever the hands do. Each flat pocket has been reported exactly once, and no other at all. Each seam that opens is reported too. | bench.stet |
 | Nothing mends a sheet. A flat pocket stays flat, an open seam stays open, pockets that share their air go on sharing it, and no strength changes. | sheet.stet, bench.stet |
 | Pockets that share their air go flat together, and no others go with them. An open seam never holds air back. | chambers.stet, sheet.stet |
@@ -94,6 +97,9 @@ These are proved, for any sheet and any loads.
 | A sheet never counts as still, which stops its clock, while it has a hand, a dent or a landed load on a pocket with air. | bench.stet |
 | A flat sheet counts as still once it bears no load, no hand is on it, the pin is up and the rope is unwound. | bench.stet |
 | The advice is the tool's own, unless that tool is the rope and some pocket has air. | bench.stet |
+| Swapping rolls puts the sheet in play on the shelf just as it is, and touches no other sheet there. The tool stays. A roll that has no sheet starts whole, at the number in play. | shelf.stet |
+| A sheet comes off the shelf with the same number, films and seams, and the same pockets whole, joined and popped. It's still, and what was reported stays reported, so no pocket is reported twice. | shelf.stet, bench.stet |
+| A sheet that's restored from a save is still, and has the strengths that its roll and number give. Either it has just the saved flat pockets and open seams, or it's whole. That match is checked on every call. | bench.stet, sheet.stet |
 | A sheet is only declared flat, which brings another by itself, when every pocket has popped and no hand is on it. | bench.stet, play.stet |
 | Nothing else brings the next sheet but the New sheet button and the shortcut that's listed for N. No other key or button does, and no frame, task or pointer on the stage. | app.stet, keys.stet |
 
@@ -103,18 +109,25 @@ Where the proofs stop:
   are checked at run time. So is the layout of the seams that a new sheet is given.
 - They take each tool's load as it comes, and don't say how large it is or where it falls.
 - They say what a tick does, but not how many ticks a frame runs.
-- They end at the bench, apart from the last two rules. Those rely on Stet's model of a page, which
-  is experimental, and on its shortcuts to tell which key was pressed. They don't stop play.stet from
-  laying out the address's sheet afresh, so tests also try each key and button on a begun sheet.
+- They end at the bench and the shelf, apart from the last two rules. Those rely on Stet's model of a
+  page, which is experimental, and on its shortcuts to tell which key was pressed. They don't stop
+  play.stet from laying out the address's sheet afresh, or from putting a saved sheet in place of one
+  on the shelf, so tests also try each key and button on a begun sheet.
 
 The rest is only tested:
 
 - That the seams lie between the pockets that touch, and that pockets share air only through open
   seams. model.tests compares sheets of six pockets with a plain model, on generated presses.
-- That a number always gives the same sheet, with its own film strengths and a few weak seams.
+- That a roll and a number always give the same sheet, with its own films and a few weak seams, and
+  that the same presses on a Regular sheet pop what they did when it was the only roll.
+- That a real sheet's save is never refused, and gives back the same joined pockets. Generated plays
+  on all three rolls check that. Which saves are refused is tested by examples.
+- That nothing gives way on a sheet that has come back, until it's pressed.
+- When a sheet is saved, which one a link opens, and what happens with two tabs or a full storage.
 - The loads that the tools make, with one hand or two, and that the frame rate doesn't change what
   happens. Below 20 frames a second, everything slows down.
-- That a held fingertip pops a chamber of any size, and that ten at their hardest overflow no sum.
+- That a held fingertip pops a chamber of any size, and a pocket from its rim, and that ten at their
+  hardest overflow no sum. How much of a sheet the pin and the rope pop.
 - That a sheet comes to rest once it's let go, and that a flat one is then replaced.
 - Just when the rope's advice comes and goes, against a history of the ticks, on generated gestures.
 - The pause after a new sheet, and who has Space after each button is worked by pointer or by key.
@@ -134,6 +147,14 @@ The rest is only tested:
 - Joined pockets hold up their loads together, so a pair takes about twice the press. A fingertip's
   press stops growing after 1.7 seconds for each pocket that shares the air.
 - A landed load fades in about a second. If no neighbor has air, the table takes it.
+- Every sheet has at least two weak seams. The pin and the rope press as much harder as a roll's film
+  is stronger, and a fingertip reaches as far past a Jumbo's rim as past a Regular's.
+- Changing rolls doesn't end a pause that a new sheet began. A flat sheet that comes back during one
+  is replaced when it ends.
+- An address is bare if it has neither `sheet` nor `roll`. So `/?sheet=0` opens Regular's kept sheet.
+- A save is refused if it names a pocket or a seam that isn't there, or has an open seam that holds
+  air back, closes a ring, or couldn't have opened before a top burst. A shut seam is never doubted,
+  even a weak one between flat pockets. A refused sheet keeps its number if the save can be read.
 
 ## The code
 
@@ -142,12 +163,15 @@ It's all in site/src.
 | Part | Files |
 |-|-|
 | The rules, in whole numbers | air, chambers, strain, sheet, landing |
-| The sheet's layout and seeds | grid, roll |
+| The rolls, and their layouts and seeds | grid, roll |
 | The tools, and time | tool, grip, finger, pin, wring, bench |
+| Sheets that are put aside, and saved | shelf, saves |
 | The page's state, input and views | play, feed, report, stage, keys, panels, help, app |
 | The picture | camera, rope, puffs, and paint/ |
 | The sound | voices, speaker |
 
-The page uses Stet's look, icons, dialog, toasts, tooltips and shortcuts. The tool picker is the
-look's segmented buttons and not widgets/tabs, since it has no panels to switch between. The canvas
-takes its own pointer events and not extra/gestures, which is for panning and zooming.
+The page uses Stet's look, icons, dialog, toasts, tooltips and shortcuts. The tool and roll pickers
+are the look's segmented buttons and not widgets/tabs, since they have no panels to switch between,
+and the arrows belong to the sheet. The canvas takes its own pointer events and not extra/gestures,
+which is for panning and zooming. Sheets are saved through `Storage` and not slots, since a tab takes
+in another's sheet only when it comes back to that roll.

@@ -63,6 +63,7 @@ pub fn Bench.new(roll: Roll, number: SheetNumber) -> Bench {
 pub fn Bench.restored(roll: Roll, number: SheetNumber, wear: Wear) -> Bench {
   claim result.roll == roll and result.number == number and result.is_still()
   claim result.sheet.wear() == wear or result.sheet.is_new()
+  claim result.sheet.has_only_worn(roll.tear_off(number))
 
   whole = Bench(roll, number)
   sheet = whole.sheet.with_wear(wear) else return whole

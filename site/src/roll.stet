@@ -29,6 +29,8 @@ const fewest_weak_seams = 2
 
 pub fn Roll.size(self) -> Size { @grid.size() }
 
+claim Roll.fine.size() == 360 and Roll.regular.size() == 160 and Roll.jumbo.size() == 40
+
 // How many times as strong as Regular's its film is.
 pub fn Roll.strength(self) -> F64 { F64(@thinnest_film) / F64(Roll.regular.thinnest_film) }
 
