@@ -2,7 +2,7 @@
 
 An endless supply of packing bubbles, for restless hands. Press them with a fingertip, drive a
 rolling pin over them, or wring the whole sheet into a rope. Each pocket flattens, bulges and shows
-a rainbow of strain before it pops.
+a rainbow of strain before it pops. Or prick one with a needle, and it pops at once.
 
 It's a web page that draws on a 2D canvas, and it's written in Stet, whose pages are experimental.
 It has been tried only in Chromium. It has no picture or sound files for the bubbles, since it
@@ -20,11 +20,17 @@ shades the plastic and makes the pops itself.
 | Fingertip | 1 | Press and hold. A quick tap only dents a pocket. Several fingers can press at once. |
 | Rolling pin | 2 | Hold it down and drag. The pockets under it slow it down. |
 | Wring | 3 | Take hold anywhere and drag. The further you go, the tighter the rope. |
+| Needle | 4 | Tap a pocket to prick it. Each finger that lands pricks for itself. |
 
 From the keyboard, the arrows aim and Space presses. Hold Space and use the arrows to roll or wring.
 A button that was reached by Tab works by Space or Enter, and keeps the focus. A click or a tap on
 any button gives the focus to the sheet, and so does closing the help, unless keys alone were used.
 
+- The **needle** pricks once as a click, a tap or Space goes down, and no more if it's held or
+  dragged. The pocket whose middle is nearest goes flat, however strong its film, and is heard,
+  counted and saved like any pop. Nothing happens if that pocket is already flat, if the point is
+  off the sheet, or while a new sheet slides in. The needle doesn't squeeze, so on a sheet at rest it
+  dents no neighbor, opens no seam and starts no cascade.
 - The **gauge** shows the top and the seam that are nearest their limits. Whichever fills first
   gives way, unless it has to wait its turn in a cascade.
 - The **advice** under the sheet suggests a fingertip once the rope has been at its tightest for a
@@ -146,6 +152,9 @@ The rest is only tested:
 - A seam that opens into a popped pocket lets the air out with a sigh. That counts as popped.
 - Joined pockets hold up their loads together, so a pair takes about twice the press. A fingertip's
   press stops growing after 1.7 seconds for each pocket that shares the air.
+- A prick lets out all the pockets that share the air, with one pop. If they were still squeezed, as
+  under a rope that's unwinding, that load lands on their neighbors as it would after a burst.
+- A press of the needle that began during a slide pricks nothing when the slide ends.
 - A landed load fades in about a second. If no neighbor has air, the table takes it.
 - Every sheet has at least two weak seams. The pin and the rope press as much harder as a roll's film
   is stronger, and a fingertip reaches as far past a Jumbo's rim as past a Regular's.
