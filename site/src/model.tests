@@ -68,7 +68,7 @@ fn Model.worst_part(self) -> Part? {
 fn Model.give_way(edit self) -> Break? {
   part = try @worst_part()
   match part {
-    :top(pocket) => @empty(pocket, part)
+    :top(pocket) | :pinhole(pocket) => @empty(pocket, part)
     :seam(index) => {
       (a, b) = (@seams[index].a, @seams[index].b)
       from = if @squeezes[a] > @squeezes[b] { a } else { b }
@@ -80,6 +80,10 @@ fn Model.give_way(edit self) -> Break? {
       Break { part, pocket: from, flattened: [], load: 0 }
     }
   }
+}
+
+fn Model.prick(edit self, pocket: Int) -> Break? {
+  if @is_flat[pocket] { none } else { @empty(pocket, :pinhole(pocket)) }
 }
 
 fn Model.empty(edit self, from: Int, part: Part) -> Break {
@@ -140,34 +144,60 @@ fn expect_to_be_restored(sheet: Sheet, whole: Sheet) {
 }
 
 type Ticks = Int where 1 <= it <= 30
+type Pocket = Int where 0 <= it < size
+
+// Each press may end with a prick.
+fn expect_to_agree(films: [Film], welds: [Weld], presses: [([Push; 6], Ticks)], pricks: [Pocket?]) {
+  limits = films.map(film => film.limit)
+  seams =
+    List.filled_by(pairs.size, i => Seam { a: pairs[i].0, b: pairs[i].1, strength: welds[i].limit })
+  whole = Sheet(List.filled_by(size, i => limits[i]), seams)
+  var sheet = copy whole, model = Model { films: limits, seams }
+  for turn, (pushes, ticks) in presses {
+    for _ in 0..ticks {
+      sheet.bear(List.filled_by(size, pocket => pushes[pocket].load))
+      model.bear(pushes.map(push => push.load))
+      broken = sheet.give_way()
+      expect broken == model.give_way()
+      expect_alike(sheet, model, broken, whole)
+    }
+
+    if pricks[turn] is some(pocket) {
+      broken = sheet.prick(pocket)
+      expect broken == model.prick(pocket)
+      expect_alike(sheet, model, broken, whole)
+    }
+  }
+}
+
+fn expect_alike(sheet: Sheet, model: Model, broken: Break?, whole: Sheet) {
+  expect sheet.seams == model.seams
+  for pocket in 0..size {
+    expect sheet.squeeze(pocket) == model.squeezes[pocket]
+    expect sheet.chambers.fates[pocket] == model.fate(pocket)
+  }
+
+  if broken is some(it) {
+    var landed = Landed(size)
+    landed.receive(sheet, it)
+    expect landed.loads == model.shares(it)
+    expect_to_be_restored(sheet, whole)
+  }
+}
 
 test "a sheet agrees with a plain model, whatever presses on it" (
   films: [Film; 6],
   welds: [Weld; 9],
   presses: [([Push; 6], Ticks); 6],
 ) {
-  limits = films.map(film => film.limit)
-  seams =
-    List.filled_by(pairs.size, i => Seam { a: pairs[i].0, b: pairs[i].1, strength: welds[i].limit })
-  var sheet = Sheet(List.filled_by(size, i => limits[i]), seams)
-  var model = Model { films: limits, seams }
-  for (pushes, ticks) in presses {
-    for _ in 0..ticks {
-      sheet.bear(List.filled_by(size, pocket => pushes[pocket].load))
-      model.bear(pushes.map(push => push.load))
-      broken = sheet.give_way()
-      expect broken == model.give_way() and sheet.seams == model.seams
-      for pocket in 0..size {
-        expect sheet.squeeze(pocket) == model.squeezes[pocket]
-        expect sheet.chambers.fates[pocket] == model.fate(pocket)
-      }
+  expect_to_agree(films, welds, presses, [none; 6])
+}
 
-      if broken is some(it) {
-        var landed = Landed(size)
-        landed.receive(sheet, it)
-        expect landed.loads == model.shares(it)
-        expect_to_be_restored(sheet, Sheet(List.filled_by(size, i => limits[i]), seams))
-      }
-    }
-  }
+test "a sheet agrees with a plain model, whatever is pricked between presses" (
+  films: [Film; 6],
+  welds: [Weld; 9],
+  presses: [([Push; 6], Ticks); 6],
+  pricks: [Pocket?; 6],
+) {
+  expect_to_agree(films, welds, presses, pricks)
 }

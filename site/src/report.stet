@@ -12,5 +12,6 @@ pub fn Report.sentence(self) -> Text {
     :burst => "{count} joined pockets burst at {top} kPa."
     :passed => "A seam opened at {seam} kPa."
     :leaked => "A seam leaked at {seam} kPa."
+    :pricked => "Pricked by the needle."
   }
 }

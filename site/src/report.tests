@@ -18,3 +18,8 @@ test "each kind of break is told with the stress on the part that gave way" {
   expect sentence(:seam(9), []) == "A seam opened at 80 kPa."
   expect sentence(:seam(9), [4]) == "A seam leaked at 80 kPa."
 }
+
+test "a prick is told with no stress, however many pockets it lets out" {
+  expect sentence(:pinhole(4), [4]) == "Pricked by the needle."
+  expect sentence(:pinhole(4), [4, 5]) == "Pricked by the needle."
+}

@@ -8,7 +8,8 @@ import ./strain { Limit, Strain }
 // The weld between two pockets that are next to each other.
 pub data Seam { a: Int, b: Int, strength: Limit, is_open: Bool = false } where a != b
 
-pub type Part = top(pocket: Int) | seam(index: Int)
+// What the air left by. A pinhole is a needle's, and doesn't wait for any limit.
+pub type Part = top(pocket: Int) | seam(index: Int) | pinhole(pocket: Int)
 
 // The top and the seam that are nearest their limits, in the whole sheet.
 pub data WeakSpots { pocket: Int, top: Strain, seam_index: Int, seam: Strain }
@@ -24,10 +25,14 @@ pub data Break {
 }
 
 // A seam passes the air next door, or leaks it away if the pocket there has already popped.
-pub type Outcome = burst | passed | leaked
+pub type Outcome = burst | passed | leaked | pricked
 
 pub fn Break.outcome(self) -> Outcome {
-  if @part is :top(_) { :burst } else if @flattened.is_empty() { :passed } else { :leaked }
+  match @part {
+    :top(_) => :burst
+    :seam(_) => if @flattened.is_empty() { :passed } else { :leaked }
+    :pinhole(_) => :pricked
+  }
 }
 
 // What has given way on a sheet: the pockets that are flat and the seams that are open, in order.
@@ -205,7 +210,7 @@ pub fn Sheet.bear(edit self, loads: [Pascals]) {
 
 spec fn Sheet.strain_of(self, part: Part) -> Strain {
   match part {
-    :top(pocket) => @top_strain(pocket)
+    :top(pocket) | :pinhole(pocket) => @top_strain(pocket)
     :seam(index) => @seam_strain(index)
   }
 }
@@ -301,6 +306,7 @@ pub fn Sheet.give_way(edit self) -> Break? {
           and (broken.pocket == seam.a or broken.pocket == seam.b)
           and broken.flattened.is_empty() == (before.has_air(seam.a) and before.has_air(seam.b))
       }
+      :pinhole(_) => false
     }
   }
 
@@ -367,6 +373,26 @@ pub fn Sheet.give_way(edit self) -> Break? {
   }
 
   none
+}
+
+// Lets out a pocket's air, however strong its film.
+pub fn Sheet.prick(edit self, pocket: Int) -> Break? {
+  require 0 <= pocket < @size()
+  spec before = old self
+  claim (result is none) == not before.has_air(pocket)
+  claim if result is none { identical(self, before) } else { @has_let_out(before, pocket) }
+  claim @seams == before.seams
+
+  // It's reported as any other pop is.
+  claim if result is some(broken) {
+    broken.part == :pinhole(pocket)
+      and broken.pocket == pocket
+      and broken.flattened == before.chambers.sharing(pocket)
+      and broken.load == before.pressure(pocket) * broken.flattened.size
+      and @chambers.flat_count() == before.chambers.flat_count() + broken.flattened.size
+  }
+
+  if @has_air(pocket) { @let_out(pocket, :pinhole(pocket)) } else { none }
 }
 
 // The air passes next door. If that pocket has already popped, it goes on out through the hole.

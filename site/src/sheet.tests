@@ -98,6 +98,20 @@ test "when both pass their limits at once, the one that's further past gives way
   }
 }
 
+test "a prick flattens a pocket once, and leaves even a feeble seam beside it shut" {
+  var sheet = strip([190, 100], [1])
+  expect sheet.prick(0) == Break { part: :pinhole(0), pocket: 0, flattened: [0], load: 0 }
+  expect sheet.prick(0) is none and press(edit sheet, [0, 0]) is none
+  expect sheet.chambers.fates == [:popped, :whole] and not sheet.seams[0].is_open
+}
+
+test "a prick lets out both of a joined pair, with whatever load they still held" {
+  var sheet = strip([120, 120, 120], [100, 300])
+  expect press(edit sheet, [0, 150, 0])?.part == :seam(0)
+  expect sheet.prick(1) == Break { part: :pinhole(1), pocket: 1, flattened: [0, 1], load: 66_666 }
+  expect sheet.chambers.fates == [:popped, :popped, :whole]
+}
+
 fn fates_with(sheet: Sheet, flat: List<Int>, open: List<Int>) -> List<Fate>? {
   sheet.with_wear(Wear { flat, open })?.chambers.fates
 }

@@ -45,7 +45,7 @@ pub fn samples(outcome: Outcome, variant: Int) -> List<F32> {
     noise = 2.0 * rng.float() - 1.0
     rumble += 0.25 * (noise - rumble)
     level = match outcome {
-      :burst => crack(time, tuning, noise, rumble)
+      :burst | :pricked => crack(time, tuning, noise, rumble)
       :passed => squeak(time, tuning, rumble)
       :leaked => sigh(time, noise, rumble)
     }
@@ -56,9 +56,9 @@ pub fn samples(outcome: Outcome, variant: Int) -> List<F32> {
 }
 
 table seconds_of(outcome: Outcome) -> F64 {
-  :burst  => 0.12
-  :passed => 0.14
-  :leaked => 0.3
+  :burst or :pricked => 0.12
+  :passed            => 0.14
+  :leaked            => 0.3
 }
 
 fn decay(time: F64, seconds: F64) -> F64 { (-time / seconds).exp() }

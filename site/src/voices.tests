@@ -30,3 +30,13 @@ test "any Fine pop is higher and softer than any Regular one, and any Jumbo pop 
 }
 
 expect burst([0], 145_000).speed == 1.0 and burst([0], 145_000).volume == 0.6
+
+test "a prick has no load, and sounds as a middling pocket of its roll does when it bursts" (
+  roll: Roll,
+) {
+  broken = Break { part: :pinhole(3), pocket: 3, flattened: [3], load: 0 }
+  note = note_for(broken, roll, Camera { width: 800.0, height: 600.0 })
+  middling = burst([3], (roll.thinnest_film + roll.thickest_film) / 2, roll: roll)
+  expect note == Note { ..middling, outcome: :pricked }
+  expect samples(note.outcome, note.variant) == samples(:burst, middling.variant)
+}

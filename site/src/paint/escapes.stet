@@ -10,7 +10,7 @@ pub fn draw(pen: CanvasRenderingContext2D, puff: Puff) {
   spread = 1.0 - (1.0 - puff.age).powi(3)
   pen.global_alpha = (1.0 - puff.age).powi(2)
   match puff.outcome {
-    :burst => {
+    :burst | :pricked => {
       draw_flash(pen, 1.2 + 0.8 * spread, (1.0 - puff.age).powi(6))
       draw_ring(pen, 1.1 + 1.3 * spread, 0.1 * (1.0 - spread), "#fff")
       draw_spray(pen, F64(puff.pocket), spread)
