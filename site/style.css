@@ -171,7 +171,7 @@ hgroup p { overflow: hidden; text-overflow: ellipsis; white-space: nowrap }
 
 .rolls button { height: 1.75rem; padding-inline: 0.7rem; font-size: 0.875rem }
 
-.tools .pin {
+.tools .drawn {
   width: 1.15em;
   height: 1.15em;
   fill: none;
@@ -263,6 +263,11 @@ hgroup p { overflow: hidden; text-overflow: ellipsis; white-space: nowrap }
 .help p { margin: 0.6rem 0; color: #cfe8e5 }
 .help .shortcuts { margin-block: 0.75rem 1.25rem }
 
+/* Four tools only fit beside the rest if each has its icon above its name. */
+@media (width < 70rem) {
+  .tools button { flex-direction: column; gap: 0.1rem; font-size: 0.875rem; line-height: 1.1 }
+}
+
 /* A narrow window gives the rolls and the tools a row of their own. */
 @media (width < 60rem) {
   .bench > footer {
@@ -287,7 +292,7 @@ hgroup p { overflow: hidden; text-overflow: ellipsis; white-space: nowrap }
   .tally dt::before { display: none }
   .tally .joined dt { color: var(--amber) }
   .advice { font-size: 0.75rem }
-  .tools button { padding-inline: 0.7rem; font-size: 0.875rem }
+  .tools button { padding-inline: 0.65rem; font-size: 0.8rem }
   .gauge { font-size: 0.68rem }
   .gauge span { flex-basis: 1.9rem }
   .gauge p { overflow: hidden; text-overflow: ellipsis }
@@ -324,7 +329,8 @@ hgroup p { overflow: hidden; text-overflow: ellipsis; white-space: nowrap }
   .tally dd { font-size: 1.25rem }
   .tools, .rolls { justify-self: center; padding: 0.125rem }
   .rolls button { height: 1.75rem; font-size: 0.8rem }
-  .tools button { height: 2.25rem; padding-inline: 0.6rem; font-size: 0.8rem }
+  .tools { justify-self: stretch }
+  .tools button { flex: auto; height: 2.25rem; padding-inline: 0.2rem; font-size: 0.75rem }
   .tools svg { display: none }
   .actions { justify-content: center }
   .toasts { --toasts-inset: 0 0 auto auto; width: 15.5rem; translate: none }

@@ -210,8 +210,8 @@ test "everything fits, and the sheet gets at least half of the window" {
   tab = open_sheet(1)
   press(tab, centers[53], 800ms)
   for (width, height) in [
-    (1280, 800), (960, 600), (800, 1100), (640, 700), (560, 700), (390, 750), (375, 667),
-    (320, 568), (800, 360), (568, 320),
+    (1280, 800), (1120, 700), (960, 600), (800, 1100), (640, 700), (560, 700), (390, 750),
+    (375, 667), (320, 568), (800, 360), (568, 320),
   ] {
     tab.resize(width, height)
     expect not tab.overflows_horizontally(css("html"))

@@ -329,6 +329,7 @@ fn Bench.pressed_on(self, pocket: Int, chambers: Chambers, flat_share: F64) -> P
     // The player leans on these to suit the film.
     :pin => @roll.strength() * @pin.load_at(place)
     :wring => @roll.strength() * @wring.load_at(place, flat_share)
+    :needle => 0.0
   }
 
   pressed.to_int_clamped(low: 0)

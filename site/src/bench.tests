@@ -288,7 +288,7 @@ test "a tool that's let go isn't frozen part of the way up, although it's squeez
 
 test "nothing presses on a sheet that nobody is touching" {
   var bench = Bench(:regular, 1)
-  bench.choose(Tool.all[each(0..3)])
+  bench.choose(Tool.all[each(0..Tool.all.size)])
   _ = bench.tick()
   expect bench.loads.sum() == 0
 }
@@ -468,7 +468,8 @@ test "the same presses on a Regular sheet pop the same pockets as they always ha
     digests.push((count, digest))
   }
 
-  expect digests == [(95, 276_857_967), (228, 968_029_472), (417, 75_006_952)]
+  // The needle came later, and pops nothing by being held or dragged.
+  expect digests == [(95, 276_857_967), (228, 968_029_472), (417, 75_006_952), (0, 0)]
 }
 
 fn tightest_wring(roll: Roll, number: SheetNumber) -> Bench {

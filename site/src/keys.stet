@@ -12,6 +12,7 @@ pub const commands: List<Command<Shortcut>> = [
   Command { id: :choose(:finger), label: "Fingertip", keys: "1" },
   Command { id: :choose(:pin), label: "Rolling pin", keys: "2" },
   Command { id: :choose(:wring), label: "Wring", keys: "3" },
+  Command { id: :choose(:needle), label: "Needle", keys: "4" },
   Command { id: :next_roll, label: "Next roll", keys: "r" },
   Command { id: :next_sheet, label: "New sheet", keys: "n" },
   Command { id: :lamp, label: "Lamp", keys: "l" },

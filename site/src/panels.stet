@@ -17,10 +17,15 @@ view ToolIcon(tool: Tool) {
   match tool {
     :finger => <Icon name={icons.pointer}/>
     :wring => <Icon name={icons.candy}/>
-    // The icon set has no rolling pin.
+    // The icon set has no rolling pin, and no needle.
     :pin => {
-      <svg class="pin" viewBox="0 0 24 24" aria-hidden="true">
+      <svg class="drawn" viewBox="0 0 24 24" aria-hidden="true">
         <path d="M4 15 15 4l5 5L9 20zM2 22l4.5-4.5M22 2l-4.5 4.5"/>
+      </svg>
+    }
+    :needle => {
+      <svg class="drawn" viewBox="0 0 24 24" aria-hidden="true">
+        <path d="M2 22 14 10c0-3 5-9 7-7s-4 7-7 7M18 6c4 4-3 8 3 13"/>
       </svg>
     }
   }

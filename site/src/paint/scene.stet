@@ -8,6 +8,7 @@ import ../pin { Pin }
 import ../puffs { Puff }
 import ../vector { Vector }
 import ./fingertip
+import ./needle
 import ./pull
 import ./rolling_pin
 import ./sprites { Sprites }
@@ -42,6 +43,7 @@ pub fn Scene.draw(self, pen: CanvasRenderingContext2D, camera: Camera, sprites: 
     :finger => @draw_fingers(pen)
     :pin => @draw_pin(pen)
     :wring => @draw_pull(pen)
+    :needle => @draw_needles(pen)
   }
 }
 
@@ -67,4 +69,9 @@ fn Scene.draw_pull(self, pen: CanvasRenderingContext2D) {
   } else if @aim is some(at) {
     pull.draw(pen, at, at, @bench.wring.twist)
   }
+}
+
+fn Scene.draw_needles(self, pen: CanvasRenderingContext2D) {
+  for grip in @bench.grips { needle.draw(pen, grip.at, true) }
+  if @bench.grips.is_empty() and @aim is some(at) { needle.draw(pen, at, false) }
 }
