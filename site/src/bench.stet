@@ -46,8 +46,8 @@ pub type Bench {
   claim every method {
     @roll == old @roll and @number == old @number and @sheet.has_only_worn(old @sheet)
   }
-  // Only the passing of time changes the sheet, so no pop goes unreported.
-  claim every method except [advance, tick] {
+  // Only a prick or the passing of time changes the sheet, so no pop goes unreported.
+  claim every method except [prick, advance, tick] {
     identical(@sheet, old @sheet) and identical(@landed, old @landed) and @reported == old @reported
   }
 
@@ -117,6 +117,19 @@ pub fn Bench.hold(edit self, id: Int, at: Vector) {
   }
 
   @grips.push(Grip { id, start: at, at })
+}
+
+// Brings the needle down on a place, if that's the tool in hand. It doesn't wait for a tick, which
+// a quick tap could fall between.
+pub fn Bench.prick(edit self, at: Vector) -> Break? {
+  if @tool != :needle or not @roll.grid.covers(at) { return none }
+  spots = @sheet.weak_spots()
+  broken = try @sheet.prick(@roll.grid.nearest(at))
+  proof rising_has_no_repeats(broken.flattened)
+  @reported = proof_only(@reported + broken.flattened)
+  @last_report = Report { broken, spots }
+  @landed.receive(@sheet, broken)
+  broken
 }
 
 pub fn Bench.move(edit self, id: Int, to: Vector) {

@@ -338,13 +338,20 @@ type Gesture =
   | move(hand: Hand, x: Pitches, y: Pitches)
   | release(Hand)
 
-fn Bench.make(edit self, gesture: Gesture) {
+// Returns what the gesture pricked.
+fn Bench.make(edit self, gesture: Gesture) -> Break? {
   match gesture {
     :choose(tool) => @choose(tool)
-    :hold(hand, x, y) => @hold(hand, Vector { x: F64(x), y: F64(y) / 2.0 })
+    :hold(hand, x, y) => {
+      at = Vector { x: F64(x), y: F64(y) / 2.0 }
+      @hold(hand, at)
+      return @prick(at)
+    }
     :move(hand, x, y) => @move(hand, Vector { x: F64(x), y: F64(y) / 2.0 })
     :release(hand) => @release(hand)
   }
+
+  none
 }
 
 test "whatever two hands do, the pops add up to the count, and the sheet comes to rest" (
@@ -355,7 +362,7 @@ test "whatever two hands do, the pops add up to the count, and the sheet comes t
   set_time_limit(2m)
   var bench = Bench(roll, number), breaks = List<Break>()
   for (gesture, tenths) in gestures {
-    bench.make(gesture)
+    if bench.make(gesture) is some(pricked) { breaks.push(pricked) }
     breaks.append(bench.advance(F64(tenths) / 10.0))
 
     // It could be saved and restored at any of these moments.
@@ -574,4 +581,45 @@ test "no sound seam is restored open, and such a sheet is whole" {
     if roll.is_weak(seam) { continue }
     expect Bench.restored(roll, 7, Wear { flat: [], open: [index] }).sheet == whole
   }
+}
+
+test "only the needle pricks" (tool: Tool) {
+  var bench = Bench(:regular, 1)
+  bench.choose(tool)
+  expect (bench.prick(grid.centers[middle]) is not none) == (tool == :needle)
+  expect popped(bench) == Int(tool == :needle)
+}
+
+type Tenth = Int where -90 <= it <= 90
+
+test "on a sheet at rest, a prick flattens the nearest pocket and nothing else happens" (
+  roll: Roll,
+  number: SheetNumber,
+  taps: [(Tenth, Tenth); 8],
+) {
+  var bench = Bench(roll, number), flat = Set<Int>()
+  bench.choose(:needle)
+  for (x, y) in taps {
+    // This keeps clear of the edges, and of ties.
+    at = Vector { x: F64(x) / 10.0 + 0.0137, y: F64(y) / 18.0 + 0.0071 }
+    pockets = List.filled_by(roll.size(), pocket => pocket)
+    nearest = pockets.sorted_by(pocket => roll.grid.centers[pocket].distance_to(at))[0]
+    is_on_sheet = at.x.abs() < (if roll == :jumbo { 8.6 } else { 8.4 }) and at.y.abs() < 4.55
+    expected: List<Int> = if is_on_sheet and flat.add(nearest) { [nearest] } else { [] }
+    expect (bench.prick(at)?.flattened else []) == expected
+
+    expect bench.is_still() and bench.advance(0.02).is_empty() and bench.is_still()
+    expect bench.sheet.wear() == Wear { flat: pockets.filter(pocket => flat.has(pocket)), open: [] }
+  }
+}
+
+test "a pocket that's pricked while it's still dented drops that load on its neighbors" {
+  var bench = Bench(:regular, 1)
+  bench.hold(1, grid.centers[middle])
+  _ = bench.advance(0.2)
+  bench.choose(:needle)
+  held = bench.sheet.pressure(middle)
+  expect held > 100_000 and bench.prick(grid.centers[middle])?.load == held
+  loaded = List.filled_by(grid.size(), pocket => pocket).filter(it => bench.landed.loads[it] > 0)
+  expect loaded == [54, 55, 70, 72, 86, 87] and bench.landed.loads.sum() == held
 }

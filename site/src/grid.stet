@@ -43,14 +43,25 @@ pub fn Grid.half_width(self) -> F64 {
 
 pub fn Grid.pocket_at(self, column: Int, row: Int) -> Int { row * @columns + column }
 
+// Whether a place is on the sheet, which takes in the gaps and the rim.
+pub fn Grid.covers(self, place: Vector) -> Bool {
+  place.x.abs() <= @half_width() and place.y.abs() <= half_height
+}
+
+// The pocket whose middle is nearest a place. The first wins a tie.
+pub fn Grid.nearest(self, place: Vector) -> Int {
+  var nearest = 0
+  for pocket, at in @centers {
+    if at.distance_to(place) < @centers[nearest].distance_to(place) { nearest = pocket }
+  }
+
+  nearest
+}
+
 // The middle of the pocket that's next to the one nearest a place, in a direction such as (1, 0).
 // It stays put at an edge.
 pub fn Grid.step(self, from: Vector, direction: Vector) -> Vector {
-  var nearest = 0
-  for pocket, at in @centers {
-    if at.distance_to(from) < @centers[nearest].distance_to(from) { nearest = pocket }
-  }
-
+  nearest = @nearest(from)
   column = (F64(nearest % @columns) + direction.x).to_int_clamped(0, @columns - 1)
   row = (F64(nearest / @columns) + direction.y).to_int_clamped(0, @rows - 1)
   @centers[@pocket_at(column, row)]

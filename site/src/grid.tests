@@ -31,3 +31,20 @@ test "a step goes to the next pocket, and never off the sheet" (roll: Roll) {
   expect grid.step(centers[row - 1], Vector { x: 1.0 }) == centers[row - 1]
   expect grid.step(Vector { x: -50.0, y: -50.0 }, Vector { y: -1.0 }) == centers[0]
 }
+
+test "a place is on the sheet right up to its edges, and no further" {
+  (roll, end) = each((Roll.fine, 8.4), (Roll.regular, 8.4), (Roll.jumbo, 8.6))
+  for (x, y) in [(1.0, 1.0), (1.0, -1.0), (-1.0, 1.0), (-1.0, -1.0)] {
+    expect roll.grid.covers(Vector { x: x * (end - 0.01), y: y * 4.54 })
+    expect not roll.grid.covers(Vector { x: x * (end + 0.01) })
+    expect not roll.grid.covers(Vector { y: y * 4.56 })
+  }
+}
+
+test "in the gap between two pockets, the nearest is the one whose side it's on" (roll: Roll) {
+  centers = roll.grid.centers
+  for (a, b) in roll.grid.pairs() {
+    expect roll.grid.nearest(centers[a] * 0.51 + centers[b] * 0.49) == a
+    expect roll.grid.nearest(centers[a] * 0.49 + centers[b] * 0.51) == b
+  }
+}
