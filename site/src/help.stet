@@ -24,6 +24,10 @@ pub view Help(on.close) {
       "away."
     </p>
     <p>
+      "For one quick pop, tap a pocket with the needle. It goes flat at once, however strong its "
+      "film. The needle doesn't squeeze, so it leaves the neighbors alone."
+    </p>
+    <p>
       "There are three rolls, and each keeps its sheet as you left it. Pick one by its button, or by "
       "R, which goes Fine, Regular, Jumbo and round again."
     </p>

@@ -125,6 +125,21 @@ pub fn stand_back(tab: BrowserTab) {
   wait(1s)
 }
 
+// The lamp tints each pocket that has air, so that it's far less clear than a flat one.
+pub fn flat_among(tab: BrowserTab, roll: Roll, pockets: [Int]) -> List<Int> {
+  tab.press("l")
+
+  // The pointer takes over the aim from the keys, so that the finger leaves with it.
+  point_at(tab, Vector {})
+  stand_back(tab)
+
+  // A flat one's crease may gleam at its middle.
+  spots = [Vector {}, Vector { y: roll.grid.pocket_radius() / 2.0 }]
+  flat = pockets.filter(pocket => spots.any(spot => color_at(tab, roll.grid.centers[pocket] + spot).a < 128))
+  tab.press("l")
+  flat
+}
+
 pub fn is_amber(color: TestColor) -> Bool { color.r > color.b + 60 }
 
 pub fn color_at(tab: BrowserTab, place: Vector) -> TestColor {

@@ -93,9 +93,10 @@ pub fn toggle_lamp() {
 
 pub fn toggle_sound() { @sound_setting.set(not @has_sound) }
 
-pub fn hold(id: Int, at: Vector) {
+pub fn hold(id: Int, at: Vector, camera: Camera) {
   Speaker.wake()
   @bench.hold(id, at)
+  if @feeding is none and @bench.prick(at) is some(broken) { take_note_of([broken], camera) }
 }
 
 pub fn move(id: Int, to: Vector) { @bench.move(id, to) }

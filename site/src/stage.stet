@@ -93,7 +93,7 @@ fn pointer_moved(event: PointerEvent) {
 fn pointer_pressed(event: PointerEvent) {
   if event.button != 0 { return }
   pointer_moved(event)
-  play.hold(event.id, place_of(event))
+  play.hold(event.id, place_of(event), @camera)
 }
 
 fn first_aim() -> Vector {
@@ -117,7 +117,7 @@ pub fn space_pressed(event: KeyEvent) {
   if event.repeat { return }
   place = play.aim else first_aim()
   play.aim_at(place)
-  play.hold(keyboard, place)
+  play.hold(keyboard, place, @camera)
 
   // The sheet needs the focus to hear of the key being let go.
   Window.focus("sheet")

@@ -1,8 +1,8 @@
 // How the other rolls look, and how they take a pointer and the arrows.
 import test_tabs { BrowserTab, wait }
 import ./helpers {
-  color_at, color_at_pixel, counts, is_amber, open_link, open_roll, pixel_of, point_at, press,
-  stand_back,
+  color_at, color_at_pixel, counts, flat_among, is_amber, open_link, open_roll, pixel_of, point_at,
+  press,
 }
 import ./roll { Roll }
 
@@ -20,18 +20,6 @@ test "a link opens its roll, and an unknown roll means Regular" {
     expect tab.address() == address
     tab.close()
   }
-}
-
-// The lamp tints each pocket that has air, so that it's far less clear than a flat one.
-fn flat_among(tab: BrowserTab, roll: Roll, pockets: [Int]) -> List<Int> {
-  tab.press("l")
-
-  // The pointer takes over the aim from the keys, so that the finger leaves with it.
-  point_at(tab, Vector {})
-  stand_back(tab)
-  flat = pockets.filter(pocket => color_at(tab, roll.grid.centers[pocket]).a < 128)
-  tab.press("l")
-  flat
 }
 
 test "a fingertip pops a Jumbo from just inside its rim" {
