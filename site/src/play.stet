@@ -69,6 +69,8 @@ pub fn aim_at(place: Vector?) {
 }
 
 pub fn choose(tool: Tool) {
+  // The first prick can't wait for sound to start, which a touch only allows once it ends.
+  if tool == :needle { Speaker.wake() }
   @bench.choose(tool)
   @revision += 1
 }
