@@ -93,19 +93,22 @@ These are proved, for all three rolls, any sheet and any loads.
 | Nothing mends a sheet. A flat pocket stays flat, an open seam stays open, pockets that share their air go on sharing it, and no strength changes. | sheet.stet, bench.stet |
 | Pockets that share their air go flat together, and no others go with them. An open seam never holds air back. | chambers.stet, sheet.stet |
 | A top feels the pressure inside it, and a seam feels the difference between its two sides. | sheet.stet |
-| Something gives way exactly when a top or a seam is at its limit, and no other top or seam was nearer its own limit, or further past it. A top wins a tie. | sheet.stet, strain.stet |
+| In a tick, something gives way exactly when a top or a seam is at its limit, and no other top or seam was nearer its own limit, or further past it. A top wins a tie. | sheet.stet, strain.stet |
 | A seam that opens between two pockets with air flattens neither. The squeeze evens out over every pocket on both sides, however many each has. | sheet.stet |
 | A break opens no other seam, and leaves every other pocket's air, and who shares it, as it was. | sheet.stet |
 | Air follows Boyle's law. It pushes back harder the more it's squeezed, and twice the squeeze gives at least twice the push. | air.stet |
 | In each tick, air gives or springs back by a fortieth of its room, or by less if it then holds up its load or has only a tenth of its room left. Joined pockets bear the mean of their loads, however many they are. | air.stet, sheet.stet |
 | All the load of the pockets that go flat is shared evenly among their neighbors, if there are any, and none goes elsewhere. A neighbor has air, and shares a seam with any one of them. That load fades by a fiftieth in each tick. | landing.stet |
 | In each tick, under every tool, a pocket with air bears what the tool presses plus what has landed on it. Then the sheet gives way if it has to, and that load lands. | bench.stet |
+| A prick flattens the pocket whose middle is nearest, and those that share its air, whatever their film. It opens no seam, and leaves every other pocket's air as it was. It does nothing exactly when another tool is in hand, the point is off the sheet or that pocket is flat. Where the sheet's edges lie is only tested. | bench.stet, sheet.stet, grid.stet |
+| If no pocket has a dent or a landed load, a prick makes none. Nothing then gives way under the needle, however it's held or dragged. | bench.stet |
 | A sheet never counts as still, which stops its clock, while it has a hand, a dent or a landed load on a pocket with air. | bench.stet |
 | A flat sheet counts as still once it bears no load, no hand is on it, the pin is up and the rope is unwound. | bench.stet |
 | The advice is the tool's own, unless that tool is the rope and some pocket has air. | bench.stet |
 | Swapping rolls puts the sheet in play on the shelf just as it is, and touches no other sheet there. The tool stays. A roll that has no sheet starts whole, at the number in play. | shelf.stet |
 | A sheet comes off the shelf with the same number, films and seams, and the same pockets whole, joined and popped. It's still, and what was reported stays reported, so no pocket is reported twice. | shelf.stet, bench.stet |
 | A sheet that's restored from a save is still, and has the strengths that its roll and number give. Either it has just the saved flat pockets and open seams, or it's whole. That match is checked on every call. | bench.stet, sheet.stet |
+| Only the handlers for a pointer or Space going down can prick. No frame, task or move of the pointer can. | app.stet |
 | A sheet is only declared flat, which brings another by itself, when every pocket has popped and no hand is on it. | bench.stet, play.stet |
 | Nothing else brings the next sheet but the New sheet button and the shortcut that's listed for N. No other key or button does, and no frame, task or pointer on the stage. | app.stet, keys.stet |
 
@@ -113,17 +116,19 @@ Where the proofs stop:
 
 - They're about calls that return, and don't rule out a panic. Most indexes, and the sums of loads,
   are checked at run time. So is the layout of the seams that a new sheet is given.
-- They take each tool's load as it comes, and don't say how large it is or where it falls.
+- They take the other three tools' loads as they come, and don't say how large they are or where
+  they fall.
 - They say what a tick does, but not how many ticks a frame runs.
-- They end at the bench and the shelf, apart from the last two rules. Those rely on Stet's model of a
-  page, which is experimental, and on its shortcuts to tell which key was pressed. They don't stop
+- They end at the bench and the shelf, apart from the last three rules. Those rely on Stet's model of
+  a page, which is experimental, and on its shortcuts to tell which key was pressed. They don't stop
   play.stet from laying out the address's sheet afresh, or from putting a saved sheet in place of one
   on the shelf, so tests also try each key and button on a begun sheet.
 
 The rest is only tested:
 
 - That the seams lie between the pockets that touch, and that pockets share air only through open
-  seams. model.tests compares sheets of six pockets with a plain model, on generated presses.
+  seams. model.tests compares sheets of six pockets with a plain model, on generated presses and
+  pricks.
 - That a roll and a number always give the same sheet, with its own films and a few weak seams, and
   that the same presses on a Regular sheet pop what they did when it was the only roll.
 - That a real sheet's save is never refused, and gives back the same joined pockets. Generated plays
@@ -134,6 +139,7 @@ The rest is only tested:
   happens. Below 20 frames a second, everything slows down.
 - That a held fingertip pops a chamber of any size, and a pocket from its rim, and that ten at their
   hardest overflow no sum. How much of a sheet the pin and the rope pop.
+- That each press of the needle pricks once, however quick or long it is, and not during a slide.
 - That a sheet comes to rest once it's let go, and that a flat one is then replaced.
 - Just when the rope's advice comes and goes, against a history of the ticks, on generated gestures.
 - The pause after a new sheet, and who has Space after each button is worked by pointer or by key.
@@ -146,7 +152,7 @@ The rest is only tested:
 - A top feels the pressure inside it, and a seam feels the difference between its two sides. If they
   tie, the top bursts.
 - One thing gives way in each tick of 5 ms, which is why a cascade crackles. The rest wait, so a top
-  can read 100% and be spared if its load eases, or be overtaken by a seam.
+  can read 100% and be spared if its load eases, or be overtaken by a seam. A prick doesn't wait.
 - The pin and the rope needn't finish a sheet, and are too light for some chains of joined pockets.
   A fingertip that's held long enough pops any of them.
 - A seam that opens into a popped pocket lets the air out with a sigh. That counts as popped.
@@ -154,6 +160,7 @@ The rest is only tested:
   press stops growing after 1.7 seconds for each pocket that shares the air.
 - A prick lets out all the pockets that share the air, with one pop. If they were still squeezed, as
   under a rope that's unwinding, that load lands on their neighbors as it would after a burst.
+- A prick sounds as a middling pocket of its roll does. It doesn't shake the film, as a burst does.
 - A press of the needle that began during a slide pricks nothing when the slide ends.
 - A landed load fades in about a second. If no neighbor has air, the table takes it.
 - Every sheet has at least two weak seams. The pin and the rope press as much harder as a roll's film
@@ -163,7 +170,8 @@ The rest is only tested:
 - An address is bare if it has neither `sheet` nor `roll`. So `/?sheet=0` opens Regular's kept sheet.
 - A save is refused if it names a pocket or a seam that isn't there, or has an open seam that holds
   air back, closes a ring, or couldn't have opened before a top burst. A shut seam is never doubted,
-  even a weak one between flat pockets. A refused sheet keeps its number if the save can be read.
+  even a weak one between flat pockets, which two pricks can leave. A refused sheet keeps its number
+  if the save can be read.
 
 ## The code
 

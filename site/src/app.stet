@@ -6,14 +6,15 @@ import ./keys
 import ./panels
 import ./play
 import ./saves
+import ./sheet
 import ./shelf
 import ./speaker { BrowserSpeaker, Speaker }
 import ./stage { Stage }
 
 with Speaker = BrowserSpeaker {}
 
-// Unless it's flat, a sheet is only replaced by N or by the New sheet button. `keys.pressed` has
-// the claim that says which key.
+// Unless it's flat, a sheet is only replaced by N or by the New sheet button. `keys.run_shortcut`
+// has the claim that says which key.
 claim never uses bench.Bench.new except [
   play.first_bench,
   bench.Bench.restored,
@@ -22,7 +23,13 @@ claim never uses bench.Bench.new except [
 ]
 
 claim never uses bench.Bench.with_next_sheet except [play.next_sheet]
-claim never uses play.next_sheet except [play.finish_sheet, keys.pressed, panels.NewSheetButton]
+
+claim never uses play.next_sheet except [
+  play.finish_sheet,
+  keys.run_shortcut,
+  panels.NewSheetButton,
+]
+
 claim never uses play.finish_sheet except [play.advance]
 
 // Changing rolls goes by way of the shelf, whose claims say that no sheet is lost there.
@@ -32,6 +39,11 @@ claim never uses shelf.Shelf.replace except [play.choose_roll]
 // A saved sheet is only fetched as the page opens, or for the roll that's being chosen.
 claim never uses bench.Bench.restored except [saves.load]
 claim never uses saves.load except [play.first_bench, play.choose_roll]
+
+// Nothing pricks but a pointer or Space as it goes down.
+claim never uses sheet.Sheet.prick except [bench.Bench.prick]
+claim never uses bench.Bench.prick except [play.hold]
+claim never uses play.hold except [stage.pointer_pressed, stage.space_pressed]
 
 view Page() {
   // The focus moves on mouseup, before a click can open the help, so the help gives it back there.

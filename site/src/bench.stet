@@ -122,6 +122,28 @@ pub fn Bench.hold(edit self, id: Int, at: Vector) {
 // Brings the needle down on a place, if that's the tool in hand. It doesn't wait for a tick, which
 // a quick tap could fall between.
 pub fn Bench.prick(edit self, at: Vector) -> Break? {
+  spec pocket = (old @roll).grid.nearest(at)
+  claim (result is none)
+    == (@tool != :needle or not @roll.grid.covers(at) or not old @sheet.has_air(pocket))
+  claim if result is none { identical(self, old self) }
+
+  // Just that pocket's air goes, and it's reported and counted as any pop is.
+  claim if result is some(broken) {
+    broken.part == :pinhole(pocket)
+      and @sheet.has_let_out(old @sheet, pocket)
+      and @sheet.seams == old @sheet.seams
+      and @reported == old @reported + broken.flattened
+      and @sheet.chambers.flat_count() == old @sheet.chambers.flat_count() + broken.flattened.size
+      and @last_report?.broken == broken
+  }
+
+  // It lands only the load that it already held, which is none on a sheet at rest.
+  claim if result is some(broken) {
+    landing.is_shared_out(@sheet, broken, old @landed.loads, @landed.loads)
+  }
+
+  claim if (old self).is_slack() { @is_slack() }
+
   if @tool != :needle or not @roll.grid.covers(at) { return none }
   spots = @sheet.weak_spots()
   broken = try @sheet.prick(@roll.grid.nearest(at))
@@ -141,6 +163,13 @@ pub fn Bench.move(edit self, id: Int, to: Vector) {
 pub fn Bench.release(edit self, id: Int) { @grips.retain(grip => grip.id != id) }
 
 pub fn Bench.release_all(edit self) { @grips.clear() }
+
+// No pocket with air has a dent, or a load that has landed on it.
+spec fn Bench.is_slack(self) -> Bool {
+  every pocket in 0..@sheet.size() {
+    if @sheet.has_air(pocket) { @sheet.squeeze(pocket) == 0 and @landed.loads[pocket] == 0 }
+  }
+}
 
 // Whether nothing will change until somebody touches the sheet.
 pub fn Bench.is_still(self) -> Bool {
@@ -213,6 +242,9 @@ pub fn Bench.advance(edit self, seconds: F64) -> List<Break> {
       == (seam.is_open or any broken in result { broken.part == :seam(index) })
   }
 
+  // However the needle is held or dragged, it dents nothing and nothing gives way under it.
+  claim if old @tool == :needle and (old self).is_slack() { result.is_empty() and @is_slack() }
+
   var breaks = List<Break>()
   @spare_seconds += seconds
   while @spare_seconds >= tick_seconds {
@@ -255,6 +287,9 @@ fn Bench.tick(edit self) -> Break? {
   } else {
     @landed.loads == lingering and @last_report == old @last_report
   }
+
+  claim @tool == old @tool
+  claim if @tool == :needle and (old self).is_slack() { result is none and @is_slack() }
 
   for edit grip in @grips { grip.seconds += tick_seconds }
   @move_pin()

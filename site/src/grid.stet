@@ -50,6 +50,10 @@ pub fn Grid.covers(self, place: Vector) -> Bool {
 
 // The pocket whose middle is nearest a place. The first wins a tie.
 pub fn Grid.nearest(self, place: Vector) -> Int {
+  claim every at in @centers {
+    not (at.distance_to(place) < @centers[result].distance_to(place))
+  }
+
   var nearest = 0
   for pocket, at in @centers {
     if at.distance_to(place) < @centers[nearest].distance_to(place) { nearest = pocket }

@@ -135,7 +135,9 @@ pub fn flat_among(tab: BrowserTab, roll: Roll, pockets: [Int]) -> List<Int> {
 
   // A flat one's crease may gleam at its middle.
   spots = [Vector {}, Vector { y: roll.grid.pocket_radius() / 2.0 }]
-  flat = pockets.filter(pocket => spots.any(spot => color_at(tab, roll.grid.centers[pocket] + spot).a < 128))
+  flat = pockets.filter(
+    pocket => spots.any(spot => color_at(tab, roll.grid.centers[pocket] + spot).a < 128)
+  )
   tab.press("l")
   flat
 }

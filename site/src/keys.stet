@@ -33,10 +33,6 @@ pub fn show_help(is_shown: Bool) {
 }
 
 pub fn pressed(event: KeyEvent) {
-  claim before play.next_sheet() {
-    last shortcuts.Listener.press<Shortcut>(_, event, commands) returned some(:next_sheet)
-  }
-
   // Space belongs to whatever has the focus, and to the sheet if nothing has.
   if event.key == " " and event.target_is_self { return stage.space_pressed(event) }
 
@@ -46,7 +42,14 @@ pub fn pressed(event: KeyEvent) {
     return
   }
 
-  if event.repeat { return }
+  if not event.repeat { run_shortcut(event) }
+}
+
+pub fn run_shortcut(event: KeyEvent) {
+  claim before play.next_sheet() {
+    last shortcuts.Listener.press<Shortcut>(_, event, commands) returned some(:next_sheet)
+  }
+
   shortcut = @listener.press(event, commands) else return
   match shortcut {
     :choose(tool) => play.choose(tool)

@@ -275,7 +275,9 @@ test "each key does what the help says" {
   expect tab.texts(css(".shortcuts dt")).size == 9
   expect tab.has_text(css(".help"), "R, which goes Fine, Regular, Jumbo and round again")
   tab.click("Back to the bubbles")
-  for (key, label) in [("2", "Rolling pin"), ("3", "Wring"), ("4", "Needle"), ("1", "Fingertip"), ("l", "Lamp")] {
+  for (key, label) in [
+    ("2", "Rolling pin"), ("3", "Wring"), ("4", "Needle"), ("1", "Fingertip"), ("l", "Lamp"),
+  ] {
     tab.press(key)
     expect tab.attribute(label, "aria-pressed") == "true"
   }

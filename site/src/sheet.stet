@@ -241,7 +241,7 @@ spec fn Sheet.has_joined(self, before: Sheet, a: Int, b: Int) -> Bool {
 }
 
 // One pocket's chamber has gone flat, and nothing has happened to any other pocket.
-spec fn Sheet.has_let_out(self, before: Sheet, from: Int) -> Bool {
+pub spec fn Sheet.has_let_out(self, before: Sheet, from: Int) -> Bool {
   @chambers.of == before.chambers.of and every pocket in 0..before.size() {
     if before.share_air(pocket, from) {
       @chambers.fates[pocket] == :popped and @squeeze(pocket) == 0
