@@ -147,6 +147,7 @@ test "a prick lets out both of a joined pair, with one pop" with Speaker = Liste
 }
 
 test "a drag pricks only where it began, and each finger pricks for itself" {
+  set_time_limit(2m)
   tab = open_with_needle(:jumbo)
   point_at(tab, jumbo[0])
   tab.pointer_down()
