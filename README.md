@@ -83,46 +83,53 @@ at least three quarters of a typical sheet.
 
 ## The rules
 
-These are proved, for all three rolls, any sheet and any loads.
+These are proved, for all three rolls, any sheet and any loads, within the limits that follow the
+table. A *tick* is 5 ms of play. A *landed load* is what a popped pocket has dropped on a neighbor. A
+sheet is *still* when the page can stop running its ticks.
 
 | Rule | Where |
 |-|-|
 | Every pocket is counted as whole, joined or popped, and the three counts add up to the sheet. | chambers.stet |
 | A new sheet has 360, 160 or 40 whole pockets, by its roll, none of them squeezed, and no open seam. | roll.stet, bench.stet |
-| No pocket pops twice in a whole play, whatever the hands do. Each flat pocket has been reported exactly once, and no other at all. Each seam that opens is reported too. | bench.stet |
+| No pocket pops twice, whatever the hands do. The page is told of each pop exactly once, of no pop that didn't happen, and of each seam that opens. | bench.stet |
 | Nothing mends a sheet. A flat pocket stays flat, an open seam stays open, pockets that share their air go on sharing it, and no strength changes. | sheet.stet, bench.stet |
 | Pockets that share their air go flat together, and no others go with them. An open seam never holds air back. | chambers.stet, sheet.stet |
 | A top feels the pressure inside it, and a seam feels the difference between its two sides. | sheet.stet |
-| In a tick, something gives way exactly when a top or a seam is at its limit, and no other top or seam was nearer its own limit, or further past it. A top wins a tie. | sheet.stet, strain.stet |
+| In a tick, something gives way exactly when a top or a seam has reached its limit. If several have, it's the one that's furthest past it, as a share of that limit. A top wins a tie. | sheet.stet, strain.stet |
 | A seam that opens between two pockets with air flattens neither. The squeeze evens out over every pocket on both sides, however many each has. | sheet.stet |
-| A break opens no other seam, and leaves every other pocket's air, and who shares it, as it was. | sheet.stet |
+| When a top or a seam gives way, that opens no other seam, and leaves every other pocket's air, and who shares it, as it was. | sheet.stet |
 | Air follows Boyle's law. It pushes back harder the more it's squeezed, and twice the squeeze gives at least twice the push. | air.stet |
-| In each tick, air gives or springs back by a fortieth of its room, or by less if it then holds up its load or has only a tenth of its room left. Joined pockets bear the mean of their loads, however many they are. | air.stet, sheet.stet |
+| In each tick, air gives or springs back by a fortieth of a pocket's full size. It stops sooner if it then holds up its load, or is down to a tenth of that size. Joined pockets bear the mean of their loads, however many they are. | air.stet, sheet.stet |
 | All the load of the pockets that go flat is shared evenly among their neighbors, if there are any, and none goes elsewhere. A neighbor has air, and shares a seam with any one of them. That load fades by a fiftieth in each tick. | landing.stet |
 | In each tick, under every tool, a pocket with air bears what the tool presses plus what has landed on it. Then the sheet gives way if it has to, and that load lands. | bench.stet |
-| A prick flattens the pocket whose middle is nearest, and those that share its air, whatever their film. It opens no seam, and leaves every other pocket's air as it was. It does nothing exactly when another tool is in hand, the point is off the sheet or that pocket is flat. Where the sheet's edges lie is only tested. | bench.stet, sheet.stet, grid.stet |
+| A prick flattens the pocket whose middle is nearest, and those that share its air, whatever their film. It opens no seam, and leaves every other pocket's air as it was. Except during a slide, it does nothing only if another tool is in hand, the point is off the sheet or that pocket is flat. | bench.stet, sheet.stet, grid.stet |
 | If no pocket has a dent or a landed load, a prick makes none. Nothing then gives way under the needle, however it's held or dragged. | bench.stet |
-| A sheet never counts as still, which stops its clock, while it has a hand, a dent or a landed load on a pocket with air. | bench.stet |
-| A flat sheet counts as still once it bears no load, no hand is on it, the pin is up and the rope is unwound. | bench.stet |
+| A sheet is never still while a hand is on it, or while a pocket with air has a dent or a landed load. | bench.stet |
+| A flat sheet is still once it bears no load, no hand is on it, the pin is up and the rope is unwound. | bench.stet |
 | The advice is the tool's own, unless that tool is the rope and some pocket has air. | bench.stet |
-| Swapping rolls puts the sheet in play on the shelf just as it is, and touches no other sheet there. The tool stays. A roll that has no sheet starts whole, at the number in play. | shelf.stet |
-| A sheet comes off the shelf with the same number, films and seams, and the same pockets whole, joined and popped. It's still, and what was reported stays reported, so no pocket is reported twice. | shelf.stet, bench.stet |
+| Changing rolls puts the sheet in play aside just as it is, and touches no other that's been put aside. The tool stays. A roll that has no sheet starts whole, at the number in play. | shelf.stet |
+| A sheet that was put aside comes back still, with the same number, films and seams, and the same pockets whole, joined and popped. The page isn't told of its pops again. | shelf.stet, bench.stet |
 | A sheet that's restored from a save is still, and has the strengths that its roll and number give. Either it has just the saved flat pockets and open seams, or it's whole. That match is checked on every call. | bench.stet, sheet.stet |
-| Only the handlers for a pointer or Space going down can prick. No frame, task or move of the pointer can. | app.stet |
+| Only the code for a press of a pointer or of Space can prick. That it runs just as one goes down, and not on a drag, a repeating key or a frame, is only tested. | app.stet |
 | A sheet is only declared flat, which brings another by itself, when every pocket has popped and no hand is on it. | bench.stet, play.stet |
 | Nothing else brings the next sheet but the New sheet button and the shortcut that's listed for N. No other key or button does, and no frame, task or pointer on the stage. | app.stet, keys.stet |
 
 Where the proofs stop:
 
+- They follow one copy of a sheet, in one open page. A link, a second tab or the browser's Back button
+  can put a fresh or older copy in its place. Flat pockets are then whole again, and count again when
+  they pop. REVIEWS.md has the cases.
 - They're about calls that return, and don't rule out a panic. Most indexes, and the sums of loads,
   are checked at run time. So is the layout of the seams that a new sheet is given.
 - They take the other three tools' loads as they come, and don't say how large they are or where
   they fall.
+- Measuring how near each pocket is to the needle, and where the sheet ends, is only tested. Both take
+  the sheet as lying flat, even while a rope unwinds.
 - They say what a tick does, but not how many ticks a frame runs.
-- They end at the bench and the shelf, apart from the last three rules. Those rely on Stet's model of
-  a page, which is experimental, and on its shortcuts to tell which key was pressed. They don't stop
-  play.stet from laying out the address's sheet afresh, or from putting a saved sheet in place of one
-  on the shelf, so tests also try each key and button on a begun sheet.
+- Only the last three rules are about the page's controls. They rely on Stet's model of a page, which
+  is experimental, and on its shortcuts to tell which key was pressed.
+- They don't rule out a control that starts the same sheet afresh, or swaps in a saved one. So tests
+  try each key and button on a sheet that's been begun.
 
 The rest is only tested:
 
@@ -139,7 +146,8 @@ The rest is only tested:
   happens. Below 20 frames a second, everything slows down.
 - That a held fingertip pops a chamber of any size, and a pocket from its rim, and that ten at their
   hardest overflow no sum. How much of a sheet the pin and the rope pop.
-- That each press of the needle pricks once, however quick or long it is, and not during a slide.
+- That each press of the needle pricks once, however quick or long it is, and that none pricks
+  during a slide.
 - That a sheet comes to rest once it's let go, and that a flat one is then replaced.
 - Just when the rope's advice comes and goes, against a history of the ticks, on generated gestures.
 - The pause after a new sheet, and who has Space after each button is worked by pointer or by key.
