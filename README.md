@@ -8,10 +8,11 @@ It's a web page that draws on a 2D canvas, and it's written in Stet, whose pages
 It has been tried only in Chromium. It has no picture or sound files for the bubbles, since it
 shades the plastic and makes the pops itself.
 
-    stet run --watch    # serves it at http://127.0.0.1:8080, and needs Node 22.15 or later
-    stet test           # runs the tests, some of which need Chromium
-    stet prove          # proves the claims
-    stet release        # writes the site to site/dist
+    stet run --watch     # serves it at http://127.0.0.1:8080, and needs Node 22.15 or later
+    stet test            # runs the tests, some of which need Chromium
+    stet test --scripts  # also runs those in test/, which drive Chromium themselves
+    stet prove           # proves the claims
+    stet release         # writes the site to site/dist
 
 ## How to play
 
@@ -70,11 +71,14 @@ at least three quarters of a typical sheet.
 - A sheet is saved as soon as anything gives way, so all three outlast a reload or a closed tab. If
   what's saved is damaged, or no sheet could have got that way, that sheet starts whole. If nothing
   can be saved, the rolls keep their sheets until you leave.
+- **Back and Forward** show the kept sheet of that page's roll, at rest, even if it has another
+  number, and the address follows. They replace no kept sheet, and add nothing to the total. If
+  nothing could be saved, the page has its own sheet if the browser cached it, or else a whole one.
 - **With two tabs, the last to change a roll's sheet wins.** The other tab goes on showing its own,
   and gets the winner when it next comes back to that roll. Putting a sheet aside doesn't change it.
   A reload follows its address, so it replaces a kept sheet that has another number.
 
-| Address | What it opens |
+| Address | What it opens, as a link or a reload |
 |-|-|
 | `/?sheet=42&roll=jumbo` | Jumbo sheet 42, as you left it if it's the one that's kept. Otherwise it's whole, and takes the kept one's place. |
 | `/?sheet=42` | The same for Regular, which an unknown roll means too. |
@@ -116,9 +120,9 @@ sheet is *still* when the page can stop running its ticks.
 
 Where the proofs stop:
 
-- They follow one copy of a sheet, in one open page. A link, a second tab or the browser's Back button
-  can put a fresh or older copy in its place. Flat pockets are then whole again, and count again when
-  they pop. REVIEWS.md has the cases.
+- They follow one copy of a sheet, in one open page. A link or a second tab can put a fresh or older
+  copy in its place. Flat pockets are then whole again, and count again when they pop. REVIEWS.md has
+  the cases.
 - They're about calls that return, and don't rule out a panic. Most indexes, and the sums of loads,
   are checked at run time. So is the layout of the seams that a new sheet is given.
 - They take the other three tools' loads as they come, and don't say how large they are or where
@@ -142,6 +146,8 @@ The rest is only tested:
   on all three rolls check that. Which saves are refused is tested by examples.
 - That nothing gives way on a sheet that has come back, until it's pressed.
 - When a sheet is saved, which one a link opens, and what happens with two tabs or a full storage.
+- That in one tab, Back and Forward make no flat pocket whole and lose no kept sheet. Drawn walks
+  through a tab's history check that, with the browser's back/forward cache and without it.
 - The loads that the tools make, with one hand or two, and that the frame rate doesn't change what
   happens. Below 20 frames a second, everything slows down.
 - That a held fingertip pops a chamber of any size, and a pocket from its rim, and that ten at their

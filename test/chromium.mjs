@@ -76,7 +76,7 @@ export async function inChromium(flags, play) {
   }
 }
 
-// These run on the real clock, so they wait for what they expect, and never for a set time.
+// The clock is the real one, and the machine may be slow, so this waits for what's expected.
 export async function becomes(read, expected, what) {
   const deadline = Date.now() + 20_000;
   while (Date.now() < deadline) {

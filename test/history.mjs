@@ -1,7 +1,8 @@
 #!/usr/bin/env node
 // Back and Forward, with the browser's back/forward cache and without it.
 import assert from "node:assert/strict";
-import { inChromium } from "./chromium.mjs";
+import { setTimeout as sleep } from "node:timers/promises";
+import { becomes, inChromium } from "./chromium.mjs";
 
 // A new sheet can then be pricked as soon as it's asked for.
 const noSlides = "--force-prefers-reduced-motion";
@@ -46,4 +47,39 @@ for (const isCached of [true, false]) {
     await tab.visit("/?sheet=1");
     await tab.shows("/?sheet=1 Regular 1: 160 0 0 of 17");
   });
+
+  console.log(`With nothing saved, Back shows what the browser has kept (cache: ${isCached})`);
+  await inChromium(flags, async (tab) => {
+    await tab.send("Page.enable");
+    await tab.send("Page.addScriptToEvaluateOnNewDocument", {
+      source: `Storage.prototype.setItem = () => { throw new DOMException("", "QuotaExceededError") }`,
+    });
+    await prickOneAndLeave(tab);
+    await go(tab, -1);
+    await tab.shows(`/?sheet=1 Regular 1: ${isCached ? "159 0 1 of 1" : "160 0 0 of 0"}`);
+  });
 }
+
+console.log("A cascade that was cut short doesn't go on after Back");
+await inChromium([], async (tab) => {
+  await tab.visit("/?sheet=42");
+  await tab.press("3");
+  await tab.mouse("mousePressed", await tab.pocket(4, 3));
+  await tab.mouse("mouseMoved", await tab.pocket(4, 12));
+  await becomes(async () => (await tab.shown()).endsWith(" of 0"), false);
+  await tab.visit("/");
+  const left = await tab.shown();
+  assert.equal(await tab.go(-1), true, "the cache's use");
+  await sleep(1000);
+  assert.equal(await tab.shown(), left);
+});
+
+console.log("The address follows the sheet after Back from a fragment");
+await inChromium([], async (tab) => {
+  await tab.visit("/?sheet=1");
+  await tab.run(() => { location.hash = "top"; });
+  await tab.press("n");
+  await tab.shows("/?sheet=2 Regular 2: 160 0 0 of 0");
+  await tab.run(() => new Promise((resolve) => { onpopstate = () => resolve(); history.back(); }));
+  await tab.shows("/?sheet=2 Regular 2: 160 0 0 of 0");
+});

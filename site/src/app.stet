@@ -33,12 +33,13 @@ claim never uses play.next_sheet except [
 claim never uses play.finish_sheet except [play.advance]
 
 // Changing rolls goes by way of the shelf, whose claims say that no sheet is lost there.
-claim never uses bench.Bench.at_rest except [shelf.Shelf.swap]
+claim never uses bench.Bench.at_rest except [shelf.Shelf.swap, play.resume]
 claim never uses shelf.Shelf.replace except [play.choose_roll]
 
-// A saved sheet is only fetched as the page opens, or for the roll that's being chosen.
+// A saved sheet is only fetched as the page opens or returns, or for the roll that's being chosen.
 claim never uses bench.Bench.restored except [saves.load]
-claim never uses saves.load except [play.first_bench, play.choose_roll]
+claim never uses saves.load except [play.first_bench, play.choose_roll, play.resume]
+claim never uses play.resume except [play.resume_on_return]
 
 // Nothing pricks but a pointer or Space as it goes down.
 claim never uses sheet.Sheet.prick except [bench.Bench.prick]

@@ -1,4 +1,5 @@
 // What's on the bench just now, and everything that a player can do to it.
+import browser
 import router
 import storage
 import widgets/toasts
@@ -41,8 +42,18 @@ pub live popped_in_all = Int(@saved_total.value)
 fn first_bench() -> Bench {
   roll = first_roll() else :regular
   asked = SheetNumber.of(router.query("sheet")?.to_int() else 0)
-  if saves.load(roll) is some(kept) and (asked is none or asked == kept.number) { return kept }
+  if saves.load(roll) is some(kept) {
+    if asked is none or asked == kept.number or was_loaded_from_history() { return kept }
+  }
+
   Bench(roll, asked else (1 + Random.below(9000)))
+}
+
+// An address that Back or Forward leads to names the sheet that was in play then, and asks for
+// none.
+fn was_loaded_from_history() -> Bool {
+  window.performance.get_entries_by_type("navigation")
+    .any(entry => entry.as<PerformanceNavigationTiming>()?.type == :back_forward)
 }
 
 // A link to a Regular sheet names no roll.
@@ -53,8 +64,22 @@ fn first_roll() -> Roll? {
 
 task save_first_sheet { saves.save(@bench) }
 
+// Back and Forward may also bring the page out of the browser's cache, just as it was left.
+task resume_on_return {
+  loop {
+    if (await window.next_pageshow()).persisted { resume() }
+  }
+}
+
+// Later pages may have played on. If none has, a cascade that was cut short still mustn't go on.
+fn resume() {
+  @bench = (saves.load_if_newer(@bench.roll) else @bench).at_rest(@bench.tool)
+  take_up_sheet()
+}
+
+// Going back from a fragment, such as #top, brings an old address to the same page.
 task keep_address {
-  restart on @bench.roll, @bench.number
+  restart on @bench.roll, @bench.number, router.query("sheet"), router.query("roll")
 
   if @bench.roll == :regular {
     router.replace("?sheet={@bench.number}")
@@ -82,6 +107,11 @@ pub fn choose_roll(wanted: Roll) {
   // The sheet that's leaving was saved when it last changed. To save it again now could undo what
   // another tab has done since.
   @put_aside.swap(edit @bench, wanted)
+  take_up_sheet()
+}
+
+// Keeps the sheet that has come back, and clears away what was moving before it did.
+fn take_up_sheet() {
   saves.save(@bench)
   @feeding = none
   @recent_puffs = []

@@ -33,6 +33,22 @@ test "a sheet outlasts a reload and its own link, and gives way to a link to ano
   expect place(tab) == "Regular 1: 160 0 0" and subtitle(tab)[1] == "1 popped in all"
 }
 
+// These pages are all loaded afresh. The scripts in test/ try the back/forward cache too.
+test "Back and Forward show their roll's kept sheet, whatever its number, and a reload doesn't" {
+  tab = open_begun_sheet()
+  tab.visit("/")
+  tab.press("n")
+  tab.press("r")
+  tab.back()
+  expect place(tab) == "Regular 2: 160 0 0" and tab.address() == "/?sheet=2"
+  tab.forward()
+  expect place(tab) == "Jumbo 2: 40 0 0" and subtitle(tab)[1] == "1 popped in all"
+
+  tab.store(:local, "sheet.jumbo", `{"number":9,"wear":{"flat":[0],"open":[]}}`)
+  tab.reload()
+  expect place(tab) == "Jumbo 2: 40 0 0"
+}
+
 test "a reload in the middle of a cascade brings the sheet back at rest" {
   tab = open_in_cascade()
   total = counts(tab)[2]
