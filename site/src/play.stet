@@ -49,8 +49,7 @@ fn first_bench() -> Bench {
   Bench(roll, asked else (1 + Random.below(9000)))
 }
 
-// An address that Back or Forward leads to names the sheet that was in play then, and asks for
-// none.
+// After Back or Forward, the address only says which sheet was in play back then.
 fn was_loaded_from_history() -> Bool {
   window.performance.get_entries_by_type("navigation")
     .any(entry => entry.as<PerformanceNavigationTiming>()?.type == :back_forward)
