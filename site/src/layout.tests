@@ -1,4 +1,5 @@
 // What fits in a window that's wider than it's tall.
+import random
 import test_tabs { BrowserTab, becomes_true, css, open_blank_tab, wait }
 import ./helpers { point_at }
 import ./vector { Vector }
@@ -35,8 +36,12 @@ fn under_each_advice(tab: BrowserTab, check: fn()) {
 
 fn expect_all_to_fit(tab: BrowserTab, width: Int, height: Int) {
   tab.resize(width, height)
-  boxes = tab.bounding_boxes(css("button, .tally, .gauge, #sheet"))
-  expect boxes.size == 11 + 3
+  staying = "button, .tally, .gauge, hgroup p, #sheet"
+  expect tab.bounding_boxes(css(staying)).size == 11 + 4
+  expect not tab.overflows_horizontally(css("html, footer, .segmented, button"))
+
+  // The title and the advice may give way, but mustn't be in the way.
+  boxes = tab.bounding_boxes(css("{staying}, h1, .advice"))
   for box in boxes {
     expect boxes.count(other => other.overlaps(box)) == 1
     expect box.x >= 0.0 and box.x + box.width <= F64(width)
@@ -63,4 +68,20 @@ test "a phone that has room shows the title and the advice" {
     expect_all_to_fit(tab, width, height)
     expect tab.bounding_boxes(css("h1, .advice")).count(box => box.height > 15.0) == 2
   }
+}
+
+test "everything fits in any window that's wider than it's tall, from 568 by 260 up" {
+  set_time_limit(5m)
+  tab = open_on(each(true, false))
+  var rng = random.new(1)
+  under_each_advice(tab, () => {
+    // Most of these are short, since that's where room runs out.
+    for tallest in [280, 300, 320, 340, 360, 400, 560, 900] {
+      for widest in [700, 1400] {
+        height = rng.between(max(260, tallest * 4 / 5), tallest)
+        narrowest = max(568, height + 1)
+        expect_all_to_fit(tab, rng.between(narrowest, max(narrowest, widest)), height)
+      }
+    }
+  })
 }
