@@ -42,6 +42,9 @@ any button gives the focus to the sheet, and so does closing the help, unless ke
 - A **new sheet** comes when you ask (N), or when the last pocket is flat and you've let go. For 0.7
   seconds after it comes, and for as long as it's sliding in, a request for another is ignored.
   Under reduced motion it appears at once, and can be pressed at once.
+- In any **window** that's wider than it's tall, from 568 by 260 up, the eleven buttons show whole at
+  the usual text size. Below a height of 312 the title gives way, and below 288 so does the advice,
+  with the lamp's legend.
 - There's one **running total** for all the rolls. It's saved, and so is the sound setting (S).
 
 ## The rolls
@@ -157,6 +160,7 @@ The rest is only tested:
 - That a sheet comes to rest once it's let go, and that a flat one is then replaced.
 - Just when the rope's advice comes and goes, against a history of the ticks, on generated gestures.
 - The pause after a new sheet, and who has Space after each button is worked by pointer or by key.
+- That the buttons, the counts, the gauge and the sheet fit, in drawn windows, under each advice.
 - What the page shows and does: the counts, the gauge, the drawing, the pointer, touch, the keys and
   the saved total. Tests read pixels back from the canvas, and check which sounds are asked for.
   Nobody has listened to the sounds.

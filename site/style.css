@@ -333,5 +333,23 @@ hgroup p { overflow: hidden; text-overflow: ellipsis; white-space: nowrap }
   .tools button { flex: auto; height: 2.25rem; padding-inline: 0.2rem; font-size: 0.75rem }
   .tools svg { display: none }
   .actions { justify-content: center }
+  .actions button { padding: 0 }
+  .actions span { display: none }
   .toasts { --toasts-inset: 0 0 auto auto; width: 15.5rem; translate: none }
+}
+
+/* That column needs 22rem on a touch screen. With less, it closes up, and the buttons keep their size. */
+@media (height < 22rem) and (width >= 35rem) {
+  .bench > header { gap: 0.15rem; padding-top: 0.3rem }
+  .bench > footer { gap: 0.2rem; padding-block: 0.2rem 0.3rem }
+  hgroup p, .tally dt, .gauge, .gauge label, .advice { line-height: 1.2 }
+}
+
+/* Then the title gives way, and last of all the advice. */
+@media (height < 19.5rem) and (width >= 35rem) {
+  h1 { display: none }
+}
+
+@media (height < 18rem) and (width >= 35rem) {
+  .advice { display: none }
 }
