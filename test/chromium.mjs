@@ -11,6 +11,14 @@ import { isDeepStrictEqual } from "node:util";
 
 const types = { ".html": "text/html", ".js": "text/javascript", ".svg": "image/svg+xml" };
 
+// The browser only acts on these keys itself if it's told more than their names.
+const browserKeys = {
+  " ": { windowsVirtualKeyCode: 32, text: " " },
+  Enter: { windowsVirtualKeyCode: 13, text: "\r" },
+  Escape: { windowsVirtualKeyCode: 27 },
+  Tab: { windowsVirtualKeyCode: 9 },
+};
+
 function findChromium() {
   const names = [process.env.CHROME, process.env.CHROME_PATH, "chromium", "google-chrome"];
   const found = names.find((name) => name && spawnSync(name, ["--version"]).status === 0);
@@ -133,11 +141,32 @@ class Tab {
   }
 
   async press(key) {
-    for (const type of ["keyDown", "keyUp"]) await this.send("Input.dispatchKeyEvent", { type, key });
+    for (const type of ["keyDown", "keyUp"]) {
+      await this.send("Input.dispatchKeyEvent", { type, key, ...browserKeys[key] });
+    }
   }
 
-  mouse(type, { x, y }) {
-    return this.send("Input.dispatchMouseEvent", { type, x, y, button: "left", clickCount: 1 });
+  // Goes round by Tab until the focus is on this button.
+  tabTo(name) {
+    const step = async () => {
+      await this.press("Tab");
+      return this.run(() => document.activeElement.ariaLabel ?? document.activeElement.textContent);
+    };
+    return becomes(step, name);
+  }
+
+  mouse(type, { x, y }, button = "left") {
+    return this.send("Input.dispatchMouseEvent", { type, x, y, button, clickCount: 1 });
+  }
+
+  // Where a button's middle is in the window.
+  button(name) {
+    return this.run((name) => {
+      const button = [...document.querySelectorAll("button")].find((it) => (it.ariaLabel ?? it.textContent) === name);
+      button.scrollIntoView({ block: "nearest" });
+      const { x, y, width, height } = button.getBoundingClientRect();
+      return { x: x + width / 2, y: y + height / 2 };
+    }, name);
   }
 
   // Where a pocket of the sheet in play is in the window. Rows and columns count from 0.
