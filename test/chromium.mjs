@@ -67,7 +67,7 @@ export async function inChromium(flags, play) {
   const browser = spawn(program, [
     "--headless", "--no-sandbox", "--mute-audio", "--disable-background-networking",
     "--remote-debugging-pipe", `--user-data-dir=${profile}`, ...flags,
-  ], { stdio: ["ignore", "ignore", "ignore", "pipe", "pipe"] });
+  ], { detached: true, stdio: ["ignore", "ignore", "ignore", "pipe", "pipe"] });
   const closed = once(browser, "close");
   try {
     const send = connect(browser);
@@ -77,7 +77,8 @@ export async function inChromium(flags, play) {
     await tab.resize(1280, 800);
     await play(tab);
   } finally {
-    browser.kill();
+    // This ends its helpers too, which would go on writing to the profile.
+    process.kill(-browser.pid, "SIGKILL");
     await closed;
     server.close();
     rmSync(profile, { recursive: true, force: true, maxRetries: 10 });
@@ -90,7 +91,7 @@ export async function becomes(read, expected, what) {
   while (Date.now() < deadline) {
     // A page that's being left can't answer.
     if (isDeepStrictEqual(await read().catch(() => undefined), expected)) return;
-    await sleep(50);
+    await sleep(10);
   }
 
   assert.deepEqual(await read(), expected, what);
@@ -118,6 +119,12 @@ class Tab {
 
   resize(width, height) {
     return this.send("Emulation.setDeviceMetricsOverride", { width, height, deviceScaleFactor: 1, mobile: false });
+  }
+
+  // Calls a function in each page that's loaded from now on, before the page's own code.
+  async prepare(code) {
+    await this.send("Page.enable");
+    await this.send("Page.addScriptToEvaluateOnNewDocument", { source: `(${code})()` });
   }
 
   // Waits for another page to show. Returns whether it came from the back/forward cache.

@@ -50,9 +50,8 @@ for (const isCached of [true, false]) {
 
   console.log(`With nothing saved, Back shows what the browser has kept (cache: ${isCached})`);
   await inChromium(flags, async (tab) => {
-    await tab.send("Page.enable");
-    await tab.send("Page.addScriptToEvaluateOnNewDocument", {
-      source: `Storage.prototype.setItem = () => { throw new DOMException("", "QuotaExceededError") }`,
+    await tab.prepare(() => {
+      Storage.prototype.setItem = () => { throw new DOMException("", "QuotaExceededError"); };
     });
     await prickOneAndLeave(tab);
     await go(tab, -1);
