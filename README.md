@@ -24,8 +24,10 @@ shades the plastic and makes the pops itself.
 | Needle | 4 | Tap a pocket to prick it. Each finger that lands pricks for itself. |
 
 From the keyboard, the arrows aim and Space presses. Hold Space and use the arrows to roll or wring.
-A button that was reached by Tab works by Space or Enter, and keeps the focus. A click or a tap on
-any button gives the focus to the sheet, and so does closing the help, unless keys alone were used.
+A button that was reached by Tab works by Space or Enter, and keeps the focus. A pointer's press on
+any button gives the focus to the sheet as it begins, so even if it's called off, neither key works
+that button. In the help, the focus goes to the heading. Closing the help gives it to the sheet,
+unless keys alone were used.
 
 - The **needle** pricks once as a click, a tap or Space goes down, and no more if it's held or
   dragged. The pocket whose middle is nearest goes flat, however strong its film, and is heard,
@@ -159,7 +161,8 @@ The rest is only tested:
   during a slide.
 - That a sheet comes to rest once it's let go, and that a flat one is then replaced.
 - Just when the rope's advice comes and goes, against a history of the ticks, on generated gestures.
-- The pause after a new sheet, and who has Space after each button is worked by pointer or by key.
+- The pause after a new sheet, and who has Space after each button is worked by pointer or by key,
+  or after a press on it is called off.
 - That the buttons, the counts, the gauge and the sheet fit, in drawn windows, under each advice.
 - What the page shows and does: the counts, the gauge, the drawing, the pointer, touch, the keys and
   the saved total. Tests read pixels back from the canvas, and check which sounds are asked for.

@@ -47,12 +47,7 @@ claim never uses bench.Bench.prick except [play.hold]
 claim never uses play.hold except [stage.pointer_pressed, stage.space_pressed]
 
 view Page() {
-  // The focus moves on mouseup, before a click can open the help, so the help gives it back there.
-  <main
-    class="bench dark"
-    on.keydown={keys.pressed(event)}
-    on.mouseup={stage.take_focus_after(event)}
-  >
+  <main class="bench dark" on.keydown={keys.pressed(event)}>
     <header>
       <hgroup>
         <h1>"A Sheet of Packing Bubbles"</h1>

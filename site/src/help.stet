@@ -2,15 +2,21 @@
 import widgets/dialog
 import widgets/shortcuts
 import ./keys
-import ./stage
 
 pub view Help(on.close) {
-  // The sheet can't take the focus until the click that closes this.
+  var was_pressed = false
+
+  // The focus goes back to where it was, unless a pointer has been used since.
+  fn close() {
+    on.close()
+    if @was_pressed { Window.focus("sheet") }
+  }
+
   <dialog.Dialog
     class="help"
     aria-label="How it works"
-    on.close={on.close()}
-    on.click={stage.take_focus_after(event)}
+    on.close={close()}
+    on.pointerdown={@was_pressed = true}
   >
     <h2 tabindex="-1" autofocus>"How it works"</h2>
     <p>
@@ -38,6 +44,6 @@ pub view Help(on.close) {
     <h3>"Keys"</h3>
     <p>"The arrow keys aim, and Space presses. To roll or wring, hold Space and use the arrows."</p>
     <shortcuts.Sheet commands={keys.commands}/>
-    <button class="primary" on.click={on.close()}>"Back to the bubbles"</button>
+    <button class="primary" on.click={close()}>"Back to the bubbles"</button>
   </dialog.Dialog>
 }

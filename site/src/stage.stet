@@ -123,10 +123,34 @@ pub fn space_pressed(event: KeyEvent) {
   Window.focus("sheet")
 }
 
-// A click or a tap would leave the focus on its button, where Space would work that again. A key
-// that works a button makes a click too, with a count of 0.
-pub fn take_focus_after(click: PointerEvent) {
-  if click.click_count > 0 { Window.focus("sheet") }
+// A button that a pointer presses mustn't have the focus, or Space and Enter would work it. The
+// page may never hear of that press ending, so the focus moves as it begins.
+task keep_focus_off_buttons {
+  window.on_mousedown(press => mouse_went_down(press), capture: true)
+  window.on_pointerdown(press => pointer_went_down(press), capture: true)
+}
+
+// A screen reader's press has a count of 0, and is left alone as a key's is.
+fn mouse_went_down(press: MouseEvent) {
+  if press.detail == 0 or not is_on_button(press) { return }
+  press.prevent_default()
+  take_focus()
+}
+
+// A touch that's called off has no mousedown, but Tab may have reached its button before.
+fn pointer_went_down(press: browser.PointerEvent) {
+  if press.pointer_type is "touch" | "pen" and is_on_button(press) { take_focus() }
+}
+
+fn is_on_button(press: Event) -> Bool { press.target?.as<Element>()?.closest("button") is not none }
+
+// Nothing behind a dialog can take the focus, so its heading stands in for the sheet.
+fn take_focus() {
+  heir = document.query_selector("dialog[open] h2") else document.query_selector("#sheet")
+  heir?.focus(focus_visible: false, prevent_scroll: true)
+
+  // Space lets go, as it would if the button had taken the focus.
+  play.release(keyboard)
 }
 
 pub view Stage() {
