@@ -1,5 +1,7 @@
 #!/usr/bin/env node
 // Ends the browser's graphics process, as a driver's reset does, which wipes every canvas.
+import assert from "node:assert/strict";
+import { setTimeout as sleep } from "node:timers/promises";
 import { becomes, inChromium } from "./chromium.mjs";
 
 // With these, canvases are drawn by a GPU that's made in software.
@@ -56,3 +58,62 @@ await inChromium(flags, async (tab) => {
   await tab.shows("/?sheet=1 Regular 1: 144 0 16 of 16");
   await becomes(() => tour(tab), before, "another roll isn't as it was");
 });
+
+// Whatever the page keeps from before a restart or makes during one, a reload has none of it.
+const mishaps = {
+  "while the roll is changed": (tab) => restartGraphics(tab, () => tab.press("r")),
+  "while the window is resized": (tab) => restartGraphics(tab, () => tab.resize(800, 600)),
+  "while a pocket is pricked": (tab) => restartGraphics(tab, async () => {
+    await tab.click(4, 7);
+    await tab.mouse("mouseMoved", { x: 5, y: 5 }, "none");
+  }),
+  async "while another tab is in front"(tab) {
+    const { targetId } = await tab.sendToBrowser("Target.createTarget", { url: "about:blank" });
+    await becomes(() => tab.run(() => document.hidden), true);
+
+    // The page's canvas hears nothing while it's hidden.
+    await sleep(1000);
+    await tab.sendToBrowser("Browser.crashGpuProcess");
+    await sleep(1000);
+    await tab.sendToBrowser("Target.closeTarget", { targetId });
+    await tab.send("Page.bringToFront");
+  },
+  async "while the page is in the back/forward cache"(tab) {
+    await tab.visit("/");
+    await restartGraphics(tab);
+    await tab.go(-1);
+  },
+  async "that spares the canvas, which has left the GPU"(tab) {
+    for (let read = 0; read < 8; read++) {
+      await tab.press("l");
+      await tab.frames(2);
+      await tab.run(() => { document.querySelector("canvas").getContext("2d").getImageData(0, 0, 1, 1); });
+    }
+
+    await tab.sendToBrowser("Browser.crashGpuProcess");
+  },
+  // After three, Chromium draws without the GPU.
+  async "three times over"(tab) {
+    for (let count = 0; count < 3; count++) await restartGraphics(tab);
+  },
+};
+
+for (const [when, mishap] of Object.entries(mishaps)) {
+  console.log(`After a restart ${when}, each roll is drawn as a reload draws it`);
+  await inChromium(flags, async (tab) => {
+    await tab.resize(700, 500);
+    await openBegunSheet(tab);
+    await tour(tab);
+    await mishap(tab);
+
+    // A page that was out of sight only loses its canvas now. Then a puff may have to fade.
+    await sleep(1500);
+    await becomes(() => tab.run(() => document.querySelector("canvas").getContext("2d").isContextLost()), false);
+    await tab.frames(60);
+    const untouched = await picture(tab);
+    const shown = await tour(tab);
+    await tab.reload();
+    const fresh = await tour(tab);
+    assert.deepEqual([...shown, untouched], [...fresh, fresh[2]]);
+  });
+}
