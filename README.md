@@ -47,6 +47,7 @@ unless keys alone were used.
 - In any **window** that's wider than it's tall, from 568 by 260 up, the eleven buttons show whole at
   the usual text size. Below a height of 312 the title gives way, and below 288 so does the advice,
   with the lamp's legend.
+- If the browser's graphics restart, the **picture** comes back by itself as soon as it can be drawn.
 - There's one **running total** for all the rolls. It's saved, and so is the sound setting (S).
 
 ## The rolls
@@ -164,6 +165,7 @@ The rest is only tested:
 - The pause after a new sheet, and who has Space after each button is worked by pointer or by key,
   or after a press on it is called off.
 - That the buttons, the counts, the gauge and the sheet fit, in drawn windows, under each advice.
+- That each roll is drawn as before once the browser's graphics have restarted.
 - What the page shows and does: the counts, the gauge, the drawing, the pointer, touch, the keys and
   the saved total. Tests read pixels back from the canvas, and check which sounds are asked for.
   Nobody has listened to the sounds.

@@ -17,8 +17,12 @@ const keyboard = -2
 
 var camera = Camera { width: 1.0, height: 1.0 }
 
+// When the browser's graphics restart, the canvas and the sprites come back blank.
+var are_canvases_wiped = false
+
 fn animate(canvas: HTMLCanvasElement) {
   pen = canvas.get_context("2d") else return
+  canvas.on_contextrestored(_ => @are_canvases_wiped = true)
   @camera = fit(canvas)
   var originals = Map<Size, Sprites>(), roll = play.bench.roll
   var sprites = fitted_sprites(edit originals)
@@ -30,7 +34,9 @@ fn animate(canvas: HTMLCanvasElement) {
     last_frame = now
 
     fitted = fit(canvas)
-    if fitted != @camera or roll != play.bench.roll {
+    if @are_canvases_wiped { originals.clear() }
+    if @are_canvases_wiped or fitted != @camera or roll != play.bench.roll {
+      @are_canvases_wiped = false
       @camera = fitted
       roll = play.bench.roll
       sprites = fitted_sprites(edit originals)
@@ -47,7 +53,13 @@ fn animate(canvas: HTMLCanvasElement) {
 fn fitted_sprites(edit originals: Map<Size, Sprites>) -> Sprites {
   grid = play.bench.roll.grid
   side = sprites.side_for(grid)
-  if not originals.has(side) { originals[side] = Sprites(side) }
+  if not originals.has(side) {
+    originals[side] = Sprites(side)
+
+    // They're wiped together, and that may spare the canvas, if it isn't on the GPU.
+    originals[side].taut.on_contextrestored(_ => @are_canvases_wiped = true, once: true)
+  }
+
   originals[side].fitted_to(@camera, grid)
 }
 
