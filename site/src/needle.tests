@@ -245,6 +245,29 @@ test "a press that outlasts a slide pricks nothing, and the next one does" {
   expect counts(tab) == [159, 0, 1]
 }
 
+test "a press while the rope unwinds pricks nothing, then or later, and the next one does"
+    with Speaker = Listener {} {
+  set_time_limit(2m)
+  tab = open_sheet(1)
+  tab.press("3")
+  point_at(tab, Vector { x: -3.0 })
+  tab.pointer_down()
+  point_at(tab, Vector { x: 1.0 })
+  wait(3s)
+  expect counts(tab) == [93, 2, 65]
+  heard = Speaker.play.calls.size
+
+  tab.pointer_up()
+  tab.press("4")
+  point_at(tab, centers[1])
+  tab.pointer_down()
+  wait(2s)
+  tab.pointer_up()
+  expect counts(tab) == [93, 2, 65] and Speaker.play.calls.size == heard
+  click(tab, centers[1])
+  expect counts(tab) == [92, 2, 66]
+}
+
 test "under reduced motion, a new sheet can be pricked at once" {
   tab = open_with_needle(:regular)
   tab.set_reduced_motion(true)
