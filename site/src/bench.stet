@@ -127,6 +127,9 @@ pub fn Bench.prick(edit self, at: Vector) -> Break? {
     == (@tool != :needle or not @roll.grid.covers(at) or not old @sheet.has_air(pocket))
   claim if result is none { identical(self, old self) }
 
+  // A twisted sheet's pockets aren't where the grid has them, so none is pricked unseen.
+  claim if old @wring.twist != 0.0 { identical(@sheet, old @sheet) }
+
   // Just that pocket's air goes, and it's reported and counted as any pop is.
   claim if result is some(broken) {
     broken.part == :pinhole(pocket)
