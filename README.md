@@ -32,8 +32,9 @@ unless keys alone were used.
 - The **needle** pricks once as a click, a tap or Space goes down, and no more if it's held or
   dragged. The pocket whose middle is nearest goes flat, however strong its film, and is heard,
   counted and saved like any pop. Nothing happens if that pocket is already flat, if the point is
-  off the sheet, or while a new sheet slides in. The needle doesn't squeeze, so on a sheet at rest it
-  dents no neighbor, opens no seam and starts no cascade.
+  off the sheet, while a new sheet slides in, or until a rope has unwound, which takes under a second.
+  The needle doesn't squeeze, so on a sheet at rest it dents no neighbor, opens no seam and starts no
+  cascade.
 - The **gauge** shows the top and the seam that are nearest their limits. Whichever fills first
   gives way, unless it has to wait its turn in a cascade.
 - The **advice** under the sheet suggests a fingertip once the rope has been at its tightest for a
@@ -112,7 +113,8 @@ sheet is *still* when the page can stop running its ticks.
 | In each tick, air gives or springs back by a fortieth of a pocket's full size. It stops sooner if it then holds up its load, or is down to a tenth of that size. Joined pockets bear the mean of their loads, however many they are. | air.stet, sheet.stet |
 | All the load of the pockets that go flat is shared evenly among their neighbors, if there are any, and none goes elsewhere. A neighbor has air, and shares a seam with any one of them. That load fades by a fiftieth in each tick. | landing.stet |
 | In each tick, under every tool, a pocket with air bears what the tool presses plus what has landed on it. Then the sheet gives way if it has to, and that load lands. | bench.stet |
-| A prick flattens the pocket whose middle is nearest, and those that share its air, whatever their film. It opens no seam, and leaves every other pocket's air as it was. Except during a slide, it does nothing only if another tool is in hand, the point is off the sheet or that pocket is flat. | bench.stet, sheet.stet, grid.stet |
+| A prick flattens the pocket whose middle is nearest, and those that share its air, whatever their film. It opens no seam, and leaves every other pocket's air as it was. Except during a slide, it does nothing only if another tool is in hand, the sheet is twisted, the point is off the sheet or that pocket is flat. | bench.stet, sheet.stet, grid.stet |
+| The needle never pricks while the sheet is twisted. | bench.stet, app.stet |
 | If no pocket has a dent or a landed load, a prick makes none. Nothing then gives way under the needle, however it's held or dragged. | bench.stet |
 | A sheet is never still while a hand is on it, or while a pocket with air has a dent or a landed load. | bench.stet |
 | A flat sheet is still once it bears no load, no hand is on it, the pin is up and the rope is unwound. | bench.stet |
@@ -133,8 +135,7 @@ Where the proofs stop:
   are checked at run time. So is the layout of the seams that a new sheet is given.
 - They take the other three tools' loads as they come, and don't say how large they are or where
   they fall.
-- Measuring how near each pocket is to the needle, and where the sheet ends, is only tested. Both take
-  the sheet as lying flat, even while a rope unwinds.
+- Measuring how near each pocket is to the needle, and where the sheet ends, is only tested.
 - They say what a tick does, but not how many ticks a frame runs.
 - Only the last three rules are about the page's controls. They rely on Stet's model of a page, which
   is experimental, and on its shortcuts to tell which key was pressed.
@@ -159,7 +160,7 @@ The rest is only tested:
 - That a held fingertip pops a chamber of any size, and a pocket from its rim, and that ten at their
   hardest overflow no sum. How much of a sheet the pin and the rope pop.
 - That each press of the needle pricks once, however quick or long it is, and that none pricks
-  during a slide.
+  during a slide. That a rope unwinds in under a second.
 - That a sheet comes to rest once it's let go, and that a flat one is then replaced.
 - Just when the rope's advice comes and goes, against a history of the ticks, on generated gestures.
 - The pause after a new sheet, and who has Space after each button is worked by pointer or by key,
@@ -176,15 +177,16 @@ The rest is only tested:
   tie, the top bursts.
 - One thing gives way in each tick of 5 ms, which is why a cascade crackles. The rest wait, so a top
   can read 100% and be spared if its load eases, or be overtaken by a seam. A prick doesn't wait.
+- Only the first finger to land steers the pin or the rope. When it lifts, a second takes over.
 - The pin and the rope needn't finish a sheet, and are too light for some chains of joined pockets.
   A fingertip that's held long enough pops any of them.
 - A seam that opens into a popped pocket lets the air out with a sigh. That counts as popped.
 - Joined pockets hold up their loads together, so a pair takes about twice the press. A fingertip's
   press stops growing after 1.7 seconds for each pocket that shares the air.
 - A prick lets out all the pockets that share the air, with one pop. If they were still squeezed, as
-  under a rope that's unwinding, that load lands on their neighbors as it would after a burst.
+  just after a fingertip's press, that load lands on their neighbors as it would after a burst.
 - A prick sounds as a middling pocket of its roll does. It doesn't shake the film, as a burst does.
-- A press of the needle that began during a slide pricks nothing when the slide ends.
+- A press of the needle that began during a slide, or while a rope unwound, pricks nothing later.
 - A landed load fades in about a second. If no neighbor has air, the table takes it.
 - Every sheet has at least two weak seams. The pin and the rope press as much harder as a roll's film
   is stronger, and a fingertip reaches as far past a Jumbo's rim as past a Regular's.
@@ -195,6 +197,14 @@ The rest is only tested:
   air back, closes a ring, or couldn't have opened before a top burst. A shut seam is never doubted,
   even a weak one between flat pockets, which two pricks can leave. A refused sheet keeps its number
   if the save can be read.
+
+## Known limits
+
+- A page that the browser only prerenders, and never shows, still opens its address. So it replaces a
+  kept sheet that has another number.
+- The tightest wring's sound peaks at up to twice full scale, and may clip.
+- The gauge's bars vanish in high contrast. With large text on a phone they vanish too, and the
+  footer's controls overlap or run off its edges.
 
 ## The code
 

@@ -119,12 +119,15 @@ pub fn Bench.hold(edit self, id: Int, at: Vector) {
   @grips.push(Grip { id, start: at, at })
 }
 
-// Brings the needle down on a place, if that's the tool in hand. It doesn't wait for a tick, which
-// a quick tap could fall between.
+// Brings the needle down on a place, if that's the tool in hand and the sheet lies flat. It doesn't
+// wait for a tick, which a quick tap could fall between.
 pub fn Bench.prick(edit self, at: Vector) -> Break? {
   spec pocket = (old @roll).grid.nearest(at)
-  claim (result is none)
-    == (@tool != :needle or not @roll.grid.covers(at) or not old @sheet.has_air(pocket))
+  claim (result is not none)
+    == (@tool == :needle
+      and @wring.twist == 0.0
+      and @roll.grid.covers(at)
+      and old @sheet.has_air(pocket))
   claim if result is none { identical(self, old self) }
 
   // A twisted sheet's pockets aren't where the grid has them, so none is pricked unseen.
@@ -147,7 +150,7 @@ pub fn Bench.prick(edit self, at: Vector) -> Break? {
 
   claim if (old self).is_slack() { @is_slack() }
 
-  if @tool != :needle or not @roll.grid.covers(at) { return none }
+  if @tool != :needle or @wring.twist != 0.0 or not @roll.grid.covers(at) { return none }
   spots = @sheet.weak_spots()
   broken = try @sheet.prick(@roll.grid.nearest(at))
   proof rising_has_no_repeats(broken.flattened)

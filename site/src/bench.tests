@@ -623,3 +623,17 @@ test "a pocket that's pricked while it's still dented drops that load on its nei
   loaded = List.filled_by(grid.size(), pocket => pocket).filter(it => bench.landed.loads[it] > 0)
   expect loaded == [54, 55, 70, 72, 86, 87] and bench.landed.loads.sum() == held
 }
+
+test "the needle pricks as soon as any rope has unwound, which is in under a second" {
+  var bench = wrung(each(0.0, 3.5, 8.0), each(0.1, 3.0))
+  bench.choose(:needle)
+  bench.hold(1, Vector {})
+  var ticks = 0
+  while bench.wring.twist != 0.0 {
+    expect grid.centers.all(at => bench.prick(at) is none)
+    _ = bench.tick()
+    ticks += 1
+  }
+
+  expect 0 < ticks < 200 and grid.centers.any(at => bench.prick(at) is not none)
+}
