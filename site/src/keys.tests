@@ -49,6 +49,15 @@ test "a press ends when the focus leaves the sheet" {
   expect counts(tab) == [160, 0, 0]
 }
 
+test "a press of Space ends when a pointer presses a button" {
+  tab = open_sheet(1)
+  tab.key_down("space")
+  wait(100ms)
+  tab.click("Lamp")
+  wait(1s)
+  expect counts(tab) == [160, 0, 0]
+}
+
 test "holding Space and using the arrows rolls and wrings" {
   tab = open_sheet(1)
   tab.resize(700, 500)

@@ -162,7 +162,7 @@ fn take_focus() {
   heir?.focus(focus_visible: false, prevent_scroll: true)
 
   // Space lets go, as it would if the button had taken the focus.
-  play.release(keyboard)
+  if play.bench.grips.any(grip => grip.id == keyboard) { play.release(keyboard) }
 }
 
 pub view Stage() {
