@@ -1,5 +1,8 @@
 # Reviews
 
+These are as they were written. The owner has since settled each finding, and README.md says what
+holds today.
+
 ## 2027-01-09, of bec901c
 
 I drove the built site in Chromium 156, by mouse, keys and emulated touch. I tried double and
