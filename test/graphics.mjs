@@ -10,14 +10,29 @@ const flags = [
   "--enable-gpu-rasterization",
 ];
 
-// A hash of the canvas's pixels. It reads a copy, since a canvas that's often read leaves the GPU.
-const picture = (tab) => tab.run(async () => {
+// The mean opacity of each square of 10 pixels, from 0 to 255. It reads a copy, since a canvas that's
+// often read leaves the GPU.
+const picture = (tab) => tab.run(() => {
   const canvas = document.querySelector("canvas");
-  const pen = new OffscreenCanvas(canvas.width, canvas.height).getContext("2d", { willReadFrequently: true });
+  const { width, height } = canvas;
+  const pen = new OffscreenCanvas(width, height).getContext("2d", { willReadFrequently: true });
   pen.drawImage(canvas, 0, 0);
-  const pixels = pen.getImageData(0, 0, canvas.width, canvas.height).data;
-  return new BigUint64Array(await crypto.subtle.digest("SHA-256", pixels))[0].toString(16);
+  const pixels = pen.getImageData(0, 0, width, height).data;
+  const across = Math.ceil(width / 10);
+  const squares = Array(across * Math.ceil(height / 10)).fill(0);
+  for (let y = 0; y < height; y++) {
+    for (let x = 0; x < width; x++) {
+      squares[Math.floor(y / 10) * across + Math.floor(x / 10)] += pixels[4 * (y * width + x) + 3] / 100;
+    }
+  }
+
+  return squares;
 });
+
+// How many squares differ, in each pair of pictures. Chromium smooths an edge in one way on the GPU
+// and in another off it, which changes a square by less than 5.
+const differences = (pictures, others) => pictures.map((squares, at) =>
+  squares.filter((opacity, square) => !(Math.abs(opacity - others[at][square]) < 5)).length);
 
 // Goes round the rolls, and returns their pictures. The one in play comes last.
 async function tour(tab) {
@@ -54,9 +69,9 @@ await inChromium(flags, async (tab) => {
   await openBegunSheet(tab);
   const before = await tour(tab);
   await restartGraphics(tab);
-  await becomes(() => picture(tab), before[2], "the sheet in play isn't as it was");
+  await becomes(async () => differences([await picture(tab)], [before[2]]), [0]);
   await tab.shows("/?sheet=1 Regular 1: 144 0 16 of 16");
-  await becomes(() => tour(tab), before, "another roll isn't as it was");
+  assert.deepEqual(differences(await tour(tab), before), [0, 0, 0]);
 });
 
 // Whatever the page keeps from before a restart or makes during one, a reload has none of it.
@@ -114,6 +129,6 @@ for (const [when, mishap] of Object.entries(mishaps)) {
     const shown = await tour(tab);
     await tab.reload();
     const fresh = await tour(tab);
-    assert.deepEqual([...shown, untouched], [...fresh, fresh[2]]);
+    assert.deepEqual(differences([...shown, untouched], [...fresh, fresh[2]]), [0, 0, 0, 0]);
   });
 }
