@@ -129,8 +129,7 @@ sheet is *still* when the page can stop running its ticks.
 Where the proofs stop:
 
 - They follow one copy of a sheet, in one open page. A link or a second tab can put a fresh or older
-  copy in its place. Flat pockets are then whole again, and count again when they pop. REVIEWS.md has
-  the cases.
+  copy in its place. Flat pockets are then whole again, and count again when they pop.
 - They're about calls that return, and don't rule out a panic. Most indexes, and the sums of loads,
   are checked at run time. So is the layout of the seams that a new sheet is given.
 - They take the other three tools' loads as they come, and don't say how large they are or where
@@ -205,6 +204,9 @@ The rest is only tested:
 - The tightest wring's sound peaks at up to twice full scale, and may clip.
 - The gauge's bars vanish in high contrast. With large text on a phone they vanish too, and the
   footer's controls overlap or run off its edges.
+- On a phone on its side, the toast that tells of a flat sheet covers the counts for three seconds.
+- In a short window, the help has to be scrolled to reach its button.
+- Once storage has filled up, Back may show the last sheet that was saved.
 
 ## The code
 
