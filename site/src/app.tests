@@ -1,7 +1,7 @@
 import test_tabs { TestColor, css, open_tab, wait }
 import ./helpers {
-  centers, color_at, color_at_pixel, counts, is_amber, open_sheet, point_at, press, stand_back,
-  touch,
+  centers, color_at, color_at_pixel, counts, is_amber, open_sheet, point_at, press, small_window,
+  stand_back, touch,
 }
 import ./tool { Tool }
 import ./vector { Vector }
@@ -56,9 +56,7 @@ test "two fingers pop two pockets, on a phone that's held upright" {
 
 // This stage is a third of a pixel taller than it's wide, and the sheet is drawn lying across it.
 test "a press pops the pocket under it on a stage that's all but square" {
-  tab = open_sheet(1)
-  tab.resize(672, 900)
-  wait(100ms)
+  tab = open_sheet(1, size: (672, 900))
   pixel = Vector { x: 336.0, y: 336.0 } + centers[64] * (672.0 / 17.4)
   tab.point_at(css("#sheet"), pixel.x, pixel.y)
   tab.pointer_down()
@@ -190,9 +188,7 @@ test "the rope's dial hovers as a solid knob, and not as a dark disc" {
 }
 
 test "no tool darkens the sheet under the pointer as a hole would, hovering or held" {
-  tab = open_sheet(1)
-  tab.resize(700, 500)
-  wait(100ms)
+  tab = open_sheet(1, size: small_window)
   for tool in Tool.all {
     tab.click(tool.label)
     point_at(tab, centers[71])

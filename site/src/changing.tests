@@ -1,15 +1,13 @@
 // Changing rolls on the page.
 import test_tabs { BrowserTab, becomes_true, css, wait }
 import ./helpers {
-  centers, color_at, counts, expect_at_rest, open_begun_sheet, open_in_cascade, open_roll,
-  open_sheet, point_at, press, subtitle, touch,
+  centers, chosen_roll, color_at, counts, expect_at_rest, open_begun_sheet, open_in_cascade,
+  open_roll, open_sheet, point_at, press, small_window, subtitle, touch,
 }
 import ./roll { Roll }
 import ./vector { Vector }
 
 with test_tabs
-
-fn chosen(tab: BrowserTab) -> List<Text> { tab.texts(css(".rolls [aria-pressed=true]")) }
 
 test "R goes round the rolls, and each starts at the number in play" {
   tab = open_sheet(42)
@@ -20,7 +18,7 @@ test "R goes round the rolls, and each starts at the number in play" {
     ("Regular", 160, "/?sheet=42"),
   ] {
     tab.press("r")
-    expect chosen(tab) == [label] and subtitle(tab) == ["Sheet no. 42"]
+    expect chosen_roll(tab) == label and subtitle(tab) == ["Sheet no. 42"]
     expect counts(tab) == [pockets, 0, 0] and tab.address() == address
   }
 }
@@ -29,7 +27,7 @@ test "a roll can be left while its new sheet slides in, and the other comes back
   tab = open_begun_sheet()
   tab.click("Jumbo")
   tab.press("n")
-  expect chosen(tab) == ["Jumbo"] and subtitle(tab)[0] == "Sheet no. 2"
+  expect chosen_roll(tab) == "Jumbo" and subtitle(tab)[0] == "Sheet no. 2"
   wait(350ms)
   tab.click("Regular")
   expect counts(tab) == [157, 2, 1] and subtitle(tab) == ["Sheet no. 1", "1 popped in all"]
@@ -109,9 +107,7 @@ test "a flat Jumbo sheet is replaced by itself, and the Regular one isn't" {
 
 test "a sheet that was put aside flat is replaced once, even if it comes back during a pause" {
   set_time_limit(2m)
-  tab = open_roll(:jumbo, 1)
-  tab.resize(700, 500)
-  wait(100ms)
+  tab = open_roll(:jumbo, 1, size: small_window)
 
   // This hand keeps the flat sheet from being replaced before it's put aside.
   touch(tab, Vector { x: 8.5, y: -4.5 }, finger: 9)

@@ -1,21 +1,43 @@
 // Steps and readings that the page tests share.
 import test_tabs { BrowserTab, TestColor, css, open_tab, role, wait }
 import ./roll { Roll }
+import ./speaker { Speaker }
 import ./vector { Vector }
+import ./voices { Note }
 
 // Most of the tests are on the Regular roll.
 pub const centers: List<Vector> = Roll.regular.grid.centers
 
-pub fn open_sheet(number: Int) -> BrowserTab { open_link("/?sheet={number}") }
+// A tab opens at 1280 by 800. A smaller one is quicker to paint.
+pub const small_window = (700, 500)
 
-pub fn open_roll(roll: Roll, number: Int) -> BrowserTab {
-  open_link("/?sheet={number}&roll={roll.name}")
+// A test that's given this speaker can read what was played from `Speaker.play.calls`.
+pub data Listener {}
+
+pub Listener is Speaker {
+  fn wake(self) {}
+  fn play(self, _note: Note) {}
 }
 
-pub fn open_link(address: Str) -> BrowserTab {
+pub fn open_sheet(number: Int, size: (Int, Int)? = none) -> BrowserTab {
+  open_link("/?sheet={number}", size: size)
+}
+
+pub fn open_roll(roll: Roll, number: Int, size: (Int, Int)? = none) -> BrowserTab {
+  open_link("/?sheet={number}&roll={roll.name}", size: size)
+}
+
+pub fn open_link(address: Str, size: (Int, Int)? = none) -> BrowserTab {
   tab = open_tab(address)
   tab.set_frame_rate(20)
   wait(200ms)
+  if size is some((width, height)) {
+    tab.resize(width, height)
+
+    // The sheet is fitted to the window in the next frame.
+    wait(100ms)
+  }
+
   tab
 }
 
@@ -25,6 +47,23 @@ pub fn counts(tab: BrowserTab) -> List<Int> {
 }
 
 pub fn subtitle(tab: BrowserTab) -> List<Text> { tab.texts(css("hgroup span")) }
+
+pub fn chosen_roll(tab: BrowserTab) -> Text { text_of(tab, ".rolls [aria-pressed=true]") }
+
+pub fn chosen_tool(tab: BrowserTab) -> Text { text_of(tab, ".tools [aria-pressed=true]") }
+
+pub fn advice(tab: BrowserTab) -> Text { text_of(tab, ".advice") }
+
+fn text_of(tab: BrowserTab, selector: Str) -> Text { tab.texts(css(selector)).join(" and ") }
+
+// The top's percentage, the seam's, and the sentence under them.
+pub fn gauge(tab: BrowserTab) -> List<Text> { tab.texts(css(".gauge .number, .gauge p")) }
+
+// The roll, the sheet's number and the counts, as in "Regular 1: 157 2 1".
+pub fn sheet_in_play(tab: BrowserTab) -> Text {
+  number = subtitle(tab)[0].replace("Sheet no. ", "")
+  "{chosen_roll(tab)} {number}: {counts(tab).map(count => "{count}").join(" ")}"
+}
 
 // Where a place on the sheet is on the stage. The sheet and its margin are 17.4 by 9.7 pitches.
 pub fn pixel_of(tab: BrowserTab, place: Vector) -> Vector {
@@ -54,11 +93,23 @@ pub fn press(tab: BrowserTab, place: Vector, time: Duration) {
   tab.pointer_up()
 }
 
+// No time passes between the press and letting go.
+pub fn click(tab: BrowserTab, place: Vector) {
+  point_at(tab, place)
+  tab.pointer_down()
+  tab.pointer_up()
+}
+
+// Drags along the sheet's middle line, and leaves the pointer down.
+pub fn drag_and_hold(tab: BrowserTab, from_x: F64, to_x: F64) {
+  point_at(tab, Vector { x: from_x })
+  tab.pointer_down()
+  point_at(tab, Vector { x: to_x })
+}
+
 // Regular sheet 1, with pocket 71 popped, and 52 joined to 53.
 pub fn open_begun_sheet() -> BrowserTab {
-  tab = open_sheet(1)
-  tab.resize(700, 500)
-  wait(100ms)
+  tab = open_sheet(1, size: small_window)
   press(tab, centers[71], 500ms)
   wait(2s)
   press(tab, centers[53], 300ms)
@@ -68,13 +119,9 @@ pub fn open_begun_sheet() -> BrowserTab {
 
 // Regular sheet 42, with the rope still held and crackling.
 pub fn open_in_cascade() -> BrowserTab {
-  tab = open_sheet(42)
-  tab.resize(700, 500)
-  wait(100ms)
+  tab = open_sheet(42, size: small_window)
   tab.click("Wring")
-  point_at(tab, Vector { x: -4.0 })
-  tab.pointer_down()
-  point_at(tab, Vector { x: 4.0 })
+  drag_and_hold(tab, -4.0, 4.0)
   wait(1500ms)
   expect 10 < counts(tab)[2] < 150
   tab

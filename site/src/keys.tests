@@ -1,7 +1,7 @@
 import test_tabs { BrowserTab, css, role, wait }
 import ./helpers {
   button_names, centers, color_at, counts, hold_space, is_amber, open_sheet, point_at, press,
-  tab_to, touch,
+  small_window, tab_to, touch,
 }
 
 with test_tabs
@@ -30,9 +30,7 @@ test "the down and right arrows undo the up and left ones" {
 }
 
 test "the arrows follow the screen when the sheet is upright" {
-  tab = open_sheet(1)
-  tab.resize(390, 800)
-  wait(100ms)
+  tab = open_sheet(1, size: (390, 800))
   for key in ["left", "up", "up", "up"] { tab.press(key) }
   tab.key_down("space")
   wait(300ms)
@@ -304,9 +302,7 @@ test "each key does what the help says" {
 
 // Opens sheet 1, and pops the eighth pocket of its fifth row.
 fn open_and_pop_one() -> BrowserTab {
-  tab = open_sheet(1)
-  tab.resize(700, 500)
-  wait(100ms)
+  tab = open_sheet(1, size: small_window)
   press(tab, centers[71], 500ms)
   tab
 }

@@ -1,7 +1,7 @@
 // What fits in a window that's wider than it's tall.
 import random
 import test_tabs { BrowserTab, becomes_true, css, open_blank_tab, wait }
-import ./helpers { point_at }
+import ./helpers { drag_and_hold }
 import ./vector { Vector }
 
 with test_tabs
@@ -20,9 +20,7 @@ fn open_on(has_touch_screen: Bool) -> BrowserTab {
 // Calls `check` under each advice there is, with the lamp off and on.
 fn under_each_advice(tab: BrowserTab, check: fn()) {
   tab.press("3")
-  point_at(tab, Vector { x: -4.0 })
-  tab.pointer_down()
-  point_at(tab, Vector { x: 4.0 })
+  drag_and_hold(tab, -4.0, 4.0)
   expect becomes_true(20s, () => tab.has_text(css(".advice"), "Try a fingertip"))
   tab.pointer_up()
   for key in ["3", "1", "2", "3", "4"] {

@@ -1,23 +1,20 @@
 // The needle on the page.
 import test_tabs { BrowserTab, TestColor, becomes_true, css, wait }
 import ./helpers {
-  centers, color_at, counts, flat_among, open_begun_sheet, open_roll, open_sheet, point_at,
-  subtitle, touch,
+  Listener, advice, centers, chosen_tool, click, color_at, counts, drag_and_hold, flat_among, gauge,
+  open_begun_sheet, open_roll, open_sheet, point_at, small_window, subtitle, touch,
 }
 import ./roll { Roll }
 import ./speaker { Speaker }
-import ./voices { Note }
 import ./vector { Vector }
 
 with test_tabs
-
-fn chosen(tab: BrowserTab) -> List<Text> { tab.texts(css(".tools [aria-pressed=true], .advice")) }
 
 test "the needle is the fourth tool, and is chosen by its button or by 4" {
   tab = open_sheet(1)
   expect tab.texts(css(".tools button")) == ["Fingertip", "Rolling pin", "Wring", "Needle"]
   if each(true, false) { tab.click("Needle") } else { tab.press("4") }
-  expect chosen(tab) == ["Tap a pocket to prick it.", "Needle"]
+  expect chosen_tool(tab) == "Needle" and advice(tab) == "Tap a pocket to prick it."
 }
 
 fn is_steel(color: TestColor) -> Bool {
@@ -63,27 +60,9 @@ test "all four tools show their whole names on a phone, upright or on its side" 
 const jumbo = Roll.jumbo.grid.centers
 
 fn open_with_needle(roll: Roll) -> BrowserTab {
-  tab = open_roll(roll, 1)
-  tab.resize(700, 500)
-  wait(100ms)
+  tab = open_roll(roll, 1, size: small_window)
   tab.press("4")
   tab
-}
-
-// No time passes between the press and letting go.
-fn click(tab: BrowserTab, place: Vector) {
-  point_at(tab, place)
-  tab.pointer_down()
-  tab.pointer_up()
-}
-
-fn gauge(tab: BrowserTab) -> List<Text> { tab.texts(css(".gauge .number, .gauge p")) }
-
-type Listener {}
-
-Listener is Speaker {
-  fn wake(self) {}
-  fn play(self, _note: Note) {}
 }
 
 test "a click pricks a pocket at once, with one pop, and a second does nothing"
@@ -203,7 +182,7 @@ test "Space pricks as it goes down, and not as it repeats or as the arrows move 
   tab.key_up("space")
   expect counts(tab) == [357, 0, 3]
   for _ in 0..3 { tab.press("r") }
-  expect counts(tab) == [357, 0, 3] and chosen(tab)[1] == "Needle"
+  expect counts(tab) == [357, 0, 3] and chosen_tool(tab) == "Needle"
   row = List.filled_by(8, i => Roll.fine.grid.pocket_at(11 + i, 7))
   expect flat_among(tab, :fine, row) == row[1..4]
 }
@@ -250,9 +229,7 @@ test "a press while the rope unwinds pricks nothing, then or later, and the next
   set_time_limit(2m)
   tab = open_sheet(1)
   tab.press("3")
-  point_at(tab, Vector { x: -3.0 })
-  tab.pointer_down()
-  point_at(tab, Vector { x: 1.0 })
+  drag_and_hold(tab, -3.0, 1.0)
   wait(3s)
   expect counts(tab) == [93, 2, 65]
   heard = Speaker.play.calls.size

@@ -1,10 +1,9 @@
 import test_tabs { BrowserTab, css, wait }
-import ./helpers { centers, color_at, counts, is_amber, open_sheet, point_at, press }
-import ./vector { Vector }
+import ./helpers {
+  advice, centers, color_at, counts, drag_and_hold, gauge, is_amber, open_sheet, point_at, press,
+}
 
 with test_tabs
-
-fn gauge(tab: BrowserTab) -> List<Text> { tab.texts(css(".gauge .number, .gauge p")) }
 
 // On sheet 1, the seam between pockets 52 and 53 opens at 74 kilopascals, and their tops burst at
 // 181 and 186. The press on 53 puts 7.6 on 52, so the seam opens when 53 holds 82, which is 44%
@@ -51,17 +50,11 @@ test "the lamp shows thin films, thick films and weak seams, until it's turned o
 const twist_tighter = "Take hold anywhere, and drag to twist it tighter."
 const try_a_fingertip = "That's as tight as it goes. Try a fingertip on the rest."
 
-fn advice(tab: BrowserTab) -> Text { tab.texts(css(".advice")).join("") }
-
 // Opens sheet 42 on a small phone, and leaves the rope held after a drag of this many pitches.
 fn open_and_wring(drag: F64) -> BrowserTab {
-  tab = open_sheet(42)
-  tab.resize(320, 568)
-  wait(100ms)
+  tab = open_sheet(42, size: (320, 568))
   tab.click("Wring")
-  point_at(tab, Vector { x: -4.0 })
-  tab.pointer_down()
-  point_at(tab, Vector { x: drag - 4.0 })
+  drag_and_hold(tab, -4.0, drag - 4.0)
   tab
 }
 

@@ -1,7 +1,7 @@
 import test_tabs { BoundingBox, BrowserTab, becomes_true, css, wait }
 import ./helpers {
-  centers, color_at, counts, hold_space, open_roll, open_sheet, pixel_of, point_at, press, subtitle,
-  tab_to,
+  Listener, centers, color_at, counts, hold_space, open_roll, open_sheet, pixel_of, point_at, press,
+  small_window, subtitle, tab_to,
 }
 import ./roll { Roll }
 
@@ -223,13 +223,6 @@ test "a sheet stays while a joined pair holds air, although no pocket is whole" 
   expect counts(tab) == [160, 0, 0] and subtitle(tab) == ["Sheet no. 62", "160 popped in all"]
 }
 
-type Listener {}
-
-Listener is Speaker {
-  fn wake(self) {}
-  fn play(self, _note: voices.Note) {}
-}
-
 test "each break is heard once, unless the sound is off" with Speaker = Listener {} {
   tab = open_sheet(1)
   press(tab, centers[53], 800ms)
@@ -255,18 +248,13 @@ test "each roll's pop is heard at its own pitch" with Speaker = Listener {} {
 }
 
 test "a pop on the right of an upright sheet is heard on the right" with Speaker = Listener {} {
-  tab = open_sheet(1)
-  tab.resize(390, 800)
-  wait(100ms)
+  tab = open_sheet(1, size: (390, 800))
   press(tab, centers[144], 500ms)
   expect Speaker.play.calls[0].args.note.pan > 0.0
 }
 
 test "the further right a pop is seen, the further right it's heard" with Speaker = Listener {} {
-  tab = open_sheet(1)
-  (width, height) = each((700, 500), (390, 800))
-  tab.resize(width, height)
-  wait(100ms)
+  tab = open_sheet(1, size: each(small_window, (390, 800)))
   var pans = List<F64>()
   for pocket in [0, 31, 71, 130, 157].sorted_by(it => pixel_of(tab, centers[it]).x) {
     press(tab, centers[pocket], 500ms)

@@ -1,36 +1,29 @@
-import test_tabs { BrowserTab, css, wait }
+import test_tabs { wait }
 import ./helpers {
   centers, color_at, counts, expect_at_rest, is_amber, open_begun_sheet, open_in_cascade, open_link,
-  open_roll, open_sheet, press, subtitle,
+  open_roll, open_sheet, press, sheet_in_play, subtitle,
 }
 import ./vector { Vector }
 
 with test_tabs
 
-// The roll, the sheet's number and the counts, as the page shows them.
-fn place(tab: BrowserTab) -> Text {
-  label = tab.texts(css(".rolls [aria-pressed=true]")).join("")
-  number = subtitle(tab)[0].replace("Sheet no. ", "")
-  "{label} {number}: {counts(tab).map(count => "{count}").join(" ")}"
-}
-
 test "a sheet outlasts a reload and its own link, and gives way to a link to another number" {
   tab = open_begun_sheet()
   tab.reload()
   wait(200ms)
-  expect place(tab) == "Regular 1: 157 2 1" and subtitle(tab)[1] == "1 popped in all"
+  expect sheet_in_play(tab) == "Regular 1: 157 2 1" and subtitle(tab)[1] == "1 popped in all"
   out_of_the_gleam = centers.map(at => at + Vector { y: 0.2 })
   expect [51, 52, 53, 54].filter(it => is_amber(color_at(tab, out_of_the_gleam[it]))) == [52, 53]
   expect is_amber(color_at(tab, (centers[52] + centers[53]) / 2.0))
 
   tab.click("Fine")
   tab.visit("/")
-  expect place(tab) == "Fine 1: 360 0 0" and tab.address() == "/?sheet=1&roll=fine"
+  expect sheet_in_play(tab) == "Fine 1: 360 0 0" and tab.address() == "/?sheet=1&roll=fine"
   tab.visit("/?sheet=1")
-  expect place(tab) == "Regular 1: 157 2 1"
+  expect sheet_in_play(tab) == "Regular 1: 157 2 1"
   tab.visit("/?sheet=7")
   tab.visit("/?sheet=1")
-  expect place(tab) == "Regular 1: 160 0 0" and subtitle(tab)[1] == "1 popped in all"
+  expect sheet_in_play(tab) == "Regular 1: 160 0 0" and subtitle(tab)[1] == "1 popped in all"
 }
 
 // These pages are all loaded afresh. The scripts in test/ try the back/forward cache too.
@@ -40,13 +33,13 @@ test "Back and Forward show their roll's kept sheet, whatever its number, and a 
   tab.press("n")
   tab.press("r")
   tab.back()
-  expect place(tab) == "Regular 2: 160 0 0" and tab.address() == "/?sheet=2"
+  expect sheet_in_play(tab) == "Regular 2: 160 0 0" and tab.address() == "/?sheet=2"
   tab.forward()
-  expect place(tab) == "Jumbo 2: 40 0 0" and subtitle(tab)[1] == "1 popped in all"
+  expect sheet_in_play(tab) == "Jumbo 2: 40 0 0" and subtitle(tab)[1] == "1 popped in all"
 
   tab.store(:local, "sheet.jumbo", `{"number":9,"wear":{"flat":[0],"open":[]}}`)
   tab.reload()
-  expect place(tab) == "Jumbo 2: 40 0 0"
+  expect sheet_in_play(tab) == "Jumbo 2: 40 0 0"
 }
 
 test "a reload in the middle of a cascade brings the sheet back at rest" {
@@ -70,7 +63,7 @@ test "all three sheets outlast a closed tab, each with its own number" {
 
   tab = open_link("/")
   for expected in ["Fine 3: 360 0 0", "Regular 1: 157 2 1", "Jumbo 2: 39 0 1"] {
-    expect place(tab) == expected and subtitle(tab)[1] == "2 popped in all"
+    expect sheet_in_play(tab) == expected and subtitle(tab)[1] == "2 popped in all"
     tab.press("r")
   }
 }
@@ -87,23 +80,23 @@ test "a link with no good number opens its roll's kept sheet, or any if it has n
     ("/?sheet=bubbles&roll=jumbo", "Jumbo 9: 40 0 0"),
   ] {
     tab.visit(link)
-    expect place(tab) == expected
+    expect sheet_in_play(tab) == expected
   }
 
   tab.visit("/?roll=fine")
-  any_fine = place(tab)
+  any_fine = sheet_in_play(tab)
   expect counts(tab) == [360, 0, 0]
   tab.visit("/")
-  expect place(tab) == any_fine
+  expect sheet_in_play(tab) == any_fine
 }
 
 test "a first visit opens Regular, and so does one whose last roll is damaged" {
   tab = open_link("/")
-  first = place(tab)
+  first = sheet_in_play(tab)
   expect counts(tab) == [160, 0, 0]
   tab.store(:local, "roll", "huge")
   tab.visit("/")
-  expect place(tab) == first
+  expect sheet_in_play(tab) == first
 }
 
 test "a damaged sheet starts whole, and the rolls keep their sheets when nothing can be saved" {
@@ -111,12 +104,12 @@ test "a damaged sheet starts whole, and the rolls keep their sheets when nothing
   tab.store(:local, "sheet.regular", `{"number":1,"wear":{"fl`)
   tab.reload()
   wait(200ms)
-  expect place(tab) == "Regular 1: 160 0 0" and subtitle(tab)[1] == "1 popped in all"
+  expect sheet_in_play(tab) == "Regular 1: 160 0 0" and subtitle(tab)[1] == "1 popped in all"
 
   tab.set_storage_full(true)
   press(tab, centers[71], 500ms)
   for _ in 0..3 { tab.press("r") }
-  expect place(tab) == "Regular 1: 159 0 1" and subtitle(tab)[1] == "2 popped in all"
+  expect sheet_in_play(tab) == "Regular 1: 159 0 1" and subtitle(tab)[1] == "2 popped in all"
 }
 
 fn seam_between(a: Int, b: Int) -> Int {
@@ -140,7 +133,7 @@ test "a saved sheet that couldn't have got that way starts whole, and keeps its 
       "\{\"number\":1,\"wear\":\{\"flat\":[{flat}],\"open\":[{open}]}}",
     )
     tab.click("Regular")
-    expect place(tab) == expected
+    expect sheet_in_play(tab) == expected
     tab.click("Fine")
   }
 }
@@ -151,7 +144,7 @@ test "a sheet that was saved flat is replaced, and adds nothing to the total" {
   tab.store(:local, "sheet.jumbo", json.encode(SavedSheet { number: 4, wear }))
   tab.visit("/?sheet=4&roll=jumbo")
   wait(1s)
-  expect place(tab) == "Jumbo 5: 40 0 0" and subtitle(tab).size == 1
+  expect sheet_in_play(tab) == "Jumbo 5: 40 0 0" and subtitle(tab).size == 1
 }
 
 test "with two tabs, the last to change a roll's sheet wins, and putting it aside isn't a change" {
@@ -159,21 +152,21 @@ test "with two tabs, the last to change a roll's sheet wins, and putting it asid
   (first, second) = (open_sheet(1), open_sheet(1))
   press(first, centers[71], 500ms)
   press(second, centers[53], 800ms)
-  expect place(first) == "Regular 1: 159 0 1"
+  expect sheet_in_play(first) == "Regular 1: 159 0 1"
   first.click("Fine")
   second.reload()
-  expect place(second) == "Regular 1: 158 0 2"
+  expect sheet_in_play(second) == "Regular 1: 158 0 2"
   first.click("Regular")
-  expect place(first) == "Regular 1: 158 0 2"
+  expect sheet_in_play(first) == "Regular 1: 158 0 2"
 
   // Each tab now changes a roll of its own, and neither undoes the other's.
   second.click("Jumbo")
   second.press("n")
   press(first, centers[0], 500ms)
   second.visit("/")
-  expect place(second) == "Regular 1: 157 0 3" and subtitle(second)[1] == "4 popped in all"
+  expect sheet_in_play(second) == "Regular 1: 157 0 3" and subtitle(second)[1] == "4 popped in all"
   first.click("Jumbo")
-  expect place(first) == "Jumbo 2: 40 0 0"
+  expect sheet_in_play(first) == "Jumbo 2: 40 0 0"
 }
 
 test "a change that couldn't be saved still wins over another tab's earlier one, in its own tab" {
@@ -183,5 +176,5 @@ test "a change that couldn't be saved still wins over another tab's earlier one,
   press(first, centers[71], 500ms)
   first.click("Fine")
   first.click("Regular")
-  expect place(first) == "Regular 1: 159 0 1"
+  expect sheet_in_play(first) == "Regular 1: 159 0 1"
 }

@@ -1,8 +1,8 @@
 // How the other rolls look, and how they take a pointer and the arrows.
-import test_tabs { BrowserTab, wait }
+import test_tabs { wait }
 import ./helpers {
   color_at, color_at_pixel, counts, flat_among, is_amber, open_link, open_roll, pixel_of, point_at,
-  press,
+  press, small_window,
 }
 import ./roll { Roll }
 
@@ -24,9 +24,7 @@ test "a link opens its roll, and an unknown roll means Regular" {
 
 test "a fingertip pops a Jumbo from just inside its rim" {
   set_time_limit(2m)
-  tab = open_roll(:jumbo, 1)
-  tab.resize(700, 500)
-  wait(100ms)
+  tab = open_roll(:jumbo, 1, size: small_window)
   press(tab, Roll.jumbo.grid.centers[0] - Vector { x: 0.63, y: 0.63 }, 10s)
   expect counts(tab) == [39, 0, 1] and flat_among(tab, :jumbo, [0, 1, 8]) == [0]
 }
@@ -73,9 +71,7 @@ test "the lamp's thin and thick are those of the roll in play" {
 
 // The picture jumps from bare film to a bright wall at a pocket's rim. A blurred one climbs slowly.
 fn sharpest_step(roll: Roll) -> Int {
-  tab = open_roll(roll, 1)
-  tab.resize(2400, 1400)
-  wait(100ms)
+  tab = open_roll(roll, 1, size: (2400, 1400))
   rim = pixel_of(tab, roll.grid.centers[0] - Vector { y: roll.grid.pocket_radius() })
   line = List.filled_by(16, i => color_at_pixel(tab, rim + Vector { y: F64(i - 8) }).a)
   tab.close()
