@@ -1,8 +1,5 @@
 import test_tabs { TestColor, css, open_tab, wait }
-import ./helpers {
-  centers, color_at, color_at_pixel, counts, is_amber, open_sheet, point_at, press, small_window,
-  stand_back, touch,
-}
+import ./helpers { centers, color_at, color_at_pixel, counts, is_amber, open_sheet, point_at, press, small_window, stand_back, touch }
 import ./tool { Tool }
 import ./vector { Vector }
 
@@ -199,25 +196,6 @@ test "no tool darkens the sheet under the pointer as a hole would, hovering or h
     held = color_at(tab, centers[71])
     tab.pointer_up()
     expect min(hovering.r, held.r) > 120
-  }
-}
-
-test "everything fits, and the sheet gets at least half of the window" {
-  tab = open_sheet(1)
-  press(tab, centers[53], 800ms)
-  for (width, height) in [
-    (1280, 800), (1120, 700), (960, 600), (800, 1100), (640, 700), (560, 700), (390, 750),
-    (375, 667), (320, 568), (800, 360), (568, 320),
-  ] {
-    tab.resize(width, height)
-    expect not tab.overflows_horizontally(css("html"))
-    sheet = tab.bounding_box(css("#sheet"))
-    expect sheet.width * sheet.height > F64(width * height) / 2.0
-    boxes = tab.bounding_boxes(css("button, .gauge, .tally, h1"))
-    for box in boxes {
-      expect not box.overlaps(sheet) and boxes.count(other => other.overlaps(box)) == 1
-      expect box.x >= 0.0 and box.x + box.width <= F64(width) and box.y + box.height <= F64(height)
-    }
   }
 }
 

@@ -127,6 +127,25 @@ pub fn open_in_cascade() -> BrowserTab {
   tab
 }
 
+// Opens sheet 1 and pops all of it, and leaves the pin held down.
+pub fn open_and_flatten() -> BrowserTab {
+  tab = open_sheet(1)
+  tab.resize(600, 500)
+  tab.click("Rolling pin")
+  point_at(tab, Vector { x: -8.5, y: -3.0 })
+  tab.pointer_down()
+
+  // A steady pace leaves none, where a rush would skip a few strong pockets at the edges.
+  for (y, direction) in [(-3.0, 1.0), (0.0, -1.0), (3.0, 1.0)] {
+    for step in -6..=6 {
+      point_at(tab, Vector { x: 1.4 * direction * F64(step), y })
+      wait(300ms)
+    }
+  }
+
+  tab
+}
+
 // The sheet lies unwound, its popped count is the total, and neither changes.
 pub fn expect_at_rest(tab: BrowserTab, total: Int) {
   wait(100ms)

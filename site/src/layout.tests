@@ -1,10 +1,50 @@
-// What fits in a window that's wider than it's tall.
+// What fits in each size of window.
 import random
-import test_tabs { BrowserTab, becomes_true, css, open_blank_tab, wait }
-import ./helpers { drag_and_hold }
+import test_tabs { BoundingBox, BrowserTab, becomes_true, css, open_blank_tab, wait }
+import ./helpers { centers, drag_and_hold, open_and_flatten, open_sheet, pixel_of, press }
 import ./vector { Vector }
 
 with test_tabs
+
+// Resizes the window, and expects everything to be whole, inside it and clear of all the rest.
+fn expect_all_to_fit(tab: BrowserTab, width: Int, height: Int) {
+  tab.resize(width, height)
+  staying = "button, .tally, .gauge, #sheet"
+  expect tab.bounding_boxes(css("{staying}, hgroup p")).size == 11 + 4
+  expect not tab.overflows_horizontally(css("html, footer, .segmented, button"))
+
+  // The title and the advice may give way, but mustn't be in the way.
+  for heading in ["hgroup", "h1, hgroup p"] {
+    boxes = tab.bounding_boxes(css("{staying}, {heading}, .advice"))
+    for box in boxes {
+      expect boxes.count(other => other.overlaps(box)) == 1
+      expect box.x >= 0.0 and box.x + box.width <= F64(width)
+      expect box.y >= 0.0 and box.y + box.height <= F64(height)
+    }
+  }
+}
+
+test "everything fits, and the sheet gets at least half of the window" {
+  tab = open_sheet(1)
+  press(tab, centers[53], 800ms)
+  for (width, height) in [
+    (1280, 800), (1120, 700), (960, 600), (800, 1100), (640, 700), (560, 700), (390, 750),
+    (375, 667), (320, 568), (800, 360), (568, 320),
+  ] {
+    expect_all_to_fit(tab, width, height)
+    sheet = tab.bounding_box(css("#sheet"))
+    expect sheet.width * sheet.height > F64(width * height) / 2.0
+  }
+}
+
+test "all four tools show their whole names on a phone, upright or on its side" {
+  tab = open_sheet(1)
+  tab.press("4")
+  for (width, height) in [(375, 667), (667, 375), (320, 568), (568, 320)] {
+    expect_all_to_fit(tab, width, height)
+    expect tab.texts(css(".tools button")) == ["Fingertip", "Rolling pin", "Wring", "Needle"]
+  }
+}
 
 // The look makes buttons taller on a touch screen.
 fn open_on(has_touch_screen: Bool) -> BrowserTab {
@@ -29,21 +69,6 @@ fn under_each_advice(tab: BrowserTab, check: fn()) {
       check()
       tab.press("l")
     }
-  }
-}
-
-fn expect_all_to_fit(tab: BrowserTab, width: Int, height: Int) {
-  tab.resize(width, height)
-  staying = "button, .tally, .gauge, hgroup p, #sheet"
-  expect tab.bounding_boxes(css(staying)).size == 11 + 4
-  expect not tab.overflows_horizontally(css("html, footer, .segmented, button"))
-
-  // The title and the advice may give way, but mustn't be in the way.
-  boxes = tab.bounding_boxes(css("{staying}, h1, .advice"))
-  for box in boxes {
-    expect boxes.count(other => other.overlaps(box)) == 1
-    expect box.x >= 0.0 and box.x + box.width <= F64(width)
-    expect box.y >= 0.0 and box.y + box.height <= F64(height)
   }
 }
 
@@ -82,4 +107,26 @@ test "everything fits in any window that's wider than it's tall, from 568 by 260
       }
     }
   })
+}
+
+// The part of the window that the pockets take up.
+fn pockets_box(tab: BrowserTab) -> BoundingBox {
+  stage = tab.bounding_box(css("#sheet"))
+  corner = centers[159] + Vector { x: 0.45, y: 0.45 }
+  (from, to) = (pixel_of(tab, corner * -1.0), pixel_of(tab, corner))
+  size = to - from
+  BoundingBox { x: stage.x + from.x, y: stage.y + from.y, width: size.x, height: size.y }
+}
+
+test "the news of a flat sheet covers no pocket of the next, in a window of any shape" {
+  set_time_limit(2m)
+  tab = open_and_flatten()
+  tab.pointer_up()
+  wait(1500ms)
+  for width in [320, 390, 540, 568, 800, 1280] {
+    for height in [320, 360, 500, 568, 800] {
+      tab.resize(width, height)
+      expect not tab.bounding_box(css(".toast")).overlaps(pockets_box(tab))
+    }
+  }
 }

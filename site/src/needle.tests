@@ -1,9 +1,6 @@
 // The needle on the page.
 import test_tabs { BrowserTab, TestColor, becomes_true, css, wait }
-import ./helpers {
-  Listener, advice, centers, chosen_tool, click, color_at, counts, drag_and_hold, flat_among, gauge,
-  open_begun_sheet, open_roll, open_sheet, point_at, small_window, subtitle, touch,
-}
+import ./helpers { Listener, advice, centers, chosen_tool, click, color_at, counts, drag_and_hold, flat_among, gauge, open_begun_sheet, open_roll, open_sheet, point_at, small_window, subtitle, touch }
 import ./roll { Roll }
 import ./speaker { Speaker }
 import ./vector { Vector }
@@ -40,21 +37,6 @@ test "the needle is drawn with its point at the aim, and under each finger" {
   touch(tab, centers[90], finger: 2)
   wait(1s)
   expect [20, 71, 90].filter(pocket => has_point_at(tab, centers[pocket])) == [20, 90]
-}
-
-test "all four tools show their whole names on a phone, upright or on its side" {
-  tab = open_sheet(1)
-  tab.press("4")
-  for (width, height) in [(375, 667), (667, 375), (320, 568), (568, 320)] {
-    tab.resize(width, height)
-    expect tab.texts(css(".tools button")) == ["Fingertip", "Rolling pin", "Wring", "Needle"]
-    expect not tab.overflows_horizontally(css("html, footer, .tools, .tools button"))
-    boxes = tab.bounding_boxes(css("button, .advice, .gauge, .tally, hgroup, #sheet"))
-    for box in boxes {
-      expect boxes.count(other => other.overlaps(box)) == 1
-      expect box.x >= 0.0 and box.x + box.width <= F64(width) and box.y + box.height <= F64(height)
-    }
-  }
 }
 
 const jumbo = Roll.jumbo.grid.centers

@@ -1,8 +1,5 @@
-import test_tabs { BoundingBox, BrowserTab, becomes_true, css, wait }
-import ./helpers {
-  Listener, centers, color_at, counts, hold_space, open_roll, open_sheet, pixel_of, point_at, press,
-  small_window, subtitle, tab_to,
-}
+import test_tabs { BrowserTab, becomes_true, wait }
+import ./helpers { Listener, centers, color_at, counts, hold_space, open_and_flatten, open_roll, open_sheet, pixel_of, point_at, press, small_window, subtitle, tab_to }
 import ./roll { Roll }
 
 with test_tabs
@@ -115,25 +112,6 @@ test "popping goes on when the total is damaged, and when it can't be saved" {
   expect counts(tab) == [157, 0, 3]
 }
 
-// Opens sheet 1 and pops all of it, and leaves the pin held down.
-fn open_and_flatten() -> BrowserTab {
-  tab = open_sheet(1)
-  tab.resize(600, 500)
-  tab.click("Rolling pin")
-  point_at(tab, Vector { x: -8.5, y: -3.0 })
-  tab.pointer_down()
-
-  // A steady pace leaves none, where a rush would skip a few strong pockets at the edges.
-  for (y, direction) in [(-3.0, 1.0), (0.0, -1.0), (3.0, 1.0)] {
-    for step in -6..=6 {
-      point_at(tab, Vector { x: 1.4 * direction * F64(step), y })
-      wait(300ms)
-    }
-  }
-
-  tab
-}
-
 test "when the last pocket has popped and the hand has lifted, another sheet arrives" {
   set_time_limit(2m)
   tab = open_and_flatten()
@@ -168,28 +146,6 @@ test "after the news of a flat sheet is dismissed with the mouse, Space presses 
   tab.click("Dismiss")
   hold_space(tab)
   expect counts(tab) == [159, 0, 1] and tab.is_visible("Sheet no. 2")
-}
-
-// The part of the window that the pockets take up.
-fn pockets_box(tab: BrowserTab) -> BoundingBox {
-  stage = tab.bounding_box(css("#sheet"))
-  corner = centers[159] + Vector { x: 0.45, y: 0.45 }
-  (from, to) = (pixel_of(tab, corner * -1.0), pixel_of(tab, corner))
-  size = to - from
-  BoundingBox { x: stage.x + from.x, y: stage.y + from.y, width: size.x, height: size.y }
-}
-
-test "the news of a flat sheet covers no pocket of the next, in a window of any shape" {
-  set_time_limit(2m)
-  tab = open_and_flatten()
-  tab.pointer_up()
-  wait(1500ms)
-  for width in [320, 390, 540, 568, 800, 1280] {
-    for height in [320, 360, 500, 568, 800] {
-      tab.resize(width, height)
-      expect not tab.bounding_box(css(".toast")).overlaps(pockets_box(tab))
-    }
-  }
 }
 
 // Lowers the pin at one place, drives it to another and lifts it.

@@ -1,8 +1,5 @@
 import test_tabs { wait }
-import ./helpers {
-  centers, color_at, counts, expect_at_rest, is_amber, open_begun_sheet, open_in_cascade, open_link,
-  open_roll, open_sheet, press, sheet_in_play, subtitle,
-}
+import ./helpers { centers, color_at, counts, expect_at_rest, is_amber, open_begun_sheet, open_in_cascade, open_link, open_roll, open_sheet, press, sheet_in_play, subtitle }
 import ./vector { Vector }
 
 with test_tabs

@@ -1,9 +1,6 @@
 // How the other rolls look, and how they take a pointer and the arrows.
 import test_tabs { wait }
-import ./helpers {
-  color_at, color_at_pixel, counts, flat_among, is_amber, open_link, open_roll, pixel_of, point_at,
-  press, small_window,
-}
+import ./helpers { color_at, color_at_pixel, counts, flat_among, is_amber, open_link, open_roll, pixel_of, point_at, press, small_window }
 import ./roll { Roll }
 
 with test_tabs
