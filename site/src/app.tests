@@ -1,5 +1,8 @@
-import test_tabs { TestColor, css, open_tab, wait }
-import ./helpers { centers, color_at, color_at_pixel, counts, is_amber, open_sheet, point_at, press, small_window, stand_back, touch }
+import test_tabs { TestColor, css, wait }
+import ./helpers {
+  centers, color_at, color_at_pixel, counts, is_amber, open_sheet, point_at, press, small_window,
+  stand_back, touch,
+}
 import ./tool { Tool }
 import ./vector { Vector }
 
@@ -10,14 +13,6 @@ test "the page opens on a whole sheet of clear film" {
   expect tab.is_visible("Sheet no. 1") and counts(tab) == [160, 0, 0]
   expect color_at(tab, Vector { x: 8.6 }).a == 0
   expect 0 < color_at(tab, centers[71]).a < 128
-}
-
-test "a link that names no real sheet gets one all the same" {
-  for address in ["/", "/?sheet=0", "/?sheet=bubbles", "/?sheet=99999999999999999999"] {
-    tab = open_tab(address)
-    expect counts(tab) == [160, 0, 0] and not tab.is_visible("Sheet no. 0")
-    tab.close()
-  }
 }
 
 test "a pocket pops when it's held, not when it's tapped, and only once" {

@@ -1,6 +1,9 @@
 // Changing rolls on the page.
 import test_tabs { BrowserTab, becomes_true, css, wait }
-import ./helpers { centers, chosen_roll, color_at, counts, expect_at_rest, open_begun_sheet, open_in_cascade, open_roll, open_sheet, point_at, press, small_window, subtitle, touch }
+import ./helpers {
+  centers, chosen_roll, color_at, counts, expect_at_rest, open_begun_sheet, open_in_cascade,
+  open_roll, open_sheet, point_at, press, small_window, subtitle, touch,
+}
 import ./roll { Roll }
 import ./vector { Vector }
 

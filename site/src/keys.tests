@@ -1,5 +1,8 @@
 import test_tabs { BrowserTab, css, role, wait }
-import ./helpers { button_names, centers, color_at, counts, hold_space, is_amber, open_sheet, point_at, press, small_window, tab_to, touch }
+import ./helpers {
+  button_names, centers, color_at, counts, hold_space, is_amber, open_sheet, point_at, press,
+  small_window, tab_to, touch,
+}
 
 with test_tabs
 

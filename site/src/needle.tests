@@ -1,6 +1,9 @@
 // The needle on the page.
 import test_tabs { BrowserTab, TestColor, becomes_true, css, wait }
-import ./helpers { Listener, advice, centers, chosen_tool, click, color_at, counts, drag_and_hold, flat_among, gauge, open_begun_sheet, open_roll, open_sheet, point_at, small_window, subtitle, touch }
+import ./helpers {
+  Listener, advice, centers, chosen_tool, click, color_at, counts, drag_and_hold, flat_among, gauge,
+  open_begun_sheet, open_roll, open_sheet, point_at, small_window, subtitle, touch,
+}
 import ./roll { Roll }
 import ./speaker { Speaker }
 import ./vector { Vector }

@@ -1,5 +1,7 @@
 import test_tabs { BrowserTab, css, wait }
-import ./helpers { advice, centers, color_at, counts, drag_and_hold, gauge, is_amber, open_sheet, point_at, press }
+import ./helpers {
+  advice, centers, color_at, counts, drag_and_hold, gauge, is_amber, open_sheet, point_at, press,
+}
 
 with test_tabs
 

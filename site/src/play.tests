@@ -1,5 +1,8 @@
 import test_tabs { BrowserTab, becomes_true, wait }
-import ./helpers { Listener, centers, color_at, counts, hold_space, open_and_flatten, open_roll, open_sheet, pixel_of, point_at, press, small_window, subtitle, tab_to }
+import ./helpers {
+  Listener, centers, color_at, counts, hold_space, open_and_flatten, open_roll, open_sheet,
+  pixel_of, point_at, press, small_window, subtitle, tab_to,
+}
 import ./roll { Roll }
 
 with test_tabs

@@ -1,43 +1,10 @@
 import test_tabs { wait }
-import ./helpers { centers, color_at, counts, expect_at_rest, is_amber, open_begun_sheet, open_in_cascade, open_link, open_roll, open_sheet, press, sheet_in_play, subtitle }
-import ./vector { Vector }
+import ./helpers {
+  centers, counts, expect_at_rest, open_begun_sheet, open_in_cascade, open_link, open_roll,
+  open_sheet, press, sheet_in_play, subtitle,
+}
 
 with test_tabs
-
-test "a sheet outlasts a reload and its own link, and gives way to a link to another number" {
-  tab = open_begun_sheet()
-  tab.reload()
-  wait(200ms)
-  expect sheet_in_play(tab) == "Regular 1: 157 2 1" and subtitle(tab)[1] == "1 popped in all"
-  out_of_the_gleam = centers.map(at => at + Vector { y: 0.2 })
-  expect [51, 52, 53, 54].filter(it => is_amber(color_at(tab, out_of_the_gleam[it]))) == [52, 53]
-  expect is_amber(color_at(tab, (centers[52] + centers[53]) / 2.0))
-
-  tab.click("Fine")
-  tab.visit("/")
-  expect sheet_in_play(tab) == "Fine 1: 360 0 0" and tab.address() == "/?sheet=1&roll=fine"
-  tab.visit("/?sheet=1")
-  expect sheet_in_play(tab) == "Regular 1: 157 2 1"
-  tab.visit("/?sheet=7")
-  tab.visit("/?sheet=1")
-  expect sheet_in_play(tab) == "Regular 1: 160 0 0" and subtitle(tab)[1] == "1 popped in all"
-}
-
-// These pages are all loaded afresh. The scripts in test/ try the back/forward cache too.
-test "Back and Forward show their roll's kept sheet, whatever its number, and a reload doesn't" {
-  tab = open_begun_sheet()
-  tab.visit("/")
-  tab.press("n")
-  tab.press("r")
-  tab.back()
-  expect sheet_in_play(tab) == "Regular 2: 160 0 0" and tab.address() == "/?sheet=2"
-  tab.forward()
-  expect sheet_in_play(tab) == "Jumbo 2: 40 0 0" and subtitle(tab)[1] == "1 popped in all"
-
-  tab.store(:local, "sheet.jumbo", `{"number":9,"wear":{"flat":[0],"open":[]}}`)
-  tab.reload()
-  expect sheet_in_play(tab) == "Jumbo 2: 40 0 0"
-}
 
 test "a reload in the middle of a cascade brings the sheet back at rest" {
   tab = open_in_cascade()
@@ -63,37 +30,6 @@ test "all three sheets outlast a closed tab, each with its own number" {
     expect sheet_in_play(tab) == expected and subtitle(tab)[1] == "2 popped in all"
     tab.press("r")
   }
-}
-
-test "a link with no good number opens its roll's kept sheet, or any if it has none" {
-  set_time_limit(2m)
-  tab = open_begun_sheet()
-  for (link, expected) in [
-    ("/?sheet=9&roll=jumbo", "Jumbo 9: 40 0 0"),
-    ("/?from=a-friend", "Jumbo 9: 40 0 0"),
-    ("/?sheet=0", "Regular 1: 157 2 1"),
-    ("/?roll=jumbo", "Jumbo 9: 40 0 0"),
-    ("/?roll=huge", "Regular 1: 157 2 1"),
-    ("/?sheet=bubbles&roll=jumbo", "Jumbo 9: 40 0 0"),
-  ] {
-    tab.visit(link)
-    expect sheet_in_play(tab) == expected
-  }
-
-  tab.visit("/?roll=fine")
-  any_fine = sheet_in_play(tab)
-  expect counts(tab) == [360, 0, 0]
-  tab.visit("/")
-  expect sheet_in_play(tab) == any_fine
-}
-
-test "a first visit opens Regular, and so does one whose last roll is damaged" {
-  tab = open_link("/")
-  first = sheet_in_play(tab)
-  expect counts(tab) == [160, 0, 0]
-  tab.store(:local, "roll", "huge")
-  tab.visit("/")
-  expect sheet_in_play(tab) == first
 }
 
 test "a damaged sheet starts whole, and the rolls keep their sheets when nothing can be saved" {

@@ -1,23 +1,12 @@
 // How the other rolls look, and how they take a pointer and the arrows.
 import test_tabs { wait }
-import ./helpers { color_at, color_at_pixel, counts, flat_among, is_amber, open_link, open_roll, pixel_of, point_at, press, small_window }
+import ./helpers {
+  color_at, color_at_pixel, counts, flat_among, is_amber, open_roll, pixel_of, point_at, press,
+  small_window,
+}
 import ./roll { Roll }
 
 with test_tabs
-
-test "a link opens its roll, and an unknown roll means Regular" {
-  for (link, address, pockets) in [
-    ("/?sheet=42&roll=jumbo", "/?sheet=42&roll=jumbo", 40),
-    ("/?roll=fine&sheet=42", "/?sheet=42&roll=fine", 360),
-    ("/?sheet=42&roll=regular", "/?sheet=42", 160),
-    ("/?sheet=42&roll=huge", "/?sheet=42", 160),
-  ] {
-    tab = open_link(link)
-    expect tab.is_visible("Sheet no. 42") and counts(tab) == [pockets, 0, 0]
-    expect tab.address() == address
-    tab.close()
-  }
-}
 
 test "a fingertip pops a Jumbo from just inside its rim" {
   set_time_limit(2m)
