@@ -1,8 +1,9 @@
 import test_tabs { BrowserTab, css, role, wait }
 import ./helpers {
-  button_names, centers, color_at, counts, hold_space, is_amber, open_sheet, point_at, press,
-  small_window, tab_to, touch,
+  button_names, centers, color_at, counts, flat_among, hold_space, is_amber, open_roll, open_sheet,
+  point_at, press, small_window, tab_to, touch,
 }
+import ./roll { Roll }
 
 with test_tabs
 
@@ -27,6 +28,17 @@ test "the down and right arrows undo the up and left ones" {
   tab.key_down("space")
   wait(300ms)
   expect counts(tab) == [158, 2, 0] and is_amber(color_at(tab, centers[52]))
+}
+
+test "an arrow moves the aim by one pocket of the roll in play" {
+  (roll, column, row) = each((Roll.fine, 9, 6), (Roll.jumbo, 1, 1))
+  tab = open_roll(roll, 1)
+  for key in ["up", "left", "left", "left"] { tab.press(key) }
+  tab.key_down("space")
+  while counts(tab)[2] == 0 { wait(50ms) }
+  tab.key_up("space")
+  aimed = roll.grid.pocket_at(column, row)
+  expect flat_among(tab, roll, [aimed - 1, aimed, aimed + 1]) == [aimed]
 }
 
 test "the arrows follow the screen when the sheet is upright" {

@@ -1,5 +1,5 @@
 // The needle on the page.
-import test_tabs { BrowserTab, TestColor, becomes_true, css, wait }
+import test_tabs { BrowserTab, becomes_true, css, wait }
 import ./helpers {
   Listener, advice, centers, chosen_tool, click, color_at, counts, drag_and_hold, flat_among, gauge,
   open_begun_sheet, open_roll, open_sheet, point_at, small_window, subtitle, touch,
@@ -15,31 +15,6 @@ test "the needle is the fourth tool, and is chosen by its button or by 4" {
   expect tab.texts(css(".tools button")) == ["Fingertip", "Rolling pin", "Wring", "Needle"]
   if each(true, false) { tab.click("Needle") } else { tab.press("4") }
   expect chosen_tool(tab) == "Needle" and advice(tab) == "Tap a pocket to prick it."
-}
-
-fn is_steel(color: TestColor) -> Bool {
-  color.a == 255 and color.r > 180 and (color.b - color.r).abs() < 30
-}
-
-// The needle runs down and to the right from its point.
-fn has_point_at(tab: BrowserTab, place: Vector) -> Bool {
-  along = Vector { x: 0.523, y: 0.853 }
-  [0.25, 1.0, 2.0].all(distance => is_steel(color_at(tab, place + along * distance)))
-    and color_at(tab, place - along * 0.12).a < 255
-}
-
-test "the needle is drawn with its point at the aim, and under each finger" {
-  tab = open_sheet(1)
-  tab.press("4")
-  expect not has_point_at(tab, centers[71])
-  point_at(tab, centers[71])
-  wait(100ms)
-  expect has_point_at(tab, centers[71])
-
-  touch(tab, centers[20], finger: 1)
-  touch(tab, centers[90], finger: 2)
-  wait(1s)
-  expect [20, 71, 90].filter(pocket => has_point_at(tab, centers[pocket])) == [20, 90]
 }
 
 const jumbo = Roll.jumbo.grid.centers

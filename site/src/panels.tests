@@ -1,7 +1,10 @@
 import test_tabs { BrowserTab, css, wait }
 import ./helpers {
-  advice, centers, color_at, counts, drag_and_hold, gauge, is_amber, open_sheet, point_at, press,
+  advice, centers, color_at, counts, drag_and_hold, gauge, is_amber, open_roll, open_sheet,
+  point_at, press,
 }
+import ./roll { Roll }
+import ./vector { Vector }
 
 with test_tabs
 
@@ -45,6 +48,26 @@ test "the lamp shows thin films, thick films and weak seams, until it's turned o
   wait(100ms)
   expect color_at(tab, centers[18]).r < 200 and not is_amber(color_at(tab, weak_seam))
   expect tab.is_visible("Press a pocket, and hold it until it gives.")
+}
+
+test "the lamp's thin and thick are those of the roll in play" {
+  roll = each(Roll.fine, Roll.jumbo)
+  sheet = roll.tear_off(1)
+  tab = open_roll(roll, 1)
+  tab.press("l")
+  wait(100ms)
+  pockets = List.filled_by(sheet.size(), pocket => pocket).sorted_by(pocket => sheet.films[pocket])
+  out_of_the_gleam = Vector { y: roll.grid.pocket_radius() / 2.0 }
+  thin = color_at(tab, roll.grid.centers[pockets[0]] + out_of_the_gleam)
+  thick = color_at(tab, roll.grid.centers[pockets[pockets.size - 1]] + out_of_the_gleam)
+  expect thin.r > thin.g + 40 and thick.b > thick.r + 100
+
+  seams = sheet.seams.sorted_by(seam => seam.strength)
+  (weak, sound) = (seams[0], seams[sheet.seams.count(seam => roll.is_weak(seam))])
+  expect is_amber(color_at(tab, (roll.grid.centers[weak.a] + roll.grid.centers[weak.b]) / 2.0))
+  expect not is_amber(
+    color_at(tab, (roll.grid.centers[sound.a] + roll.grid.centers[sound.b]) / 2.0)
+  )
 }
 
 const twist_tighter = "Take hold anywhere, and drag to twist it tighter."

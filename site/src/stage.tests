@@ -1,58 +1,63 @@
-// How the other rolls look, and how they take a pointer and the arrows.
-import test_tabs { wait }
+// What the canvas shows, and how its frames pass.
+import test_tabs { BrowserTab, TestColor, css, wait }
 import ./helpers {
-  color_at, color_at_pixel, counts, flat_among, is_amber, open_roll, pixel_of, point_at, press,
-  small_window,
+  centers, color_at, color_at_pixel, counts, is_amber, open_roll, open_sheet, pixel_of, point_at,
+  press, small_window, stand_back, touch,
 }
 import ./roll { Roll }
+import ./tool { Tool }
 
 with test_tabs
 
-test "a fingertip pops a Jumbo from just inside its rim" {
-  set_time_limit(2m)
-  tab = open_roll(:jumbo, 1, size: small_window)
-  press(tab, Roll.jumbo.grid.centers[0] - Vector { x: 0.63, y: 0.63 }, 10s)
-  expect counts(tab) == [39, 0, 1] and flat_among(tab, :jumbo, [0, 1, 8]) == [0]
+test "the pocket that was pressed is the one that's drawn flat" {
+  tab = open_sheet(1)
+  shoulder = Vector { x: -0.28, y: -0.28 }
+  (pressed, other) = (centers[71] + shoulder, centers[88] + shoulder)
+  (pressed_before, other_before) = (color_at(tab, pressed), color_at(tab, other))
+  press(tab, centers[71], 500ms)
+  stand_back(tab)
+  expect color_at(tab, pressed).a < pressed_before.a - 30
+  expect color_at(tab, other) == other_before
 }
 
-test "a fingertip covers several Fine pockets" {
-  tab = open_roll(:fine, 1)
-  grid = Roll.fine.grid
-  press(tab, grid.centers[grid.pocket_at(11, 7)], 1s)
-  expect counts(tab)[2] >= 3 and counts(tab).sum() == 360
-  row = List.filled_by(7, i => grid.pocket_at(8 + i, 7))
-  expect flat_among(tab, :fine, row) == row[2..5]
+test "a pocket flattens and spreads as it's pressed, and springs back" {
+  tab = open_sheet(1)
+  just_outside = centers[71] + Vector { x: -0.46, y: -0.265 }
+  before = color_at(tab, just_outside)
+  point_at(tab, centers[71])
+  tab.pointer_down()
+  wait(250ms)
+  expect color_at(tab, just_outside).a > before.a + 80
+  tab.pointer_up()
+  stand_back(tab)
+  expect color_at(tab, just_outside) == before
 }
 
-test "an arrow moves the aim by one pocket of the roll in play" {
-  (roll, column, row) = each((Roll.fine, 9, 6), (Roll.jumbo, 1, 1))
-  tab = open_roll(roll, 1)
-  for key in ["up", "left", "left", "left"] { tab.press(key) }
-  tab.key_down("space")
-  while counts(tab)[2] == 0 { wait(50ms) }
-  tab.key_up("space")
-  aimed = roll.grid.pocket_at(column, row)
-  expect flat_among(tab, roll, [aimed - 1, aimed, aimed + 1]) == [aimed]
-}
-
-test "the lamp's thin and thick are those of the roll in play" {
-  roll = each(Roll.fine, Roll.jumbo)
-  sheet = roll.tear_off(1)
-  tab = open_roll(roll, 1)
-  tab.press("l")
+// The film itself is blue-green, so only a rainbow has a band with more red in it than green.
+test "film shows a rainbow as it nears its limit, and not before" {
+  tab = open_sheet(1)
+  band = List.filled_by(8, i => centers[71] + Vector { x: -0.42 - 0.015 * F64(i) })
+  point_at(tab, centers[71])
+  tab.pointer_down()
   wait(100ms)
-  pockets = List.filled_by(sheet.size(), pocket => pocket).sorted_by(pocket => sheet.films[pocket])
-  out_of_the_gleam = Vector { y: roll.grid.pocket_radius() / 2.0 }
-  thin = color_at(tab, roll.grid.centers[pockets[0]] + out_of_the_gleam)
-  thick = color_at(tab, roll.grid.centers[pockets[pockets.size - 1]] + out_of_the_gleam)
-  expect thin.r > thin.g + 40 and thick.b > thick.r + 100
+  expect band.map(place => color_at(tab, place)).all(color => color.r <= color.g)
+  wait(150ms)
+  expect band.map(place => color_at(tab, place)).any(color => color.r > color.g + 20)
+}
 
-  seams = sheet.seams.sorted_by(seam => seam.strength)
-  (weak, sound) = (seams[0], seams[sheet.seams.count(seam => roll.is_weak(seam))])
-  expect is_amber(color_at(tab, (roll.grid.centers[weak.a] + roll.grid.centers[weak.b]) / 2.0))
-  expect not is_amber(
-    color_at(tab, (roll.grid.centers[sound.a] + roll.grid.centers[sound.b]) / 2.0)
-  )
+// On sheet 1, the seam between pockets 52 and 53 opens at 74 kilopascals, and their tops hold 181.
+test "a weak seam joins two pockets, which are drawn in amber and then go flat together" {
+  tab = open_sheet(1)
+  press(tab, centers[53], 300ms)
+  stand_back(tab)
+  expect counts(tab) == [158, 2, 0]
+  expect [51, 52, 53, 54].filter(pocket => is_amber(color_at(tab, centers[pocket]))) == [52, 53]
+  expect is_amber(color_at(tab, (centers[52] + centers[53]) / 2.0))
+
+  press(tab, centers[52], 800ms)
+  stand_back(tab)
+  expect counts(tab) == [158, 0, 2]
+  expect not is_amber(color_at(tab, centers[52])) and not is_amber(color_at(tab, centers[53]))
 }
 
 // The picture jumps from bare film to a bright wall at a pocket's rim. A blurred one climbs slowly.
@@ -71,6 +76,58 @@ test "a pocket's rim is where it should be, and as crisp on every roll, on a lar
   for roll in [Roll.fine, Roll.jumbo] { expect sharpest_step(roll) >= regular * 4 / 5 }
 }
 
+test "a tool is drawn under the pointer, whatever the stage's shape and the screen's density" {
+  set_time_limit(2m)
+  tab = open_sheet(1)
+  tab.click("Rolling pin")
+  for (width, height) in [(400, 600), (700, 900)] {
+    tab.resize(width, height)
+    side = tab.bounding_box(css("#sheet")).height.to_int_clamped(low: 1)
+    for extra in [-30, 0, 1, 200] {
+      for pixel_ratio in [1.0, 1.25, 3.0] {
+        tab.resize(side + extra, height, pixel_ratio: pixel_ratio)
+        wait(100ms)
+        tab.point_at(css("#sheet"), 60.0, 250.0)
+        wait(50ms)
+        expect color_at_pixel(tab, Vector { x: 60.0, y: 250.0 }).a == 255
+        tab.hover(css("h1"))
+      }
+    }
+  }
+}
+
+test "no tool darkens the sheet under the pointer as a hole would, hovering or held" {
+  tab = open_sheet(1, size: small_window)
+  for tool in Tool.all {
+    tab.click(tool.label)
+    point_at(tab, centers[71])
+    wait(100ms)
+    hovering = color_at(tab, centers[71])
+    tab.pointer_down()
+    wait(50ms)
+    held = color_at(tab, centers[71])
+    tab.pointer_up()
+    expect min(hovering.r, held.r) > 120
+  }
+}
+
+test "the rolling pin is drawn where it's driven, and pops only what it has rolled over" {
+  tab = open_sheet(1)
+  tab.click("Rolling pin")
+  expect tab.attribute("Rolling pin", "aria-pressed") == "true"
+  point_at(tab, Vector { x: -7.0 })
+  wait(500ms)
+  expect counts(tab) == [160, 0, 0] and color_at(tab, Vector { x: -7.0 }).a == 255
+
+  tab.pointer_down()
+  point_at(tab, Vector { x: -3.0 })
+  wait(1500ms)
+  expect color_at(tab, Vector { x: -3.0 }).a == 255 and color_at(tab, Vector { x: -7.0 }).a < 255
+
+  // Its lane is six rows wide, and reaches six columns or so.
+  expect 15 <= counts(tab)[2] <= 36 and counts(tab).sum() == 160
+}
+
 test "the pin is the same size on every roll" {
   tab = open_roll(each(Roll.fine, Roll.regular, Roll.jumbo), 1)
   tab.press("2")
@@ -78,4 +135,68 @@ test "the pin is the same size on every roll" {
   wait(100ms)
   expect color_at(tab, Vector { x: 0.45, y: 2.0 }).a == 255
   expect color_at(tab, Vector { x: -0.6, y: 2.0 }).a < 255
+}
+
+test "a drag wrings the sheet into a rope, which lies flat again when it's let go" {
+  tab = open_sheet(1)
+  top_middle = Vector { y: -4.0 }
+  before = color_at(tab, top_middle)
+  tab.click("Wring")
+  point_at(tab, Vector { x: -2.0, y: 3.0 })
+  tab.pointer_down()
+  point_at(tab, Vector { x: 1.5, y: 3.0 })
+  wait(2s)
+  expect color_at(tab, top_middle).a == 0 and color_at(tab, Vector {}).a > 200
+  expect counts(tab)[2] > 10 and counts(tab).sum() == 160
+
+  tab.pointer_up()
+  stand_back(tab)
+  expect color_at(tab, top_middle).a > before.a / 3
+    and color_at(tab, Vector { x: 7.9, y: 4.4 }).a > 0
+}
+
+fn is_solid_and_light(color: TestColor) -> Bool { color.a == 255 and color.r > 120 }
+
+test "the rope's dial hovers as a solid knob, and not as a dark disc" {
+  tab = open_sheet(1)
+  tab.click("Wring")
+  point_at(tab, centers[71])
+  wait(100ms)
+  for (x, y) in [(0.0, 0.0), (-0.25, 0.0), (0.0, -0.25)] {
+    expect is_solid_and_light(color_at(tab, centers[71] + Vector { x, y }))
+  }
+}
+
+fn is_steel(color: TestColor) -> Bool {
+  color.a == 255 and color.r > 180 and (color.b - color.r).abs() < 30
+}
+
+// The needle runs down and to the right from its point.
+fn has_point_at(tab: BrowserTab, place: Vector) -> Bool {
+  along = Vector { x: 0.523, y: 0.853 }
+  [0.25, 1.0, 2.0].all(distance => is_steel(color_at(tab, place + along * distance)))
+    and color_at(tab, place - along * 0.12).a < 255
+}
+
+test "the needle is drawn with its point at the aim, and under each finger" {
+  tab = open_sheet(1)
+  tab.press("4")
+  expect not has_point_at(tab, centers[71])
+  point_at(tab, centers[71])
+  wait(100ms)
+  expect has_point_at(tab, centers[71])
+
+  touch(tab, centers[20], finger: 1)
+  touch(tab, centers[90], finger: 2)
+  wait(1s)
+  expect [20, 71, 90].filter(pocket => has_point_at(tab, centers[pocket])) == [20, 90]
+}
+
+test "a frame that comes late doesn't turn a touch into a long press" {
+  tab = open_sheet(1)
+  tab.set_frame_rate(1)
+  press(tab, centers[71], 2s)
+  expect counts(tab) == [160, 0, 0]
+  press(tab, centers[71], 10s)
+  expect counts(tab) == [159, 0, 1]
 }
