@@ -171,6 +171,25 @@ pub fn tab_to(tab: BrowserTab, button: Str) {
   panic("Tab never reaches {button}")
 }
 
+// The ways to work a button.
+pub type Way = click | tap | space | enter
+
+pub fn work(tab: BrowserTab, button: Str, way: Way) {
+  match way {
+    :click => tab.click(role(:button, button))
+    :tap => tab.tap(role(:button, button))
+    :space | :enter => {
+      tab_to(tab, button)
+      tab.press(way.name)
+    }
+  }
+}
+
+// This goes by the key, which leaves the focus where it is.
+pub fn return_to_regular(tab: BrowserTab) {
+  while tab.attribute("Regular", "aria-pressed") != "true" { tab.press("r") }
+}
+
 // The names are read from the page, so a button that's added later is tested too.
 pub fn button_names() -> List<Text> {
   tab = open_sheet(1)

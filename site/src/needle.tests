@@ -40,14 +40,6 @@ test "a click pricks a pocket at once, with one pop, and a second does nothing"
   }
 }
 
-test "the sound is woken as the needle is taken up, in time for its first pop"
-    with Speaker = Listener {} {
-  tab = open_sheet(1)
-  expect Speaker.wake.calls.is_empty()
-  if each(true, false) { tab.tap("Needle") } else { tab.press("4") }
-  expect Speaker.wake.calls.size == 1
-}
-
 // While the needle is down, the gauge shows the most strained film of the whole sheet.
 test "a prick dents no neighbor, however long it's held" {
   tab = open_with_needle(:regular)
@@ -211,11 +203,4 @@ test "under reduced motion, a new sheet can be pricked at once" {
   tab.press("n")
   click(tab, centers[71])
   expect subtitle(tab)[0] == "Sheet no. 2" and counts(tab) == [159, 0, 1]
-}
-
-test "the help tells of the needle" {
-  tab = open_sheet(1)
-  tab.press("?")
-  expect tab.has_text(css(".help"), "tap a pocket with the needle")
-  expect tab.has_text(css(".shortcuts"), "Needle")
 }

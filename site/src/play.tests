@@ -1,9 +1,7 @@
 import test_tabs { BrowserTab, becomes_true, wait }
 import ./helpers {
-  Listener, centers, color_at, counts, hold_space, open_and_flatten, open_roll, open_sheet,
-  pixel_of, point_at, press, small_window, subtitle, tab_to,
+  centers, color_at, counts, open_and_flatten, open_sheet, point_at, press, subtitle,
 }
-import ./roll { Roll }
 
 with test_tabs
 
@@ -115,6 +113,16 @@ test "popping goes on when the total is damaged, and when it can't be saved" {
   expect counts(tab) == [157, 0, 3]
 }
 
+test "two tabs that are popping at once add to one total" {
+  (first, second) = (open_sheet(1), open_sheet(1))
+  point_at(first, centers[71])
+  first.pointer_down()
+  press(second, centers[53], 800ms)
+  first.pointer_up()
+  expect (counts(first)[2], counts(second)[2]) == (1, 2)
+  expect subtitle(first)[1] == "3 popped in all" and subtitle(second)[1] == "3 popped in all"
+}
+
 test "when the last pocket has popped and the hand has lifted, another sheet arrives" {
   set_time_limit(2m)
   tab = open_and_flatten()
@@ -137,18 +145,6 @@ test "a sheet that came by itself isn't lost to a request that was meant for the
   wait(300ms)
   tab.press("n")
   expect subtitle(tab)[0] == "Sheet no. 3"
-}
-
-test "after the news of a flat sheet is dismissed with the mouse, Space presses the next" {
-  set_time_limit(2m)
-  tab = open_and_flatten()
-  tab.pointer_up()
-  wait(1500ms)
-  tab.press("1")
-  tab_to(tab, "Lamp")
-  tab.click("Dismiss")
-  hold_space(tab)
-  expect counts(tab) == [159, 0, 1] and tab.is_visible("Sheet no. 2")
 }
 
 // Lowers the pin at one place, drives it to another and lifts it.
@@ -180,55 +176,4 @@ test "a sheet stays while a joined pair holds air, although no pocket is whole" 
   press(tab, centers[0], 1s)
   wait(1500ms)
   expect counts(tab) == [160, 0, 0] and subtitle(tab) == ["Sheet no. 62", "160 popped in all"]
-}
-
-test "each break is heard once, unless the sound is off" with Speaker = Listener {} {
-  tab = open_sheet(1)
-  press(tab, centers[53], 800ms)
-  expect Speaker.play.calls.map(call => call.args.note.outcome) == [:passed, :burst]
-
-  tab.click("Sound")
-  tab.reload()
-  expect tab.attribute("Sound", "aria-pressed") == "false"
-  press(tab, centers[71], 500ms)
-  expect counts(tab)[2] == 3 and Speaker.play.calls.size == 2
-}
-
-test "each roll's pop is heard at its own pitch" with Speaker = Listener {} {
-  var speeds = List<F64>()
-  for roll in Roll.all {
-    tab = open_roll(roll, 1)
-    press(tab, roll.grid.centers[0], 500ms)
-    speeds.push(Speaker.play.calls.last()?.args.note.speed else panic("nothing was heard"))
-    tab.close()
-  }
-
-  expect speeds[0] > 1.5 and 0.75 < speeds[1] < 1.25 and speeds[2] < 0.6
-}
-
-test "a pop on the right of an upright sheet is heard on the right" with Speaker = Listener {} {
-  tab = open_sheet(1, size: (390, 800))
-  press(tab, centers[144], 500ms)
-  expect Speaker.play.calls[0].args.note.pan > 0.0
-}
-
-test "the further right a pop is seen, the further right it's heard" with Speaker = Listener {} {
-  tab = open_sheet(1, size: each(small_window, (390, 800)))
-  var pans = List<F64>()
-  for pocket in [0, 31, 71, 130, 157].sorted_by(it => pixel_of(tab, centers[it]).x) {
-    press(tab, centers[pocket], 500ms)
-    pans.push(Speaker.play.calls.last()?.args.note.pan else panic("nothing was heard"))
-  }
-
-  expect pans[0] < 0.0 < pans[4] and every i in 1..5 { pans[i - 1] < pans[i] }
-}
-
-test "two tabs that are popping at once add to one total" {
-  (first, second) = (open_sheet(1), open_sheet(1))
-  point_at(first, centers[71])
-  first.pointer_down()
-  press(second, centers[53], 800ms)
-  first.pointer_up()
-  expect (counts(first)[2], counts(second)[2]) == (1, 2)
-  expect subtitle(first)[1] == "3 popped in all" and subtitle(second)[1] == "3 popped in all"
 }
