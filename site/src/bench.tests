@@ -213,12 +213,18 @@ test "whole pockets hold the pin back, where the bare table doesn't" {
   expect distances[0] < 0.7 * distances[1]
 }
 
+// Drags the rope from one place to another, and holds it there. Returns what gave way.
+fn Bench.drag_rope(edit self, from: Vector, to: Vector, seconds: F64) -> List<Break> {
+  @choose(:wring)
+  @hold(1, from)
+  @move(1, to)
+  @advance(seconds)
+}
+
+// Regular sheet 1, with the rope still held after a drag of this many pitches.
 fn wrung(drag: F64, seconds: F64) -> Bench {
   var bench = Bench(:regular, 1)
-  bench.choose(:wring)
-  bench.hold(1, Vector { x: 1.0 })
-  bench.move(1, Vector { x: 1.0, y: drag })
-  _ = bench.advance(seconds)
+  _ = bench.drag_rope(Vector { x: 1.0 }, Vector { x: 1.0, y: drag }, seconds)
   bench
 }
 
@@ -330,7 +336,7 @@ test "a load that has landed on a pocket that's now flat doesn't keep the sheet 
 
 type Hand = Int where 1 <= it <= 2
 type Pitches = Int where -12 <= it <= 12
-type Tenths = Int where 1 <= it <= 6
+type TenthsOfASecond = Int where 1 <= it <= 6
 
 type Gesture =
   | choose(Tool)
@@ -357,7 +363,7 @@ fn Bench.make(edit self, gesture: Gesture) -> Break? {
 test "whatever two hands do, the pops add up to the count, and the sheet comes to rest" (
   roll: Roll,
   number: SheetNumber,
-  gestures: [(Gesture, Tenths); 8],
+  gestures: [(Gesture, TenthsOfASecond); 8],
 ) {
   set_time_limit(2m)
   var bench = Bench(roll, number), breaks = List<Break>()
@@ -421,9 +427,7 @@ test "whatever two hands do, the advice changes just when the rope has stalled f
 ) {
   set_time_limit(2m)
   var bench = Bench(:regular, each(42, 21, 57)), stalls = List<Bool>()
-  bench.choose(:wring)
-  bench.hold(1, Vector {})
-  bench.move(1, Vector { x: 8.0 })
+  _ = bench.drag_rope(Vector {}, Vector { x: 8.0 }, 0.0)
   while bench.wring.twist < 0.99 { _ = bench.tick() }
 
   for (quarters, gesture) in gestures {
@@ -479,15 +483,6 @@ test "the same presses on a Regular sheet pop the same pockets as they always ha
   expect digests == [(95, 276_857_967), (228, 968_029_472), (417, 75_006_952), (0, 0)]
 }
 
-fn tightest_wring(roll: Roll, number: SheetNumber) -> Bench {
-  var bench = Bench(roll, number)
-  bench.choose(:wring)
-  bench.hold(1, Vector { x: -4.0 })
-  bench.move(1, Vector { x: 4.0 })
-  _ = bench.advance(10.0)
-  bench
-}
-
 // The lanes are along the top, the middle and the bottom, and take five seconds each.
 fn three_lanes(roll: Roll, number: SheetNumber) -> Bench {
   var bench = Bench(roll, number)
@@ -508,11 +503,16 @@ fn three_lanes(roll: Roll, number: SheetNumber) -> Bench {
 test "the tightest wring, and three lanes of the pin, pop three quarters of a typical sheet" {
   set_time_limit(2m)
   (roll, three_quarters) = each((Roll.fine, 270), (Roll.jumbo, 30))
-  wrung_counts = List.filled_by(20, i => popped(tightest_wring(roll, i + 1))).sorted()
-  rolled_counts = List.filled_by(20, i => popped(three_lanes(roll, i + 1))).sorted()
+  var wrung_counts = List<Int>(), rolled_counts = List<Int>()
+  for number in 1..=20 {
+    var bench = Bench(roll, number)
+    _ = bench.drag_rope(Vector { x: -4.0 }, Vector { x: 4.0 }, 10.0)
+    wrung_counts.push(popped(bench))
+    rolled_counts.push(popped(three_lanes(roll, number)))
+  }
 
   // This is the lower of the middle two.
-  expect wrung_counts[9] >= three_quarters and rolled_counts[9] >= three_quarters
+  expect wrung_counts.sorted()[9] >= three_quarters and rolled_counts.sorted()[9] >= three_quarters
 }
 
 test "on every roll, a quick tap on a pocket's middle and a loose twist break nothing" {
@@ -524,10 +524,7 @@ test "on every roll, a quick tap on a pocket's middle and a loose twist break no
     expect bench.advance(0.1).is_empty()
   }
 
-  bench.choose(:wring)
-  bench.hold(1, Vector {})
-  bench.move(1, Vector { x: 2.0 })
-  expect bench.advance(3.0).is_empty()
+  expect bench.drag_rope(Vector {}, Vector { x: 2.0 }, 3.0).is_empty()
 }
 
 test "a fingertip that's held just inside a pocket's rim pops it, on every roll" (
@@ -556,22 +553,15 @@ test "a sheet that's restored gives way just as one that was only put aside does
   roll = each(Roll.fine, Roll.regular, Roll.jumbo)
   for number in 1..=5 {
     var left = Bench(roll, number)
-    left.choose(:wring)
-    left.hold(1, Vector {})
-    left.move(1, Vector { x: 4.0 })
-    _ = left.advance(2.0)
+    _ = left.drag_rope(Vector {}, Vector { x: 4.0 }, 2.0)
 
     var aside = left.at_rest(:wring), restored = Bench.restored(roll, number, left.sheet.wear())
     restored.choose(:wring)
     expect restored.advance(1.0).is_empty() and aside.advance(1.0).is_empty()
-    expect wring_on(edit restored) == wring_on(edit aside) and popped(restored) > popped(left)
+    (from, to) = (Vector {}, Vector { x: 8.0 })
+    expect restored.drag_rope(from, to, 4.0) == aside.drag_rope(from, to, 4.0)
+    expect popped(restored) > popped(left)
   }
-}
-
-fn wring_on(edit bench: Bench) -> List<Break> {
-  bench.hold(1, Vector {})
-  bench.move(1, Vector { x: 8.0 })
-  bench.advance(4.0)
 }
 
 test "no sound seam is restored open, and such a sheet is whole" {
@@ -590,12 +580,13 @@ test "only the needle pricks" (tool: Tool) {
   expect popped(bench) == Int(tool == :needle)
 }
 
-type Tenth = Int where -90 <= it <= 90
+// These span a little more than the sheet, once the test has scaled them.
+type Coordinate = Int where -90 <= it <= 90
 
 test "on a sheet at rest, a prick flattens the nearest pocket and nothing else happens" (
   roll: Roll,
   number: SheetNumber,
-  taps: [(Tenth, Tenth); 8],
+  taps: [(Coordinate, Coordinate); 8],
 ) {
   var bench = Bench(roll, number), flat = Set<Int>()
   bench.choose(:needle)
