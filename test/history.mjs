@@ -7,8 +7,12 @@ import { becomes, inChromium } from "./chromium.mjs";
 // A new sheet can then be pricked as soon as it's asked for.
 const noSlides = "--force-prefers-reduced-motion";
 
+const buttonsOn = (tab) => tab.run(() =>
+  [...document.querySelectorAll("[aria-pressed=true]")].map((it) => it.ariaLabel ?? it.textContent));
+
 for (const isCached of [true, false]) {
-  const flags = isCached ? [noSlides] : [noSlides, "--disable-features=BackForwardCache"];
+  const cacheFlags = isCached ? [] : ["--disable-features=BackForwardCache"];
+  const flags = [noSlides, ...cacheFlags];
   const go = async (tab, steps) => assert.equal(await tab.go(steps), isCached, "the cache's use");
 
   async function prickOneAndLeave(tab) {
@@ -46,6 +50,23 @@ for (const isCached of [true, false]) {
 
     await tab.visit("/?sheet=1");
     await tab.shows("/?sheet=1 Regular 1: 160 0 0 of 17");
+  });
+
+  console.log(`Only a cached page keeps its tool and its lamp, but any keeps the sound (cache: ${isCached})`);
+  await inChromium(cacheFlags, async (tab) => {
+    const sheet = "/?sheet=2 Regular 2: 159 0 1 of 1";
+    await tab.visit("/?sheet=1");
+    for (const key of ["4", "l", "s", "n"]) await tab.press(key);
+
+    // A prick does nothing until the slide has ended.
+    await becomes(async () => { await tab.click(0, 0); return tab.shown(); }, sheet);
+    assert.deepEqual(await buttonsOn(tab), ["Regular", "Needle", "Lamp"]);
+    await tab.visit("/");
+    await tab.shows(sheet);
+    assert.deepEqual(await buttonsOn(tab), ["Regular", "Fingertip"]);
+    await go(tab, -1);
+    await tab.shows(sheet);
+    assert.deepEqual(await buttonsOn(tab), isCached ? ["Regular", "Needle", "Lamp"] : ["Regular", "Fingertip"]);
   });
 
   console.log(`With nothing saved, Back shows what the browser has kept (cache: ${isCached})`);

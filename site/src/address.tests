@@ -1,8 +1,9 @@
 // Which sheet a link, Back or Forward opens, and the address that the page then shows.
 import test_tabs { open_tab, wait }
 import ./helpers {
-  centers, color_at, counts, is_amber, open_begun_sheet, open_link, sheet_in_play, subtitle,
+  centers, click, color_at, counts, is_amber, open_begun_sheet, open_link, sheet_in_play, subtitle,
 }
+import ./roll { Roll }
 import ./vector { Vector }
 
 with test_tabs
@@ -49,6 +50,17 @@ test "a link with no good number opens its roll's kept sheet, or any if it has n
   expect counts(tab) == [360, 0, 0]
   tab.visit("/")
   expect sheet_in_play(tab) == any_fine
+}
+
+test "the sheet after the last number is the first, and a link past the last names none" {
+  tab = open_link("/?sheet=999999&roll=jumbo")
+  tab.press("n")
+  wait(1s)
+  expect sheet_in_play(tab) == "Jumbo 1: 40 0 0" and tab.address() == "/?sheet=1&roll=jumbo"
+  tab.press("4")
+  click(tab, Roll.jumbo.grid.centers[0])
+  tab.visit("/?sheet=1000000&roll=jumbo")
+  expect sheet_in_play(tab) == "Jumbo 1: 39 0 1" and tab.address() == "/?sheet=1&roll=jumbo"
 }
 
 test "a first visit opens Regular, and so does one whose last roll is damaged" {

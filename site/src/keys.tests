@@ -1,6 +1,7 @@
 import test_tabs { css, wait }
 import ./helpers {
-  centers, color_at, counts, flat_among, is_amber, open_roll, open_sheet, point_at, touch,
+  centers, color_at, counts, flat_among, is_amber, open_roll, open_sheet, point_at, sheet_in_play,
+  touch,
 }
 import ./roll { Roll }
 
@@ -101,4 +102,21 @@ test "an arrow moves a held press by one pocket, whatever a pointer has done mea
   tab.press("left")
   wait(300ms)
   expect counts(tab) == [158, 2, 0] and is_amber(color_at(tab, centers[52]))
+}
+
+test "a held N brings one sheet, and an arrow doesn't move the aim if Ctrl is down" {
+  tab = open_sheet(1)
+  tab.key_down("n")
+  for _ in 0..40 {
+    wait(50ms)
+    tab.key_repeat("n")
+  }
+
+  tab.key_up("n")
+  expect sheet_in_play(tab) == "Regular 2: 160 0 0"
+  for (key, expected) in [("4", [159, 0, 1]), ("ctrl+right", [159, 0, 1]), ("right", [158, 0, 2])] {
+    tab.press(key)
+    tab.press("space")
+    expect counts(tab) == expected
+  }
 }

@@ -176,14 +176,19 @@ test "a press that outlasts a slide pricks nothing, and the next one does" {
   expect counts(tab) == [159, 0, 1]
 }
 
-test "a press while the rope unwinds pricks nothing, then or later, and the next one does"
-    with Speaker = Listener {} {
-  set_time_limit(2m)
+fn open_with_rope_held() -> BrowserTab {
   tab = open_sheet(1)
   tab.press("3")
   drag_and_hold(tab, -3.0, 1.0)
   wait(3s)
   expect counts(tab) == [93, 2, 65]
+  tab
+}
+
+test "a press while the rope unwinds pricks nothing, then or later, and the next one does"
+    with Speaker = Listener {} {
+  set_time_limit(2m)
+  tab = open_with_rope_held()
   heard = Speaker.play.calls.size
 
   tab.pointer_up()
@@ -195,6 +200,28 @@ test "a press while the rope unwinds pricks nothing, then or later, and the next
   expect counts(tab) == [93, 2, 65] and Speaker.play.calls.size == heard
   click(tab, centers[1])
   expect counts(tab) == [92, 2, 66]
+}
+
+test "neither another roll's sheet nor one that was put aside has a rope to wait for" {
+  set_time_limit(2m)
+  tab = open_with_rope_held()
+  tab.pointer_up()
+  for key in ["r", "4"] { tab.press(key) }
+  click(tab, jumbo[0])
+  expect counts(tab) == [39, 0, 1]
+  for _ in 0..2 { tab.press("r") }
+  click(tab, centers[1])
+  expect counts(tab) == [92, 2, 66] and subtitle(tab)[1] == "67 popped in all"
+}
+
+test "under reduced motion, a new sheet doesn't wait for the last one's rope" {
+  set_time_limit(2m)
+  tab = open_with_rope_held()
+  tab.set_reduced_motion(true)
+  tab.pointer_up()
+  for key in ["n", "4"] { tab.press(key) }
+  click(tab, centers[1])
+  expect counts(tab) == [159, 0, 1] and subtitle(tab) == ["Sheet no. 2", "66 popped in all"]
 }
 
 test "under reduced motion, a new sheet can be pricked at once" {

@@ -1,7 +1,7 @@
 import test_tabs { BrowserTab, css, wait }
 import ./helpers {
-  advice, centers, color_at, counts, drag_and_hold, gauge, is_amber, open_roll, open_sheet,
-  point_at, press,
+  advice, centers, click, color_at, counts, drag_and_hold, gauge, is_amber, open_roll, open_sheet,
+  point_at, press, subtitle,
 }
 import ./roll { Roll }
 import ./vector { Vector }
@@ -31,6 +31,19 @@ test "the gauge climbs during a press" {
   expect gauge(tab)[0] == "66%"
   wait(200ms)
   expect gauge(tab)[2] == "A top burst at 158 kPa."
+}
+
+// On sheet 1, the seam between pockets 52 and 53 is weak.
+test "the gauge tells of a leak into a pricked pocket, until the sheet is put aside" {
+  tab = open_sheet(1)
+  tab.press("4")
+  click(tab, centers[53])
+  tab.press("1")
+  press(tab, centers[52], 400ms)
+  expect counts(tab) == [158, 0, 2] and gauge(tab)[2] == "A seam leaked at 75 kPa."
+  for _ in 0..3 { tab.press("r") }
+  expect counts(tab) == [158, 0, 2] and subtitle(tab)[1] == "2 popped in all"
+  expect gauge(tab)[2] == "Whichever fills first gives way."
 }
 
 // On sheet 1, the top of pocket 18 bursts at 104 kilopascals, and that of pocket 10 at 184.
