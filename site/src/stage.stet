@@ -1,100 +1,35 @@
 // The canvas, with its frames, its pointers and the Space key.
 import browser
-import ./camera { Camera }
-import ./paint/scene { Scene }
-import ./paint/sprites { Sprites }
+import ./painter
 import ./play
 import ./vector { Vector }
+import ./viewport
 
 // A hidden tab gets no frames, so a long gap counts as a short one.
 const longest_frame_ms = 50.0
 
-// A denser screen than this would cost more to paint, and look no better.
-const highest_pixel_ratio = 2.0
-
 // The keyboard holds the sheet as a pointer would, under an id that no pointer has.
 const keyboard = -2
 
-var camera = Camera { width: 1.0, height: 1.0 }
-
-// When the browser's graphics restart, the canvas and the sprites come back blank.
-var are_canvases_wiped = false
-
 fn animate(canvas: HTMLCanvasElement) {
   pen = canvas.get_context("2d") else return
-  canvas.on_contextrestored(_ => @are_canvases_wiped = true)
-  @camera = fit(canvas)
-  var originals = Map<Size, Sprites>(), roll = play.bench.roll
-  var sprites = fitted_sprites(edit originals)
-  var painted_revision: Int? = none
+  viewport.fit(canvas)
+  painter.set_up(canvas, viewport.camera)
   var last_frame = await Window.next_frame()
   loop {
     now = await Window.next_frame()
-    play.advance(min(now - last_frame, longest_frame_ms) / 1000.0, @camera)
+    play.advance(min(now - last_frame, longest_frame_ms) / 1000.0, viewport.camera)
     last_frame = now
-
-    fitted = fit(canvas)
-    if @are_canvases_wiped { originals.clear() }
-    if @are_canvases_wiped or fitted != @camera or roll != play.bench.roll {
-      @are_canvases_wiped = false
-      @camera = fitted
-      roll = play.bench.roll
-      sprites = fitted_sprites(edit originals)
-      painted_revision = none
-    }
-
-    // A sheet that's left alone isn't painted again, which spares a battery.
-    if painted_revision != play.revision { paint(pen, sprites) }
-    painted_revision = play.revision
+    viewport.fit(canvas)
+    painter.paint_if_changed(pen, viewport.camera)
   }
-}
-
-// Shading is slow, so pictures of a size aren't made until a roll needs them, and are then kept.
-fn fitted_sprites(edit originals: Map<Size, Sprites>) -> Sprites {
-  grid = play.bench.roll.grid
-  side = sprites.side_for(grid)
-  if not originals.has(side) {
-    originals[side] = Sprites(side)
-
-    // They're wiped together, and that may spare the canvas, if it isn't on the GPU.
-    originals[side].taut.on_contextrestored(_ => @are_canvases_wiped = true, once: true)
-  }
-
-  originals[side].fitted_to(@camera, grid)
-}
-
-fn paint(pen: CanvasRenderingContext2D, sprites: Sprites) {
-  frame = Scene {
-    bench: play.bench,
-    puffs: play.recent_puffs,
-    aim: play.aim,
-    feed: play.feeding,
-    is_lamp_on: play.is_lamp_on,
-  }
-
-  frame.draw(pen, @camera, sprites)
-}
-
-// Gives the canvas a pixel for each of the screen's. The sheet is fitted to the stage, and the
-// canvas goes on above and below that, so that a tool isn't cut off at the sheet's edge.
-fn fit(canvas: HTMLCanvasElement) -> Camera {
-  width = pixels(canvas.client_width)
-  height = pixels(canvas.client_height)
-
-  // Setting a size wipes the canvas, even if it's the same size.
-  if canvas.width != width { canvas.width = width }
-  if canvas.height != height { canvas.height = height }
-  stage = canvas.parent_element else panic("the canvas is in the stage")
-  Camera { width: F64(width), height: F64(pixels(stage.client_height)) }
-}
-
-fn pixels(length: Int) -> Int {
-  (F64(length) * min(window.device_pixel_ratio, highest_pixel_ratio)).to_int_clamped(low: 1)
 }
 
 // This uses the picture's own camera, so the two can't disagree about which way the sheet lies.
 fn place_of(event: PointerEvent) -> Vector {
-  @camera.to_sheet(Vector { x: event.x, y: event.y } * (@camera.width / event.width))
+  viewport.camera.to_sheet(
+    Vector { x: event.x, y: event.y } * (viewport.camera.width / event.width)
+  )
 }
 
 fn pointer_moved(event: PointerEvent) {
@@ -105,7 +40,7 @@ fn pointer_moved(event: PointerEvent) {
 fn pointer_pressed(event: PointerEvent) {
   if event.button != 0 { return }
   pointer_moved(event)
-  play.hold(event.id, place_of(event), @camera)
+  play.hold(event.id, place_of(event), viewport.camera)
 }
 
 fn first_aim() -> Vector {
@@ -117,8 +52,10 @@ fn first_aim() -> Vector {
 pub fn step_aim(direction: Vector) {
   // A pointer may have moved the aim since Space went down.
   held = play.bench.grips.first_where(grip => grip.id == keyboard)
-  place =
-    play.bench.roll.grid.step(held?.at else play.aim else first_aim(), @camera.turn(direction))
+  place = play.bench.roll.grid.step(
+    held?.at else play.aim else first_aim(),
+    viewport.camera.turn(direction),
+  )
   play.aim_at(place)
   play.move(keyboard, place)
   Window.focus("sheet")
@@ -129,7 +66,7 @@ pub fn space_pressed(event: KeyEvent) {
   if event.repeat { return }
   place = play.aim else first_aim()
   play.aim_at(place)
-  play.hold(keyboard, place, @camera)
+  play.hold(keyboard, place, viewport.camera)
 
   // The sheet needs the focus to hear of the key being let go.
   Window.focus("sheet")
