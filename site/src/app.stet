@@ -5,6 +5,7 @@ import ./help { Help }
 import ./keys
 import ./panels
 import ./play
+import ./pointers
 import ./saves
 import ./sheet
 import ./shelf
@@ -44,7 +45,7 @@ claim never uses play.resume except [play.resume_on_return]
 // Nothing pricks but a pointer or Space as it goes down.
 claim never uses sheet.Sheet.prick except [bench.Bench.prick]
 claim never uses bench.Bench.prick except [play.hold]
-claim never uses play.hold except [stage.pointer_pressed, stage.space_pressed]
+claim never uses play.hold except [pointers.pressed, keys.press_space]
 
 view Page() {
   <main class="bench dark" on.keydown={keys.pressed(event)}>

@@ -1,22 +1,22 @@
 // The dialog that explains the sheet and lists the keys.
 import widgets/dialog
 import widgets/shortcuts
+import ./focus
 import ./keys
 
 pub view Help(on.close) {
-  var was_pressed = false
+  var was_pointer_used = false
 
-  // The focus goes back to where it was, unless a pointer has been used since.
   fn close() {
     on.close()
-    if @was_pressed { Window.focus("sheet") }
+    focus.after_dialog(@was_pointer_used)
   }
 
   <dialog.Dialog
     class="help"
     aria-label="How it works"
     on.close={close()}
-    on.pointerdown={@was_pressed = true}
+    on.pointerdown={@was_pointer_used = true}
   >
     <h2 tabindex="-1" autofocus>"How it works"</h2>
     <p>

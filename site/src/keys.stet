@@ -1,10 +1,15 @@
-// Playing from the keyboard.
+// Playing from the keyboard: the shortcuts, the arrows and Space.
 import widgets/shortcuts { Command }
+import ./focus
+import ./grip { Grip }
 import ./play
 import ./roll
-import ./stage
 import ./tool { Tool }
 import ./vector { Vector }
+import ./viewport
+
+// Space holds the sheet as a pointer would, under an id that no pointer has.
+const space_id = -2
 
 pub type Shortcut = choose(Tool) | next_roll | next_sheet | lamp | sound | help
 
@@ -32,13 +37,14 @@ pub fn show_help(is_shown: Bool) {
   play.release_all()
 }
 
+// A key that has gone down anywhere on the page.
 pub fn pressed(event: KeyEvent) {
   // Space belongs to whatever has the focus, and to the sheet if nothing has.
-  if event.key == " " and event.target_is_self { return stage.space_pressed(event) }
+  if event.key == " " and event.target_is_self { return press_space(event) }
 
   if arrow(event.key) is some(direction) and not (event.alt or event.ctrl or event.meta) {
     event.prevent_default()
-    stage.step_aim(direction)
+    step_aim(direction)
     return
   }
 
@@ -68,3 +74,42 @@ table arrow(key: Str) -> Vector? {
   "ArrowDown"  => Vector { y: 1.0 }
   else         => none
 }
+
+// Moves the aim by one pocket, in a direction on the screen.
+fn step_aim(direction: Vector) {
+  // A pointer may have moved the aim since Space went down.
+  from = space_grip()?.at else current_aim()
+  place = play.bench.roll.grid.step(from, viewport.camera.turn(direction))
+  play.aim_at(place)
+  play.move(space_id, place)
+  focus.after_playing_by_key()
+}
+
+// With nothing aimed at, the keys start from the middle pocket.
+fn current_aim() -> Vector {
+  grid = play.bench.roll.grid
+  play.aim else grid.centers[grid.pocket_at(grid.columns / 2, (grid.rows - 1) / 2)]
+}
+
+pub fn pressed_on_sheet(event: KeyEvent) {
+  if event.key == " " { press_space(event) }
+}
+
+pub fn lifted_on_sheet(event: KeyEvent) {
+  if event.key == " " { release_space() }
+}
+
+fn press_space(event: KeyEvent) {
+  event.prevent_default()
+  if event.repeat { return }
+  place = current_aim()
+  play.aim_at(place)
+  play.hold(space_id, place, viewport.camera)
+  focus.after_playing_by_key()
+}
+
+pub fn release_space() { play.release(space_id) }
+
+pub fn is_holding_sheet() -> Bool { space_grip() is not none }
+
+fn space_grip() -> Grip? { play.bench.grips.first_where(grip => grip.id == space_id) }

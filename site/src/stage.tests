@@ -6,6 +6,7 @@ import ./helpers {
 }
 import ./roll { Roll }
 import ./tool { Tool }
+import ./vector { Vector }
 
 with test_tabs
 
