@@ -1,5 +1,6 @@
 import widgets/toasts
 import widgets/tooltips
+import ./arrival
 import ./bench
 import ./help { Help }
 import ./keys
@@ -17,7 +18,7 @@ with Speaker = BrowserSpeaker {}
 // Unless it's flat, a sheet is only replaced by N or by the New sheet button. `keys.run_shortcut`
 // has the claim that says which key.
 claim never uses bench.Bench.new except [
-  play.first_bench,
+  arrival.first_bench,
   bench.Bench.restored,
   bench.Bench.with_next_sheet,
   shelf.Shelf.swap,
@@ -39,8 +40,14 @@ claim never uses shelf.Shelf.replace except [play.choose_roll]
 
 // A saved sheet is only fetched as the page opens or returns, or for the roll that's being chosen.
 claim never uses bench.Bench.restored except [saves.load]
-claim never uses saves.load except [play.first_bench, play.choose_roll, play.resume]
-claim never uses play.resume except [play.resume_on_return]
+
+claim never uses saves.load except [
+  arrival.first_bench,
+  play.choose_roll,
+  arrival.resume_from_cache,
+]
+
+claim never uses play.resume except [arrival.resume_from_cache]
 
 // Nothing pricks but a pointer or Space as it goes down.
 claim never uses sheet.Sheet.prick except [bench.Bench.prick]

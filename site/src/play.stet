@@ -1,13 +1,12 @@
 // What's on the bench just now, and everything that a player can do to it.
-import browser
-import router
 import storage
 import widgets/toasts
+import ./arrival
 import ./bench { Bench }
 import ./camera { Camera }
 import ./feed { Feed }
 import ./puffs { Puff }
-import ./roll { Roll, SheetNumber }
+import ./roll { Roll }
 import ./saves
 import ./sheet { Break }
 import ./shelf { Shelf }
@@ -16,7 +15,7 @@ import ./tool { Tool }
 import ./vector { Vector }
 import ./voices
 
-pub var bench = first_bench()
+pub var bench = arrival.first_bench()
 var put_aside = Shelf()
 pub var recent_puffs: List<Puff> = []
 pub var feeding: Feed? = none
@@ -37,55 +36,6 @@ live sound_setting = storage.slot("sound", true)
 pub live tally = @bench.sheet.chambers.tally()
 pub live has_sound = @sound_setting.value
 pub live popped_in_all = Int(@saved_total.value)
-
-// A link can name a sheet, as in /?sheet=42&roll=jumbo.
-fn first_bench() -> Bench {
-  roll = first_roll() else :regular
-  asked = SheetNumber.of(router.query("sheet")?.to_int() else 0)
-  if saves.load(roll) is some(kept) {
-    if asked is none or asked == kept.number or was_loaded_from_history() { return kept }
-  }
-
-  Bench(roll, asked else (1 + Random.below(9000)))
-}
-
-// After Back or Forward, the address only says which sheet was in play back then.
-fn was_loaded_from_history() -> Bool {
-  window.performance.get_entries_by_type("navigation")
-    .any(entry => entry.as<PerformanceNavigationTiming>()?.type == :back_forward)
-}
-
-// A link to a Regular sheet names no roll.
-fn first_roll() -> Roll? {
-  if router.query("roll") is some(name) { return Roll.from_name(name) }
-  if router.query("sheet") is none { saves.last_roll() } else { none }
-}
-
-task save_first_sheet { saves.save(@bench) }
-
-// Back and Forward may also bring the page out of the browser's cache, just as it was left.
-task resume_on_return {
-  loop {
-    if (await window.next_pageshow()).persisted { resume() }
-  }
-}
-
-// Later pages may have played on. If none has, a cascade that was cut short still mustn't go on.
-fn resume() {
-  @bench = (saves.load_if_newer(@bench.roll) else @bench).at_rest(@bench.tool)
-  take_up_sheet()
-}
-
-// Going back from a fragment, such as #top, brings an old address to the same page.
-task keep_address {
-  restart on @bench.roll, @bench.number, router.query("sheet"), router.query("roll")
-
-  if @bench.roll == :regular {
-    router.replace("?sheet={@bench.number}")
-  } else {
-    router.replace("?sheet={@bench.number}&roll={@bench.roll.name}")
-  }
-}
 
 pub fn aim_at(place: Vector?) {
   @aim = place
@@ -109,10 +59,16 @@ pub fn choose_roll(wanted: Roll) {
   take_up_sheet()
 }
 
-// Keeps the sheet that has come back, and clears away what was moving before it did.
-fn take_up_sheet() {
+// Goes on with a sheet that was left a while ago. A cascade that was cut short then mustn't go on.
+pub fn resume(left: Bench) {
+  @bench = left.at_rest(@bench.tool)
+  take_up_sheet()
+}
+
+// Keeps the sheet that has just come onto the bench, and clears away what was moving before it did.
+fn take_up_sheet(take slide: Feed? = none) {
   saves.save(@bench)
-  @feeding = none
+  @feeding = slide
   @recent_puffs = []
   @revision += 1
 }
@@ -157,14 +113,10 @@ pub fn next_sheet() {
   // A slide outlasts the pause only if the frames are slow.
   if pause_requests.running or @feeding is not none { return }
   pause_requests()
-  if not Window.matches_media("(prefers-reduced-motion: reduce)") {
-    @feeding = Feed { used: @bench }
-  }
-
+  is_motion_reduced = Window.matches_media("(prefers-reduced-motion: reduce)")
+  slide = if is_motion_reduced { none } else { Feed { used: @bench } }
   @bench = @bench.with_next_sheet()
-  saves.save(@bench)
-  @recent_puffs = []
-  @revision += 1
+  take_up_sheet(slide: slide)
 }
 
 action pause_requests() {
