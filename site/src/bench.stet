@@ -153,10 +153,7 @@ pub fn Bench.prick(edit self, at: Vector) -> Break? {
   if @tool != :needle or @wring.twist != 0.0 or not @roll.grid.covers(at) { return none }
   spots = @sheet.weak_spots()
   broken = try @sheet.prick(@roll.grid.nearest(at))
-  proof rising_has_no_repeats(broken.flattened)
-  @reported = proof_only(@reported + broken.flattened)
-  @last_report = Report { broken, spots }
-  @landed.receive(@sheet, broken)
+  record(Report { broken, spots }, @sheet, edit @reported, edit @last_report, edit @landed)
   broken
 }
 
@@ -306,11 +303,26 @@ fn Bench.tick(edit self) -> Break? {
   @sheet.bear(@loads)
   spots = @sheet.weak_spots()
   broken = try @sheet.give_way()
-  proof rising_has_no_repeats(broken.flattened)
-  @reported = proof_only(@reported + broken.flattened)
-  @last_report = Report { broken, spots }
-  @landed.receive(@sheet, broken)
+  record(Report { broken, spots }, @sheet, edit @reported, edit @last_report, edit @landed)
   broken
+}
+
+// Counts what has just given way, lands its load, and tells the gauge of it. It takes a bench's
+// fields, since a Bench's claims don't hold again until it's done.
+fn record(
+  take report: Report,
+  sheet: Sheet,
+  edit reported: ProofOnly<List<Int>>,
+  edit last_report: Report?,
+  edit landed: Landed,
+) {
+  spec flattened = (old report).broken.flattened
+  proved require every i in 1..flattened.size { flattened[i - 1] < flattened[i] }
+
+  proof rising_has_no_repeats(flattened)
+  reported = proof_only(reported + flattened)
+  landed.receive(sheet, report.broken)
+  last_report = report
 }
 
 // A claim can't make a call that edits its argument, so these two make it on a copy.
