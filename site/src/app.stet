@@ -35,7 +35,7 @@ claim never uses play.next_sheet except [
 claim never uses play.finish_sheet except [play.advance]
 
 // Changing rolls goes by way of the shelf, whose claims say that no sheet is lost there.
-claim never uses bench.Bench.at_rest except [shelf.Shelf.swap, play.resume]
+claim never uses bench.Bench.made_still except [shelf.Shelf.swap, play.resume]
 claim never uses shelf.Shelf.replace except [play.choose_roll]
 
 // A saved sheet is only fetched as the page opens or returns, or for the roll that's being chosen.

@@ -85,8 +85,8 @@ pub spec fn Bench.is_as_left(self, left: Bench) -> Bool {
     and @reported == left.reported
 }
 
-// The sheet with no hand on it, and no dent, twist or load.
-pub fn Bench.at_rest(self, tool: Tool) -> Bench {
+// The same sheet with no hand on it, and no dent, twist or load.
+pub fn Bench.made_still(self, tool: Tool) -> Bench {
   claim result.is_as_left(self) and result.is_still() and result.tool == tool
 
   Bench {
@@ -143,12 +143,12 @@ pub fn Bench.prick(edit self, at: Vector) -> Break? {
       and @last_report?.broken == broken
   }
 
-  // It lands only the load that it already held, which is none on a sheet at rest.
+  // It lands only the load that it already held, which is none on a still sheet.
   claim if result is some(broken) {
     landing.is_shared_out(@sheet, broken, old @landed.loads, @landed.loads)
   }
 
-  claim if (old self).is_slack() { @is_slack() }
+  claim if (old self).has_no_dent_or_landed_load() { @has_no_dent_or_landed_load() }
 
   if @tool != :needle or @wring.twist != 0.0 or not @roll.grid.covers(at) { return none }
   spots = @sheet.weak_spots()
@@ -167,8 +167,8 @@ pub fn Bench.release(edit self, id: Int) { @grips.retain(grip => grip.id != id) 
 
 pub fn Bench.release_all(edit self) { @grips.clear() }
 
-// No pocket with air has a dent, or a load that has landed on it.
-spec fn Bench.is_slack(self) -> Bool {
+// A flat pocket doesn't count, and unlike a still sheet, this one may have a hand on it.
+spec fn Bench.has_no_dent_or_landed_load(self) -> Bool {
   every pocket in 0..@sheet.size() {
     if @sheet.has_air(pocket) { @sheet.squeeze(pocket) == 0 and @landed.loads[pocket] == 0 }
   }
@@ -201,11 +201,11 @@ pub fn Bench.is_still(self) -> Bool {
   @grips.is_empty()
     and @pin.lean == 0.0
     and @wring.twist == 0.0
-    and every pocket in 0..@sheet.size() { @is_at_rest(pocket) }
+    and every pocket in 0..@sheet.size() { @is_pocket_unloaded(pocket) }
 }
 
 // A load that landed in the last tick isn't felt until the next.
-fn Bench.is_at_rest(self, pocket: Int) -> Bool {
+fn Bench.is_pocket_unloaded(self, pocket: Int) -> Bool {
   is_load_coming = @sheet.has_air(pocket) and @landed.loads[pocket] > 0
   @loads[pocket] == 0 and @sheet.squeeze(pocket) == 0 and not is_load_coming
 }
@@ -246,7 +246,9 @@ pub fn Bench.advance(edit self, seconds: F64) -> List<Break> {
   }
 
   // However the needle is held or dragged, it dents nothing and nothing gives way under it.
-  claim if old @tool == :needle and (old self).is_slack() { result.is_empty() and @is_slack() }
+  claim if old @tool == :needle and (old self).has_no_dent_or_landed_load() {
+    result.is_empty() and @has_no_dent_or_landed_load()
+  }
 
   var breaks = List<Break>()
   @spare_seconds += seconds
@@ -292,7 +294,9 @@ fn Bench.tick(edit self) -> Break? {
   }
 
   claim @tool == old @tool
-  claim if @tool == :needle and (old self).is_slack() { result is none and @is_slack() }
+  claim if @tool == :needle and (old self).has_no_dent_or_landed_load() {
+    result is none and @has_no_dent_or_landed_load()
+  }
 
   for edit grip in @grips { grip.seconds += tick_seconds }
   @move_pin()

@@ -555,7 +555,7 @@ test "a sheet that's restored gives way just as one that was only put aside does
     var left = Bench(roll, number)
     _ = left.drag_rope(Vector {}, Vector { x: 4.0 }, 2.0)
 
-    var aside = left.at_rest(:wring), restored = Bench.restored(roll, number, left.sheet.wear())
+    var aside = left.made_still(:wring), restored = Bench.restored(roll, number, left.sheet.wear())
     restored.choose(:wring)
     expect restored.advance(1.0).is_empty() and aside.advance(1.0).is_empty()
     (from, to) = (Vector {}, Vector { x: 8.0 })

@@ -61,7 +61,7 @@ pub fn choose_roll(wanted: Roll) {
 
 // Goes on with a sheet that was left a while ago. A cascade that was cut short then mustn't go on.
 pub fn resume(left: Bench) {
-  @bench = left.at_rest(@bench.tool)
+  @bench = left.made_still(@bench.tool)
   take_up_sheet()
 }
 

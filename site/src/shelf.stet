@@ -36,7 +36,7 @@ pub fn Shelf.swap(edit self, edit in_play: Bench, roll: Roll) {
     in_play.number == old in_play.number and in_play.sheet.is_new()
   }
 
-  wanted = (@aside.get(roll) else Bench(roll, in_play.number)).at_rest(in_play.tool)
+  wanted = (@aside.get(roll) else Bench(roll, in_play.number)).made_still(in_play.tool)
   @aside[in_play.roll] = in_play
   in_play = wanted
 }
