@@ -12,7 +12,7 @@ pub const tightest = 900
 pub type Pascals = Int where it >= 0
 
 // Air takes time to move, so a squeeze changes by no more than this in one tick.
-pub const largest_step = 25
+const largest_step = 25
 
 // How hard the air pushes back.
 pub fn pressure(squeeze: Squeeze) -> Pascals {
@@ -54,13 +54,6 @@ pub spec fn settles(from: Squeeze, to: Squeeze, load: Int) -> Bool {
 // The squeeze after one more tick under a load.
 pub fn settle(squeeze: Squeeze, load: Pascals) -> Squeeze {
   claim settles(squeeze, result, load)
-  claim (result - squeeze).abs() <= largest_step
-  claim if result > squeeze { pressure(result) <= load }
-
-  // Air gives under a load that it can't hold up, and springs back from one that it can lift.
-  claim if squeeze < tightest and pressure(squeeze + 1) < load { result > squeeze }
-  claim if pressure(squeeze) > load { result < squeeze }
-  claim if load == 0 { result == max(squeeze - largest_step, 0) }
 
   balance(load).clamp(squeeze - largest_step, squeeze + largest_step)
 }

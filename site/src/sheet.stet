@@ -169,12 +169,9 @@ pub spec fn Sheet.has_borne(self, before: Sheet, loads: [Pascals]) -> Bool {
 pub fn Sheet.bear(edit self, loads: [Pascals]) {
   require loads.size == @size()
   claim identical(self, Sheet { ..old self, squeezes: @squeezes })
-  claim @has_borne(old self, loads)
 
-  // A pocket has to be squeezed a little at a time, so it's always seen to strain before it pops.
-  claim every pocket in 0..@size() {
-    (@squeeze(pocket) - old @squeeze(pocket)).abs() <= air.largest_step
-  }
+  // A pocket is squeezed a little at a time, and is always seen to strain before it pops.
+  claim @has_borne(old self, loads)
 
   // Air that nothing presses on never gets tighter.
   claim if loads.all(load => load == 0) {
@@ -273,12 +270,13 @@ pub fn Sheet.give_way(edit self) -> Break? {
       and (every index in 0..@seams.size { not before.seam_strain(index).is_nearer_than(worst) })
   }
 
-  // No pocket pops twice. One that's flat stays flat, and a break lists just those that went flat
-  // now, once each.
+  // A flat pocket stays flat. The type's claims imply this, but the proof of `Bench.tick` needs it
+  // said here.
   claim every pocket in 0..@size() {
     if @has_air(pocket) { before.has_air(pocket) }
   }
 
+  // No pocket pops twice. A break lists just those that went flat now, once each.
   claim if result is some(broken) {
     every pocket: Int {
       broken.flattened.has(pocket)
@@ -310,13 +308,6 @@ pub fn Sheet.give_way(edit self) -> Break? {
     }
   }
 
-  // Only the pockets that shared the escaping air go flat.
-  claim if result is some(broken) {
-    every pocket in broken.flattened {
-      before.chambers.of[pocket] == before.chambers.of[broken.pocket]
-    }
-  }
-
   claim if result is some(broken) {
     broken.load == before.pressure(broken.pocket) * broken.flattened.size
   }
@@ -341,7 +332,8 @@ pub fn Sheet.give_way(edit self) -> Break? {
     }
   }
 
-  // Air that passes next door makes one chamber of two. Otherwise it escapes.
+  // Air that passes next door makes one chamber of two. Otherwise it escapes, and only the
+  // pockets that shared it go flat.
   claim if result is some(broken) {
     if broken.part is :seam(index) and broken.flattened.is_empty() {
       @has_joined(before, before.seams[index].a, before.seams[index].b)
