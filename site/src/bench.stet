@@ -74,7 +74,7 @@ pub fn Bench.with_next_sheet(self) -> Bench {
   claim result.number != @number and result.sheet.is_new() and result.tool == @tool
   claim result.roll == @roll
 
-  Bench { ..Bench(@roll, roll.after(@number)), tool: @tool }
+  Bench { ..Bench(@roll, roll.next_number(@number)), tool: @tool }
 }
 
 // It's the same sheet, and no more or less of it has given way or been counted.

@@ -2,7 +2,9 @@
 import ./grid
 import ./vector { Vector }
 
-// The least room that's left round the sheet, in pitches.
+// The least room that's left round a sheet of the usual width, in pitches. The camera fits that
+// width on every roll, so that the tools keep their size on the screen. Jumbo's ends reach into
+// this room.
 const margin = 0.3
 
 // The stage's size, in pixels.
@@ -14,14 +16,14 @@ pub fn Camera.is_upright(self) -> Bool { @height > @width }
 
 // Pixels to a pitch.
 pub fn Camera.scale(self) -> F64 {
-  along = max(@width, @height) / (2.0 * (grid.half_width + margin))
+  along = max(@width, @height) / (2.0 * (grid.usual_half_width + margin))
   across = min(@width, @height) / (2.0 * (grid.half_height + margin))
   max(1.0, min(along, across))
 }
 
 // How far a sheet has to slide from the middle to be out of sight, in pitches.
 pub fn Camera.way_out(self, canvas: Vector) -> F64 {
-  @turn(canvas).x / 2.0 / @scale() + grid.half_width + margin
+  @turn(canvas).x / 2.0 / @scale() + grid.usual_half_width + margin
 }
 
 // Turns a direction on the screen into one on the sheet, or back again.

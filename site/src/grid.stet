@@ -7,8 +7,9 @@ pub const regular_radius = 0.45
 
 const row_height = 3.0.sqrt() / 2.0
 
-// The sheet's edges, which leave a rim of plain film.
-pub const half_width = 8.4
+// The sheet's edges, which leave a rim of plain film. Every roll is the same height, but a grid may
+// have a width of its own.
+pub const usual_half_width = 8.4
 pub const half_height = 4.55
 
 // `scale` is how many times as wide as a Regular one each pocket is.
@@ -16,11 +17,12 @@ pub type Grid {
   pub readonly columns: Size,
   pub readonly rows: Size,
   pub readonly scale: F64,
+  pub readonly half_width: F64,
   pub readonly centers: List<Vector>,
 }
 
 // Odd rows are half a pocket to the right.
-pub fn Grid.new(columns: Size, rows: Size, scale: F64) -> Grid {
+pub fn Grid.new(columns: Size, rows: Size, scale: F64, half_width: F64 = usual_half_width) -> Grid {
   centers = List.filled_by(columns * rows, pocket => {
     (column, row) = (pocket % columns, pocket / columns)
     Vector {
@@ -29,23 +31,18 @@ pub fn Grid.new(columns: Size, rows: Size, scale: F64) -> Grid {
     } * scale
   })
 
-  Grid { columns, rows, scale, centers }
+  Grid { columns, rows, scale, half_width, centers }
 }
 
 pub fn Grid.size(self) -> Size { @centers.size }
 
 pub fn Grid.pocket_radius(self) -> F64 { regular_radius * @scale }
 
-// Jumbo pockets would touch the usual ends, so that sheet is a little longer.
-pub fn Grid.half_width(self) -> F64 {
-  if @scale > 1.0 { half_width + 0.2 } else { half_width }
-}
-
 pub fn Grid.pocket_at(self, column: Int, row: Int) -> Int { row * @columns + column }
 
 // Whether a place is on the sheet, which takes in the gaps and the rim.
 pub fn Grid.covers(self, place: Vector) -> Bool {
-  place.x.abs() <= @half_width() and place.y.abs() <= half_height
+  place.x.abs() <= @half_width and place.y.abs() <= half_height
 }
 
 // The pocket whose middle is nearest a place. The first wins a tie.

@@ -19,7 +19,7 @@ test "every pocket is on the sheet, which is centered, and the pockets all but f
   (xs, ys) = (grid.centers.map(at => at.x).sorted(), grid.centers.map(at => at.y).sorted())
   (right, bottom) = (xs[grid.size() - 1], ys[grid.size() - 1])
   expect (xs[0] + right).abs() < 1e-9 and (ys[0] + bottom).abs() < 1e-9
-  expect 0.15 < grid.half_width() - (right + grid.pocket_radius()) < 0.3
+  expect 0.15 < grid.half_width - (right + grid.pocket_radius()) < 0.3
   expect 0.15 < half_height - (bottom + grid.pocket_radius()) < 0.3
 }
 

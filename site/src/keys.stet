@@ -1,5 +1,5 @@
 // Playing from the keyboard: the shortcuts, the arrows and Space.
-import widgets/shortcuts { Command }
+import widgets/shortcuts { Command, Keys }
 import ./focus
 import ./grip { Grip }
 import ./play
@@ -13,11 +13,15 @@ const space_id = -2
 
 pub type Shortcut = choose(Tool) | next_roll | next_sheet | lamp | sound | help
 
+fn command_for(tool: Tool, keys: Keys) -> Command<Shortcut> {
+  Command { id: :choose(tool), label: tool.label, keys }
+}
+
 pub const commands: List<Command<Shortcut>> = [
-  Command { id: :choose(:finger), label: "Fingertip", keys: "1" },
-  Command { id: :choose(:pin), label: "Rolling pin", keys: "2" },
-  Command { id: :choose(:wring), label: "Wring", keys: "3" },
-  Command { id: :choose(:needle), label: "Needle", keys: "4" },
+  command_for(:finger, "1"),
+  command_for(:pin, "2"),
+  command_for(:wring, "3"),
+  command_for(:needle, "4"),
   Command { id: :next_roll, label: "Next roll", keys: "r" },
   Command { id: :next_sheet, label: "New sheet", keys: "n" },
   Command { id: :lamp, label: "Lamp", keys: "l" },
@@ -59,7 +63,7 @@ pub fn run_shortcut(event: KeyEvent) {
   shortcut = @listener.press(event, commands) else return
   match shortcut {
     :choose(tool) => play.choose(tool)
-    :next_roll => play.choose_roll(roll.roll_after(play.bench.roll))
+    :next_roll => play.choose_roll(roll.next_roll(play.bench.roll))
     :next_sheet => play.next_sheet()
     :lamp => play.toggle_lamp()
     :sound => play.toggle_sound()

@@ -8,11 +8,14 @@ const last_number = 999_999
 
 pub type SheetNumber = Int where 1 <= it <= last_number
 
+// Jumbo pockets would touch the usual ends, so that sheet is a little longer.
+const jumbo_grid = Grid(8, 5, 2.0, half_width: 8.6)
+
 // These strengths are in pascals.
 pub table Roll | label: Str | grid: Grid              | thinnest_film: Limit | thickest_film: Limit {
   fine         | "Fine"     | Grid(24, 15, 2.0 / 3.0) | 70_000               | 130_000
   regular      | "Regular"  | Grid(16, 10, 1.0)       | 100_000              | 190_000
-  jumbo        | "Jumbo"    | Grid(8, 5, 2.0)         | 140_000              | 260_000
+  jumbo        | "Jumbo"    | jumbo_grid              | 140_000              | 260_000
 }
 
 // A weak seam overlaps the films, so either may be the first to go. A sound one outlasts any film.
@@ -64,14 +67,14 @@ pub fn Roll.thickness(self, film: Limit) -> F64 {
 
 pub fn Roll.is_weak(self, seam: Seam) -> Bool { seam.strength < @pascals(weakest_sound_seam) }
 
-pub table roll_after(roll: Roll) -> Roll {
+pub table next_roll(roll: Roll) -> Roll {
   :fine    => :regular
   :regular => :jumbo
   :jumbo   => :fine
 }
 
 // A roll never runs out, since the numbers start again.
-pub fn after(number: SheetNumber) -> SheetNumber {
+pub fn next_number(number: SheetNumber) -> SheetNumber {
   claim result != number
 
   number % last_number + 1

@@ -5,7 +5,7 @@ test "a roll and a number always give the same sheet, and the next number gives 
   number: SheetNumber,
 ) {
   expect roll.tear_off(number) == roll.tear_off(number)
-  expect roll.tear_off(number).films != roll.tear_off(after(number)).films
+  expect roll.tear_off(number).films != roll.tear_off(next_number(number)).films
 }
 
 test "a sheet starts whole, with films of its own and a few weak seams" (number: SheetNumber) {
@@ -65,5 +65,5 @@ test "a number gives the sheet that it always has" {
   expect sums(:fine, 1) == (35_914_788, 219_003_913) and sums(:jumbo, 1) == (8_073_694, 42_419_465)
 }
 
-expect after(41) == 42
-expect after(999_999) == 1
+expect next_number(41) == 42
+expect next_number(999_999) == 1

@@ -27,10 +27,11 @@ pub fn normal(along: Point, across: Point) -> Point {
 // How far the sheet has gone from lying flat to being a rope.
 pub fn gathered(twist: F64) -> F64 { ramp(twist, 0.0, 0.45) }
 
-// Where a place on the flat sheet has been carried to.
+// Where a place on the flat sheet has been carried to. It goes by the usual width, so every roll
+// makes the same rope, and Jumbo's longer ends just carry its twist on.
 pub fn drape(place: Vector, twist: F64) -> Point {
   if twist < 1e-4 { return Point { x: place.x, y: place.y, z: 0.0 } }
-  along = place.x / grid.half_width
+  along = place.x / grid.usual_half_width
   curl = gathered(twist) * (1.0 - 0.55 * ramp(along.abs(), 0.45, 1.1))
   section = cross_section(place.y / grid.half_height, curl) * (1.0 - 0.28 * twist * curl)
 

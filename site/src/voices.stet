@@ -32,7 +32,8 @@ pub fn note_for(broken: Break, roll: Roll, camera: Camera) -> Note {
     variant: broken.pocket % variant_count,
     speed: speed * hardness.pow(0.7) / count.sqrt(),
     volume: min(1.0, volume * hardness * count.sqrt()),
-    pan: 0.7 * camera.turn(roll.grid.centers[broken.pocket]).x / grid.half_width,
+    // This goes by the usual width, so a place on the screen is heard alike on every roll.
+    pan: 0.7 * camera.turn(roll.grid.centers[broken.pocket]).x / grid.usual_half_width,
   }
 }
 

@@ -22,7 +22,7 @@ pub fn Wrap.draw(self, pen: CanvasRenderingContext2D, sprites: Sprites) {
     if poses[pocket].facing.z < 0.0 { @draw_pocket(pen, sprites, pocket, poses[pocket]) }
   }
 
-  film.draw(pen, grid.half_width(), twist)
+  film.draw(pen, grid.half_width, twist)
   for pocket in upward {
     if poses[pocket].facing.z >= 0.0 { @draw_pocket(pen, sprites, pocket, poses[pocket]) }
   }
