@@ -263,55 +263,71 @@ hgroup p { overflow: hidden; text-overflow: ellipsis; white-space: nowrap }
 .help p { margin: 0.6rem 0; color: #cfe8e5 }
 .help .shortcuts { margin-block: 0.75rem 1.25rem }
 
-/* Four tools only fit beside the rest if each has its icon above its name. */
+/* There are two layouts, and a window only ever has one. A phone on its side has no height to spare,
+   so it has the sideways layout, and any other window has the stacked one. CSS can't name a
+   condition, so the sideways one is written out three times below. Change them together. */
+
+/* In either layout, four tools only fit beside the rest if each has its icon above its name. */
 @media (width < 70rem) {
   .tools button { flex-direction: column; gap: 0.1rem; font-size: 0.875rem; line-height: 1.1 }
 }
 
-/* A narrow window gives the rolls and the tools a row of their own. */
-@media (width < 60rem) {
-  .bench > footer {
-    grid-template: "advice advice" auto "rolls tools" auto "gauge actions" auto / minmax(0, 1fr) auto;
-  }
-
-  .rolls { justify-self: start }
-  .rolls button { height: 2.75rem }
+/* New sheet shrinks to its icon in a narrow window, and in any that's sideways. */
+@media (width < 60rem) or ((height < 32rem) and (width >= 35rem) and (aspect-ratio > 3 / 2)) {
   .actions button { padding: 0 }
   .actions span { display: none }
 }
 
+/* In either layout, the counts, the gauge and the actions close up in a small window. */
 @media (width < 40rem) {
-  .bench > header { gap: 0.5rem; padding: 0.7rem 0.9rem 0 }
-  .bench > footer { gap: 0.4rem 0.6rem; padding: 0 0.9rem 0.6rem }
-  h1 { font-size: 0.95rem }
-  hgroup p { font-size: 0.72rem }
-  .tally { gap: 0.7rem }
   .tally div { min-width: 2.3rem }
-  .tally dd { font-size: 1.25rem }
   .tally dt { font-size: 0.72rem }
   .tally dt::before { display: none }
   .tally .joined dt { color: var(--amber) }
-  .advice { font-size: 0.75rem }
-  .tools button { padding-inline: 0.65rem; font-size: 0.8rem }
   .gauge { font-size: 0.68rem }
   .gauge span { flex-basis: 1.9rem }
   .gauge p { overflow: hidden; text-overflow: ellipsis }
   .actions { gap: 0.2rem }
-  .toasts { --toasts-inset: 0 50% auto auto }
 }
 
-/* A phone that's held upright has no room for them side by side. */
-@media (width < 35rem) {
-  .bench > footer {
-    grid-template: "advice advice" auto "rolls rolls" auto "tools tools" auto "gauge actions" auto / minmax(0, 1fr) auto;
+/* The stacked layout has the header above the sheet and the footer below. The footer takes more rows
+   as the window narrows. */
+@media not ((height < 32rem) and (width >= 35rem) and (aspect-ratio > 3 / 2)) {
+  /* The rolls and the tools share a row of their own. */
+  @media (35rem <= width < 60rem) {
+    .bench > footer {
+      grid-template: "advice advice" auto "rolls tools" auto "gauge actions" auto / minmax(0, 1fr) auto;
+    }
+
+    .rolls { justify-self: start }
+    .rolls button { height: 2.75rem }
   }
 
-  .tools, .rolls { justify-self: center }
-  .rolls { padding: 0.125rem }
-  .rolls button { height: 2rem; padding-inline: 1.1rem }
+  /* A phone that's held upright has no room for them side by side. */
+  @media (width < 35rem) {
+    .bench > footer {
+      grid-template: "advice advice" auto "rolls rolls" auto "tools tools" auto "gauge actions" auto / minmax(0, 1fr) auto;
+    }
+
+    .rolls { justify-self: center; padding: 0.125rem }
+    .rolls button { height: 2rem; padding-inline: 1.1rem }
+  }
+
+  /* A small window has smaller text and margins. */
+  @media (width < 40rem) {
+    .bench > header { gap: 0.5rem; padding: 0.7rem 0.9rem 0 }
+    .bench > footer { gap: 0.4rem 0.6rem; padding: 0 0.9rem 0.6rem }
+    h1 { font-size: 0.95rem }
+    hgroup p { font-size: 0.72rem }
+    .tally { gap: 0.7rem }
+    .tally dd { font-size: 1.25rem }
+    .advice { font-size: 0.75rem }
+    .tools button { padding-inline: 0.65rem; font-size: 0.8rem }
+    .toasts { --toasts-inset: 0 50% auto auto }
+  }
 }
 
-/* A phone on its side has no height to spare, so everything else goes beside the sheet. */
+/* The sideways layout has the header and the footer in one column, beside the sheet. */
 @media (height < 32rem) and (width >= 35rem) and (aspect-ratio > 3 / 2) {
   .bench { grid-template: auto minmax(0, 1fr) / minmax(0, 1fr) 15.5rem; min-height: 0 }
   #sheet { grid-area: 1 / 1 / 3 / 2 }
@@ -327,29 +343,28 @@ hgroup p { overflow: hidden; text-overflow: ellipsis; white-space: nowrap }
   hgroup p, .advice { font-size: 0.75rem }
   .tally { gap: 1rem }
   .tally dd { font-size: 1.25rem }
-  .tools, .rolls { justify-self: center; padding: 0.125rem }
-  .rolls button { height: 1.75rem; font-size: 0.8rem }
+  .tools, .rolls { padding: 0.125rem }
+  .rolls { justify-self: center }
+  .rolls button { font-size: 0.8rem }
   .tools { justify-self: stretch }
   .tools button { flex: auto; height: 2.25rem; padding-inline: 0.2rem; font-size: 0.75rem }
   .tools svg { display: none }
   .actions { justify-content: center }
-  .actions button { padding: 0 }
-  .actions span { display: none }
   .toasts { --toasts-inset: 0 0 auto auto; width: 15.5rem; translate: none }
-}
 
-/* That column needs 22rem on a touch screen. With less, it closes up, and the buttons keep their size. */
-@media (height < 22rem) and (width >= 35rem) {
-  .bench > header { gap: 0.15rem; padding-top: 0.3rem }
-  .bench > footer { gap: 0.2rem; padding-block: 0.2rem 0.3rem }
-  hgroup p, .tally dt, .gauge, .gauge label, .advice { line-height: 1.2 }
-}
+  /* That column needs 22rem on a touch screen. With less, it closes up, and the buttons keep their size. */
+  @media (height < 22rem) {
+    .bench > header { gap: 0.15rem; padding-top: 0.3rem }
+    .bench > footer { gap: 0.2rem; padding-block: 0.2rem 0.3rem }
+    hgroup p, .tally dt, .gauge, .gauge label, .advice { line-height: 1.2 }
+  }
 
-/* Then the title gives way, and last of all the advice. */
-@media (height < 19.5rem) and (width >= 35rem) {
-  h1 { display: none }
-}
+  /* Then the title gives way, and last of all the advice. */
+  @media (height < 19.5rem) {
+    h1 { display: none }
+  }
 
-@media (height < 18rem) and (width >= 35rem) {
-  .advice { display: none }
+  @media (height < 18rem) {
+    .advice { display: none }
+  }
 }
