@@ -93,6 +93,15 @@ test "a phone that has room shows the title and the advice" {
   }
 }
 
+test "the title gives way below a height of 312, and the advice below 288" {
+  tab = open_on(true)
+  for height in [312, 311, 288, 287] {
+    expect_all_to_fit(tab, 667, height)
+    expect tab.is_visible(css("h1")) == (height >= 312)
+    expect tab.is_visible(css(".advice")) == (height >= 288)
+  }
+}
+
 test "everything fits in any window that's wider than it's tall, from 568 by 260 up" {
   set_time_limit(5m)
   tab = open_on(each(true, false))

@@ -33,11 +33,12 @@ test "the gauge climbs during a press" {
   expect gauge(tab)[2] == "A top burst at 158 kPa."
 }
 
-// On sheet 1, the seam between pockets 52 and 53 is weak.
+// On sheet 1, the seam between pockets 52 and 53 is weak. This begins as README.md's example does.
 test "the gauge tells of a leak into a pricked pocket, until the sheet is put aside" {
   tab = open_sheet(1)
   tab.press("4")
   click(tab, centers[53])
+  expect counts(tab) == [159, 0, 1]
   tab.press("1")
   press(tab, centers[52], 400ms)
   expect counts(tab) == [158, 0, 2] and gauge(tab)[2] == "A seam leaked at 75 kPa."

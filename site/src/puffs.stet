@@ -51,3 +51,10 @@ test "a burst shakes the film near it, and then it's over" {
   grow_older(edit puffs, 0.41)
   expect puffs.is_empty()
 }
+
+test "a prick doesn't shake the film" {
+  grid = Roll.regular.grid
+  var puffs = of(Break { part: :pinhole(71), pocket: 71, flattened: [71], load: 0 })
+  grow_older(edit puffs, 0.05)
+  expect puffs.size == 1 and shudder(puffs, grid, grid.centers[70]) == Vector {}
+}
