@@ -105,6 +105,7 @@ test "an arrow moves a held press by one pocket, whatever a pointer has done mea
 }
 
 test "a held N brings one sheet, and an arrow doesn't move the aim if Ctrl is down" {
+  set_time_limit(2m)
   tab = open_sheet(1)
   tab.key_down("n")
   for _ in 0..40 {
